@@ -1,0 +1,16 @@
+# Notes
+
+## Open questions about the spec
+- **May a player walk past a key?** The spec doesn't say. Here they may, so a level is only safe if it survives a missed key. Such a level is also safe in a game that picks keys up automatically.
+- **Does play go on after the goal?** Here it ends there, so what lies beyond the goal is never checked or used.
+- **What does the budget count?** Here it's the number of situations that one check may visit, so the same input gives the same level on any machine.
+- **May a motif add places or doors?** Here it may not. It only locks doors, makes them one-way and places keys.
+
+## Rules that must always hold
+1. I can always still reach the goal, wherever I've wandered and however I've spent my keys.
+2. An addition that couldn't be verified within my budget isn't in the level that I get.
+3. The walkthrough can be played as written, from the start to the goal.
+4. The walkthrough never uses a key before collecting it, and never spends one twice.
+5. The backtracking that's reported is what the walkthrough really involves.
+6. My map is still my map: no place, door, lock or key of mine is lost, and no place is sealed off.
+7. The same map, options and random numbers give me the same level.

@@ -1,0 +1,2 @@
+# detours
+Grows a progression of locks and keys over a map of places, without letting a player become stranded.
