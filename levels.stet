@@ -1,0 +1,105 @@
+// A map of places, with the doors, locks and keys that are on it.
+
+// Each id is a position in one of a Level's lists.
+pub type PlaceId = Size
+pub type DoorId = Size
+pub type KindId = Size
+pub type KeyId = Size
+
+// A key opens the locks of its kind. If it's spent it opens just one, and otherwise it's kept.
+pub data KeyKind { name: Text, is_spent: Bool = false }
+
+// A one-way door only leads from `from` to `to`. `lock` is the kind of key that opens it.
+pub data Door { from: PlaceId, to: PlaceId, is_one_way: Bool, lock: KindId? }
+
+pub data PlacedKey { kind: KindId, place: PlaceId }
+
+pub type Level {
+  pub readonly places: List<Text>,
+  pub readonly start: PlaceId,
+  pub readonly goal: PlaceId,
+  pub readonly kinds: List<KeyKind>,
+  pub readonly doors: List<Door> = [],
+  pub readonly keys: List<PlacedKey> = [],
+}
+  claim @start < @places.size and @goal < @places.size
+  claim every door in @doors { door.from < @places.size and door.to < @places.size }
+  claim every door in @doors {
+    if door.lock is some(kind) { kind < @kinds.size }
+  }
+  claim every key in @keys { key.kind < @kinds.size and key.place < @places.size }
+
+Level is Equal
+
+pub type NameError =
+  | unknown_place(Text)
+  | unknown_kind(Text)
+  | repeated_place(Text)
+  | repeated_kind(Text)
+
+NameError is Shown {
+  fn text(self) -> Text {
+    match self {
+      :unknown_place(name) => "there's no place called {name}"
+      :unknown_kind(name) => "there's no kind of key called {name}"
+      :repeated_place(name) => "two places are called {name}"
+      :repeated_kind(name) => "two kinds of key are called {name}"
+    }
+  }
+}
+
+// Returns a level that has no doors yet.
+pub fn Level.new(places: [Text], start: Str, goal: Str, kinds: [KeyKind]) -> Level fails NameError {
+  if first_repeat(places) is some(name) { fail :repeated_place(name) }
+  if first_repeat(kinds.map(kind => kind.name)) is some(name) { fail :repeated_kind(name) }
+
+  Level {
+    places: copy places,
+    start: find_place(places, start),
+    goal: find_place(places, goal),
+    kinds: copy kinds,
+  }
+}
+
+// Joins two places. `lock` names a kind of key, for a door that you want to lock yourself.
+pub fn Level.add_door(edit self, from: Str, to: Str, is_one_way: Bool = false, lock: Str? = none)
+    fails NameError {
+  claim if fails { self == old self }
+
+  @doors.push(Door {
+    from: find_place(@places, from),
+    to: find_place(@places, to),
+    is_one_way,
+    lock: if lock is some(name) { find_kind(@kinds, name) } else { none },
+  })
+}
+
+// Places a key yourself.
+pub fn Level.add_key(edit self, kind: Str, place: Str) fails NameError {
+  claim if fails { self == old self }
+
+  @keys.push(PlacedKey { kind: find_kind(@kinds, kind), place: find_place(@places, place) })
+}
+
+// Returns where the door leads from this place, whatever its lock, or none if it can't be entered
+// from there.
+pub fn Door.leads_from(self, place: PlaceId) -> PlaceId? {
+  if place == @from { @to } else if place == @to and not @is_one_way { @from } else { none }
+}
+
+fn find_place(places: [Text], name: Str) -> PlaceId fails NameError {
+  places.find_where(place => place == name) else fail :unknown_place(name)
+}
+
+fn find_kind(kinds: [KeyKind], name: Str) -> KindId fails NameError {
+  kinds.find_where(kind => kind.name == name) else fail :unknown_kind(name)
+}
+
+fn first_repeat(names: [Text]) -> Text? {
+  var seen = Set<Text>()
+  for name in names {
+    if not seen.add(name) { return name }
+  }
+
+  none
+}
