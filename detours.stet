@@ -3,10 +3,15 @@
 
 pub module
 
+import ./checks
 import ./levels
+import ./play
 
 pub type Level = levels.Level
 pub type KeyKind = levels.KeyKind
 pub type Door = levels.Door
 pub type PlacedKey = levels.PlacedKey
 pub type NameError = levels.NameError
+pub type Move = play.Move
+pub type Report = checks.Report
+pub type Unverified = checks.Unverified

@@ -1,5 +1,6 @@
 // Levels that several modules' tests share.
 
+import random
 import ./levels { KeyKind, Level }
 
 pub const brass = KeyKind { name: "brass" }
@@ -23,6 +24,25 @@ pub fn sketch(items: Str, kinds: [KeyKind] = [brass, coin]) -> Level {
     } else {
       level.add_door(item[..1], item[2..3], item[1] == '>', item.cut(':').1)
     }
+  }
+
+  level
+}
+
+// A small level of any shape, with locks and keys strewn at random. It may well be unwinnable.
+pub fn strewn(seed: Int) -> Level {
+  var rng = random.new(seed)
+  count = rng.between(1, 6)
+  places: List<Text> = List.filled_by(count, n => "{n}")
+  kinds = [brass, coin, KeyKind { name: "token", is_spent: true }]
+  var level = Level.new(places, "0", "{count - 1}", kinds)
+  for _ in 0..rng.below(2 * count + 2) {
+    lock: Str? = if rng.chance(0.35) { kinds[rng.below(3)].name } else { none }
+    level.add_door("{rng.below(count)}", "{rng.below(count)}", rng.chance(0.25), lock)
+  }
+
+  for _ in 0..rng.below(5) {
+    level.add_key(kinds[rng.below(3)].name, "{rng.below(count)}")
   }
 
   level

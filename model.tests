@@ -1,0 +1,94 @@
+// A slow, plain version of the game, which shares no code with the package's rules or search.
+
+import ./levels { Level }
+import ./play { Move }
+
+// Each list is a sorted set of ids.
+pub data Player {
+  place: Int,
+  collected: List<Int> = [],
+  used_up: List<Int> = [],
+  unlocked: List<Int> = [],
+}
+
+fn plus(ids: [Int], id: Int) -> List<Int> { (copy ids + [id]).sorted() }
+
+pub fn step(level: Level, player: Player, move: Move) -> Player? {
+  if player.place == level.goal { return none }
+
+  match move {
+    :collect(key) => {
+      if level.keys[key].place != player.place or player.collected.has(key) { return none }
+      Player { ..player, collected: plus(player.collected, key) }
+    }
+    :unlock(door, key) => {
+      _ = try far_side(level, door, player.place)
+      kind = level.keys[key].kind
+      if level.doors[door].lock != kind or player.unlocked.has(door) { return none }
+      if not player.collected.has(key) or player.used_up.has(key) { return none }
+
+      var next = Player { ..player, unlocked: plus(player.unlocked, door) }
+      if level.kinds[kind].is_spent { next.used_up = plus(player.used_up, key) }
+      next
+    }
+    :walk(door) => {
+      if level.doors[door].lock is not none and not player.unlocked.has(door) { return none }
+      Player { ..player, place: try far_side(level, door, player.place) }
+    }
+  }
+}
+
+fn far_side(level: Level, id: Int, place: Int) -> Int? {
+  door = level.doors[id]
+  if door.from == place { return door.to }
+  if door.to == place and not door.is_one_way { return door.from }
+  none
+}
+
+pub fn start(level: Level) -> Player { Player { place: level.start } }
+
+pub fn replay(level: Level, moves: [Move]) -> Player? {
+  var player = start(level)
+  for move in moves { player = try step(level, player, move) }
+  player
+}
+
+fn successors(level: Level, player: Player) -> List<Player> {
+  var moves = List.filled_by(level.keys.size, key => Move.collect(key))
+  for door in 0..level.doors.size {
+    moves.push(:walk(door))
+    for key in 0..level.keys.size { moves.push(:unlock(door, key)) }
+  }
+
+  moves.filter_map(move => step(level, player, move))
+}
+
+// Everyone that this player can become, with the fewest moves that it takes.
+pub fn futures(level: Level, player: Player) -> Map<Player, Int> {
+  var found = Map.of_pairs([(player, 0)]), frontier: List<Player> = [player], moves = 0
+  while not frontier.is_empty() {
+    moves += 1
+    for next in replace(edit frontier, []).flat_map(each => successors(level, each)) {
+      if not found.has(next) {
+        found[next] = moves
+        frontier.push(next)
+      }
+    }
+  }
+
+  found
+}
+
+// Those who can be stranded, with the fewest moves that it takes.
+pub fn stranded(level: Level) -> Map<Player, Int> {
+  var left = futures(level, start(level))
+  left.retain((player, _) => player.place != level.goal)
+  loop {
+    before = copy left
+    for player in before.keys().reversed() {
+      if successors(level, player).any(next => not left.has(next)) { left.swap_remove(player) }
+    }
+
+    if left.size == before.size { return left }
+  }
+}
