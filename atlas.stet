@@ -1,6 +1,6 @@
 // Charts every situation that a player can get into on a level.
 
-import ./levels { Level }
+import ./levels { Level, PlaceId }
 import ./play { Move, Situation }
 
 // A way into a situation, from the one at position `from`.
@@ -30,6 +30,22 @@ pub fn Atlas.chart(level: Level, budget: Size) -> Atlas? {
 }
 
 pub fn Atlas.size(self) -> Size { @arrivals.size }
+
+// Returns the position of the nearest situation at this place.
+pub fn Atlas.find_place(self, place: PlaceId) -> Size? {
+  for at in 0..@arrivals.size {
+    if @arrivals.key_at(at).place == place { return at }
+  }
+
+  none
+}
+
+// Returns, for each place, whether a player can get there.
+pub fn Atlas.can_visit(self, level: Level) -> List<Bool> {
+  var can_visit = List.filled(level.places.size, false)
+  for situation, _ in @arrivals { can_visit[situation.place] = true }
+  can_visit
+}
 
 // Returns the position of the nearest situation from which the goal can't be reached.
 pub fn Atlas.find_stranded(self, level: Level) -> Size? {

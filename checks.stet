@@ -3,6 +3,7 @@
 import ./atlas { Atlas }
 import ./levels { Level }
 import ./play { Move }
+import ./walkthroughs { Walkthrough }
 
 pub const default_budget = 100_000
 
@@ -20,7 +21,14 @@ Unverified is Shown {
   }
 }
 
-pub data Report { situation_count: Size }
+pub data Report {
+  // No way to the goal has fewer moves.
+  walkthrough: Walkthrough,
+
+  // For each place, whether a player can get there.
+  can_visit: List<Bool>,
+  situation_count: Size,
+}
 
 // Visits every situation that a player can get into, and succeeds if the goal can be reached from
 // all of them. The budget is the most situations that there may be.
@@ -28,5 +36,10 @@ pub fn verify(level: Level, budget: Size = default_budget) -> Report fails Unver
   charted = Atlas.chart(level, budget) else fail :over_budget(budget)
   if charted.find_stranded(level) is some(at) { fail :strands(charted.moves_to(at)) }
 
-  Report { situation_count: charted.size() }
+  finish = charted.find_place(level.goal) else panic("the start isn't stranded")
+  Report {
+    walkthrough: Walkthrough.of(level, charted.moves_to(finish)),
+    can_visit: charted.can_visit(level),
+    situation_count: charted.size(),
+  }
 }

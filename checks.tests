@@ -47,11 +47,19 @@ fn compare_with_model(level: Level) -> Bool {
   }
 
   expect stranded.is_empty()
-  expect report.situation_count == model.futures(level, model.start(level)).size
+  futures = model.futures(level, model.start(level))
+  expect report.situation_count == futures.size
+  for place, can_visit in report.can_visit {
+    expect can_visit == futures.any((player, _) => player.place == place)
+  }
+
+  moves = report.walkthrough.moves
+  expect model.replay(level, moves)?.place == level.goal
+  expect futures.filter((player, _) => player.place == level.goal).values().min() == moves.size
   true
 }
 
-test "the verdict agrees with the model, on levels that are safe and ones that aren't" {
+test "the report agrees with the model, on levels that are safe and ones that aren't" {
   var safe = 0
   for seed in 0..3000 { safe += Int(compare_with_model(strewn(seed))) }
   expect 1000 < safe < 2000

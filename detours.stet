@@ -6,6 +6,7 @@ pub module
 import ./checks
 import ./levels
 import ./play
+import ./walkthroughs
 
 pub type Level = levels.Level
 pub type KeyKind = levels.KeyKind
@@ -15,3 +16,4 @@ pub type NameError = levels.NameError
 pub type Move = play.Move
 pub type Report = checks.Report
 pub type Unverified = checks.Unverified
+pub type Walkthrough = walkthroughs.Walkthrough

@@ -1,0 +1,24 @@
+import ./checks { verify }
+import ./samples { sketch }
+
+test "fetching a key from a dead end is backtracking" {
+  level = sketch("S-a a-b S-G:brass brass@b")
+  walkthrough = verify(level).walkthrough
+  expect walkthrough.moves
+    == [:walk(0), :walk(1), :collect(0), :walk(1), :walk(0), :unlock(2, 0), :walk(2)]
+  expect walkthrough.route.map(place => level.places[place]).join("") == "SabaSG"
+  expect walkthrough.backtracking == 2
+}
+
+test "a loop only backtracks where it closes" {
+  expect verify(sketch("S>a a>b b>S S-G:brass brass@b")).walkthrough.backtracking == 1
+}
+
+test "a key on the way needs no backtracking" {
+  expect verify(sketch("S-a a-G:coin coin@a")).walkthrough.backtracking == 0
+}
+
+test "there's nothing to do if the start is the goal" {
+  level = Level.new(["Hall"], "Hall", "Hall", [])
+  expect verify(level).walkthrough == Walkthrough { moves: [], route: [0], backtracking: 0 }
+}
