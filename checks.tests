@@ -12,13 +12,17 @@ test "a one-way door into a dead end strands the player" {
 
 test "a key that can be missed before a one-way door strands the player" {
   expect verify(sketch("S>a a-G:brass brass@S")) fails :strands([:walk(0)])
-  expect verify(sketch("S>a a>S a-G:brass brass@S")).situation_count == 7
+  expect verify(sketch("S>a a>S a-G:brass brass@S")).situation_count == 5
 }
 
 test "a key that can be spent on the wrong door strands the player" {
-  expect verify(sketch("S-a:coin S-G:coin coin@S")) fails :strands([:collect(0), :unlock(0, 0)])
+  expect verify(sketch("S-a:coin S-G:coin coin@S")) fails :strands([:collect(0), :spend(0, 0)])
   _ = verify(sketch("S-a:coin S-G:coin coin@S coin@a"))
   _ = verify(sketch("S-a:brass S-G:brass brass@S"))
+}
+
+test "more locks for a kept key make no more situations" {
+  expect verify(sketch("S-a:brass S-b:brass S-c:brass S-G:brass brass@S")).situation_count == 6
 }
 
 test "a trap beyond the goal does no harm" { expect verify(sketch("S-G G>a")).situation_count == 2 }

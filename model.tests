@@ -21,21 +21,29 @@ pub fn step(level: Level, player: Player, move: Move) -> Player? {
       if level.keys[key].place != player.place or player.collected.has(key) { return none }
       Player { ..player, collected: plus(player.collected, key) }
     }
-    :unlock(door, key) => {
+    :spend(door, key) => {
       _ = try far_side(level, door, player.place)
-      kind = level.keys[key].kind
-      if level.doors[door].lock != kind or player.unlocked.has(door) { return none }
-      if not player.collected.has(key) or player.used_up.has(key) { return none }
-
-      var next = Player { ..player, unlocked: plus(player.unlocked, door) }
-      if level.kinds[kind].is_spent { next.used_up = plus(player.used_up, key) }
-      next
+      if not has_key_for(level, player, door, key, is_spent: true) { return none }
+      Player { ..player, used_up: plus(player.used_up, key), unlocked: plus(player.unlocked, door) }
+    }
+    :walk_with(door, key) => {
+      if not has_key_for(level, player, door, key, is_spent: false) { return none }
+      Player { ..player, place: try far_side(level, door, player.place) }
     }
     :walk(door) => {
       if level.doors[door].lock is not none and not player.unlocked.has(door) { return none }
       Player { ..player, place: try far_side(level, door, player.place) }
     }
   }
+}
+
+fn has_key_for(level: Level, player: Player, door: Int, key: Int, is_spent: Bool) -> Bool {
+  kind = level.keys[key].kind
+  level.doors[door].lock == kind
+    and level.kinds[kind].is_spent == is_spent
+    and not player.unlocked.has(door)
+    and player.collected.has(key)
+    and not player.used_up.has(key)
 }
 
 fn far_side(level: Level, id: Int, place: Int) -> Int? {
@@ -57,7 +65,7 @@ fn successors(level: Level, player: Player) -> List<Player> {
   var moves = List.filled_by(level.keys.size, key => Move.collect(key))
   for door in 0..level.doors.size {
     moves.push(:walk(door))
-    for key in 0..level.keys.size { moves.push(:unlock(door, key)) }
+    for key in 0..level.keys.size { moves.extend([:spend(door, key), :walk_with(door, key)]) }
   }
 
   moves.filter_map(move => step(level, player, move))

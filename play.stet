@@ -2,7 +2,10 @@
 
 import ./levels { DoorId, KeyId, Level, PlaceId }
 
-pub type Move = collect(KeyId) | unlock(DoorId, KeyId) | walk(DoorId)
+// `walk` goes through an open door. `spend` opens a lock for good, and doesn't move the player.
+// `walk_with` goes through a lock by a key that's kept. Such a lock is never recorded as open,
+// since its key can't be lost, and recording it would double the number of situations for each one.
+pub type Move = collect(KeyId) | walk(DoorId) | walk_with(DoorId, KeyId) | spend(DoorId, KeyId)
 
 pub type KeyState = lying | held | spent
 
@@ -42,7 +45,11 @@ pub fn allowed_moves(level: Level, now: Situation) -> List<Move> {
     }
 
     for key, placed in level.keys {
-      if now.keys[key] == :held and door.lock == placed.kind { moves.push(:unlock(id, key)) }
+      if now.keys[key] == :held and door.lock == placed.kind {
+        moves.push(
+          if level.kinds[placed.kind].is_spent { :spend(id, key) } else { :walk_with(id, key) }
+        )
+      }
     }
   }
 
@@ -57,11 +64,13 @@ internal fn make_move(level: Level, now: Situation, move: Move) -> Situation {
   var next = copy now
   match move {
     :collect(key) => next.keys[key] = :held
-    :unlock(door, key) => {
-      next.is_open[door] = true
-      if level.kinds[level.keys[key].kind].is_spent { next.keys[key] = :spent }
+    :walk(door) | :walk_with(door, _) => {
+      next.place = level.doors[door].leads_from(now.place) else panic("the move is allowed")
     }
-    :walk(door) => next.place = level.doors[door].leads_from(now.place) else panic("it's allowed")
+    :spend(door, key) => {
+      next.keys[key] = :spent
+      next.is_open[door] = true
+    }
   }
 
   next
@@ -86,16 +95,22 @@ pub fn fits(level: Level, now: Situation) -> Bool {
 // The package's claims are written in terms of the definitions below.
 
 pub spec fn is_allowed(level: Level, now: Situation, move: Move) -> Bool {
-  fits(level, now) and now.place != level.goal and match move {
-    :collect(key) =>
-      key < level.keys.size and level.keys[key].place == now.place and now.keys[key] == :lying
-    :unlock(door, key) => can_enter(level, now.place, door)
-      and not now.is_open[door]
-      and key < level.keys.size
-      and now.keys[key] == :held
-      and level.doors[door].lock == level.keys[key].kind
+  if not fits(level, now) or now.place == level.goal { return false }
+
+  match move {
+    :collect(key) => level.keys.get(key)?.place == now.place and now.keys[key] == :lying
     :walk(door) => can_enter(level, now.place, door) and now.is_open[door]
+    :walk_with(door, key) => can_unlock(level, now, door, key) and not is_spent_by_use(level, key)
+    :spend(door, key) => can_unlock(level, now, door, key) and is_spent_by_use(level, key)
   }
+}
+
+pub spec fn can_unlock(level: Level, now: Situation, door: DoorId, key: KeyId) -> Bool {
+  can_enter(level, now.place, door)
+    and now.is_open.get(door) == false
+    and now.keys.get(key) == :held
+    and level.keys.get(key) is some(placed)
+    and level.doors[door].lock == placed.kind
 }
 
 pub spec fn can_enter(level: Level, place: PlaceId, door: DoorId) -> Bool {
@@ -114,14 +129,14 @@ pub spec fn outcome(level: Level, now: Situation, move: Move) -> Situation {
 
   match move {
     :collect(key) => Situation { ..now, keys: now.keys.with_item_at(key, :held) }
-    :unlock(door, key) => Situation {
-      place: now.place,
-      keys: if is_spent_by_use(level, key) { now.keys.with_item_at(key, :spent) } else { now.keys },
-      is_open: now.is_open.with_item_at(door, true),
-    }
-    :walk(id) => {
+    :walk(id) | :walk_with(id, _) => {
       door = level.doors[id]
       Situation { ..now, place: if now.place == door.from { door.to } else { door.from } }
+    }
+    :spend(door, key) => Situation {
+      place: now.place,
+      keys: now.keys.with_item_at(key, :spent),
+      is_open: now.is_open.with_item_at(door, true),
     }
   }
 }

@@ -14,19 +14,19 @@ test "a lock needs a key of its kind, which has to be collected first" {
   level = sketch("S-G:brass coin@S brass@S")
   expect options_after(level, []) == [:collect(0), :collect(1)]
   expect options_after(level, [:collect(0)]) == [:collect(1)]
-  expect options_after(level, [:collect(1)]) == [:collect(0), :unlock(0, 1)]
-  expect options_after(level, [:collect(1), :unlock(0, 1)]) == [:collect(0), :walk(0)]
+  expect options_after(level, [:collect(1)]) == [:collect(0), :walk_with(0, 1)]
 }
 
 test "a kept key opens every lock of its kind" {
   level = sketch("S-a:brass S-G:brass brass@S")
-  expect options_after(level, [:collect(0), :unlock(0, 0)]) == [:walk(0), :unlock(1, 0)]
+  there_and_back: List<Move> = [:collect(0), :walk_with(0, 0), :walk_with(0, 0)]
+  expect options_after(level, there_and_back) == [:walk_with(0, 0), :walk_with(1, 0)]
 }
 
 test "a spent key opens one lock, which stays open from both sides" {
   level = sketch("S-a:coin S-G:coin coin@S")
-  expect options_after(level, [:collect(0), :unlock(0, 0)]) == [:walk(0)]
-  expect options_after(level, [:collect(0), :unlock(0, 0), :walk(0), :walk(0)]) == [:walk(0)]
+  expect options_after(level, [:collect(0), :spend(0, 0)]) == [:walk(0)]
+  expect options_after(level, [:collect(0), :spend(0, 0), :walk(0), :walk(0)]) == [:walk(0)]
 }
 
 test "a one-way door can't be walked or unlocked from its far side" {
@@ -39,6 +39,6 @@ test "a player may leave a key behind, and play ends at the goal" {
 }
 
 test "a move that names no door or key of the level is refused" {
-  move = each(Move.walk(1), Move.collect(0), Move.unlock(0, 0))
+  move = each(Move.walk(1), Move.collect(0), Move.spend(0, 0), Move.walk_with(0, 0))
   expect after(sketch("S-G"), [move]) is none
 }

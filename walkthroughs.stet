@@ -6,7 +6,7 @@ import ./play { Move }
 pub data Walkthrough {
   moves: List<Move>,
 
-  // The start, and then the place that each `walk` leads to.
+  // The start, and then the place that each walk leads to.
   route: List<PlaceId>,
 
   // How many of the walks lead to a place that has already been visited.
@@ -17,7 +17,7 @@ pub data Walkthrough {
 pub fn Walkthrough.of(level: Level, take moves: List<Move>) -> Walkthrough {
   var route: List<PlaceId> = [level.start], place = level.start
   for move in moves {
-    if move is :walk(door) {
+    if move is :walk(door) | :walk_with(door, _) {
       place = level.doors[door].leads_from(place) else panic("the moves can be made")
       route.push(place)
     }

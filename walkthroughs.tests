@@ -5,7 +5,7 @@ test "fetching a key from a dead end is backtracking" {
   level = sketch("S-a a-b S-G:brass brass@b")
   walkthrough = verify(level).walkthrough
   expect walkthrough.moves
-    == [:walk(0), :walk(1), :collect(0), :walk(1), :walk(0), :unlock(2, 0), :walk(2)]
+    == [:walk(0), :walk(1), :collect(0), :walk(1), :walk(0), :walk_with(2, 0)]
   expect walkthrough.route.map(place => level.places[place]).join("") == "SabaSG"
   expect walkthrough.backtracking == 2
 }
