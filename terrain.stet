@@ -1,0 +1,86 @@
+// Quick estimates of a level's shape, which guide where a motif goes. They only have to be good
+// guesses, since each addition is verified afterward.
+
+import random { Rng }
+import ./levels { DoorId, Level, PlaceId }
+
+// Returns how many doors each place is from the nearest source, or none if it can't be reached.
+// Locks are ignored, and `can_pass` is asked about each door and the place that it leads to.
+pub fn distances(
+  level: Level,
+  sources: [PlaceId],
+  can_pass: fn(DoorId, PlaceId) -> Bool,
+) -> List<Size?> {
+  var found = List<Size?>.filled(level.places.size, none), pending = Deque<(PlaceId, Size)>()
+  for source in sources {
+    found[source] = 0
+    pending.push_back((source, 0))
+  }
+
+  while pending.pop_front() is some((place, distance)) {
+    if place == level.goal { continue }
+    for id, door in level.doors {
+      if door.leads_from(place) is some(next) and found[next] is none and can_pass(id, next) {
+        found[next] = distance + 1
+        pending.push_back((next, distance + 1))
+      }
+    }
+  }
+
+  found
+}
+
+// Returns the places short of the goal that a player could reach without the barred doors, if no
+// key were ever spent.
+pub fn reachable_without(level: Level, barred: [DoorId]) -> List<PlaceId> {
+  var kinds_held = Set<Size>()
+  loop {
+    found = distances(level, [level.start], (id, next) => {
+      is_locked = level.doors[id].lock is some(kind) and not kinds_held.has(kind)
+      not is_locked and not barred.has(id) and next != level.goal
+    })
+
+    kinds = Set.of(level.keys.filter(key => found[key.place] is not none).map(key => key.kind))
+    if kinds.size == kinds_held.size {
+      return List<PlaceId>
+        .filled_by(found.size, place => place)
+        .filter(place => found[place] is not none)
+    }
+
+    kinds_held = kinds
+  }
+}
+
+// Picks a region around the target, and returns the unlocked doors that lead into it from the
+// start's side. There are none if the target is the start.
+pub fn random_border(level: Level, target: PlaceId, edit rng: Rng) -> List<DoorId> {
+  if target == level.start { return [] }
+
+  region = random_region(level, target, edit rng)
+  outside = distances(level, [level.start], (_, next) => not region.has(next))
+  var border = List<DoorId>()
+  for id, door in level.doors {
+    leads_in = [door.from, door.to].any(end => {
+      outside[end] is not none and door.leads_from(end) is some(next) and region.has(next)
+    })
+
+    if leads_in and door.lock is none { border.push(id) }
+  }
+
+  border
+}
+
+// Spreads from the target to a random number of neighboring places, but never to the start.
+fn random_region(level: Level, target: PlaceId, edit rng: Rng) -> Set<PlaceId> {
+  var region = Set.of([target])
+  for _ in 0..rng.below(level.places.size - 1) {
+    neighbors = level.doors
+      .filter(door => region.has(door.from) != region.has(door.to))
+      .map(door => if region.has(door.from) { door.to } else { door.from })
+      .filter(place => place != level.start)
+
+    region.add(rng.choice(neighbors) else break)
+  }
+
+  region
+}
