@@ -81,6 +81,19 @@ pub fn Level.add_key(edit self, kind: Str, place: Str) fails NameError {
   @keys.push(PlacedKey { kind: find_kind(@kinds, kind), place: find_place(@places, place) })
 }
 
+internal fn Level.lock_door(edit self, door: DoorId, kind: KindId) {
+  require door < @doors.size and kind < @kinds.size
+
+  @doors[door].lock = kind
+}
+
+internal fn Level.place_key(edit self, kind: KindId, place: PlaceId) -> KeyId {
+  require kind < @kinds.size and place < @places.size
+
+  @keys.push(PlacedKey { kind, place })
+  @keys.size - 1
+}
+
 // Returns where the door leads from this place, whatever its lock, or none if it can't be entered
 // from there.
 pub fn Door.leads_from(self, place: PlaceId) -> PlaceId? {

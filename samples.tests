@@ -1,5 +1,6 @@
 // Levels that several modules' tests share.
 
+import graph
 import random
 import ./levels { KeyKind, Level }
 
@@ -43,6 +44,31 @@ pub fn strewn(seed: Int) -> Level {
 
   for _ in 0..rng.below(5) {
     level.add_key(kinds[rng.below(3)].name, "{rng.below(count)}")
+  }
+
+  level
+}
+
+// A maze on a grid, from one corner to the opposite one, with some extra doors that make loops.
+pub fn maze(width: Int, height: Int, loops: Size, edit rng: random.Rng) -> Level {
+  count = width * height
+  kinds = ["brass", "iron", "silver", "gold"].map(name => KeyKind { name }) + [coin]
+  var level = Level.new(List<Text>.filled_by(count, n => "{n}"), "0", "{count - 1}", kinds)
+  var walls = List<(Int, Int)>()
+  for n in 0..count {
+    if (n + 1) % width != 0 { walls.push((n, n + 1)) }
+    if n + width < count { walls.push((n, n + width)) }
+  }
+
+  rng.shuffle(edit walls)
+  var joined = graph.UnionFind.new(), spare = loops
+  for (a, b) in walls {
+    if not joined.union(a, b) {
+      if spare == 0 { continue }
+      spare -= 1
+    }
+
+    level.add_door("{a}", "{b}")
   }
 
   level

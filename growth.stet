@@ -1,0 +1,101 @@
+// Grows a level one motif at a time, and withdraws each one that doesn't pass its checks.
+
+import random { Rng }
+import ./checks { Report, Unverified }
+import ./levels { Level, PlaceId }
+import ./motifs { Addition, Motif, Proposal }
+import ./walkthroughs { Walkthrough }
+
+pub data Options {
+  // How many motifs to add. There are fewer if the map, the keys or the budget run out.
+  additions: Size = 6,
+
+  // Which motifs may be used.
+  motifs: List<Motif> = copy Motif.all,
+
+  // The most situations that one check may visit.
+  budget: Size = checks.default_budget,
+
+  // How many times each motif is tried for one addition, before growth stops.
+  tries: Size = 20,
+}
+
+// Why an addition was withdrawn. It `adds_nothing` if the walkthrough gets no longer, or skips a
+// key that this or an earlier addition placed.
+pub type Reason = unverified(Unverified) | seals_off(PlaceId) | adds_nothing
+
+pub data Withdrawal { motif: Motif, reason: Reason }
+
+pub type Progression {
+  // The level that was given, with all that was added to it.
+  pub readonly level: Level,
+  pub readonly walkthrough: Walkthrough,
+  pub readonly situation_count: Size,
+
+  // Both are in the order that they happened.
+  pub readonly additions: List<Addition> = [],
+  pub readonly withdrawals: List<Withdrawal> = [],
+}
+
+Progression is Equal
+
+// Fails only if the level can't be verified as it's given.
+pub fn grow(level: Level, edit rng: Rng, options: Options) -> Progression fails Unverified {
+  report = checks.verify(level, options.budget)
+  var progression = Progression {
+    level,
+    walkthrough: report.walkthrough,
+    situation_count: report.situation_count,
+  }
+
+  for _ in 0..options.additions {
+    if not progression.add_one(report.can_visit, edit rng, options) { break }
+  }
+
+  progression
+}
+
+// Returns false if no motif could be added.
+fn Progression.add_one(edit self, must_visit: [Bool], edit rng: Rng, options: Options) -> Bool {
+  for motif in motif_order(options.motifs, @additions, edit rng) {
+    for _ in 0..options.tries {
+      proposal = motifs.propose(motif, @level, @walkthrough, edit rng) else continue
+      @adopt(proposal, must_visit, options.budget) catch reason {
+        @withdrawals.push(Withdrawal { motif, reason })
+        continue
+      }
+
+      return true
+    }
+  }
+
+  false
+}
+
+// For variety, the motif that was added last is tried last.
+fn motif_order(allowed: [Motif], additions: [Addition], edit rng: Rng) -> List<Motif> {
+  var order = copy allowed
+  rng.shuffle(edit order)
+  order.sorted_by(motif => additions.last()?.motif == motif)
+}
+
+// Takes the proposed level if it passes every check, and otherwise changes nothing.
+fn Progression.adopt(edit self, proposal: Proposal, must_visit: [Bool], budget: Size) fails Reason {
+  report = checks.verify(proposal.level, budget) catch e { fail Reason.unverified(e) }
+  for place, must in must_visit {
+    if must and not report.can_visit[place] { fail Reason.seals_off(place) }
+  }
+
+  additions = @additions + [proposal.addition]
+  moves = report.walkthrough.moves
+  skips_a_key = additions.any(added => added.key is some(key) and not moves.has(:collect(key)))
+  if skips_a_key or moves.size <= @walkthrough.moves.size { fail Reason.adds_nothing }
+
+  self = Progression {
+    level: proposal.level,
+    walkthrough: report.walkthrough,
+    situation_count: report.situation_count,
+    additions,
+    withdrawals: @withdrawals,
+  }
+}

@@ -1,0 +1,112 @@
+import random
+import ./model
+import ./samples { brass, coin, maze, sketch, strewn }
+
+fn grown(level: Level, seed: Int, options: Options = Options {}) -> Progression {
+  var rng = random.new(seed)
+  grow(level, edit rng, options)
+}
+
+// Judges a result by the model, and not by the package's own search.
+fn expect_sound(given: Level, result: Progression, options: Options) {
+  level = result.level
+  expect model.stranded(level).is_empty()
+  expect model.replay(level, result.walkthrough.moves)?.place == level.goal
+  expect result.additions.size <= options.additions
+  expect result.additions.all(added => options.motifs.has(added.motif))
+
+  futures = model.futures(level, model.start(level))
+  expect futures.size == result.situation_count and futures.size <= options.budget
+  for before, _ in model.futures(given, model.start(given)) {
+    expect futures.any((player, _) => player.place == before.place)
+  }
+
+  expect_only_listed_changes(given, result)
+}
+
+fn expect_only_listed_changes(given: Level, result: Progression) {
+  level = result.level
+  expect level.places == given.places and level.kinds == given.kinds
+  expect level.start == given.start and level.goal == given.goal
+
+  var doors = copy given.doors, keys = copy given.keys
+  for added in result.additions {
+    expect added.key == keys.size and not added.doors.is_empty()
+    key = level.keys[keys.size]
+    keys.push(key)
+    for id in added.doors {
+      expect doors[id].lock is none
+      doors[id].lock = key.kind
+    }
+  }
+
+  expect level.doors == doors and level.keys == keys
+}
+
+test "mazes grow into levels that never strand a player" {
+  var additions = 0
+  for seed in 0..40 {
+    var rng = random.new(seed)
+    level = maze(4, 3, seed % 5, edit rng)
+    result = grow(level, edit rng, Options {})
+    expect_sound(level, result, Options {})
+    additions += result.additions.size
+  }
+
+  expect additions >= 40 * 4
+}
+
+test "any level that can be verified can be grown, with the locks and keys that it has" {
+  for seed in 0..500 {
+    level = strewn(seed)
+    options = Options { additions: 3, tries: 5 }
+    if model.stranded(level).is_empty() {
+      expect_sound(level, grown(level, seed, options), options)
+    } else {
+      expect grown(level, seed, options) fails :strands(_)
+    }
+  }
+}
+
+test "an addition that's over the budget is withdrawn" {
+  level = sketch("S-a S-b a-G")
+  result = grown(level, 1, Options { budget: 4 })
+  expect result.level == level and result.additions.is_empty()
+  expect result.withdrawals.any(it => it.reason == :unverified(:over_budget(4)))
+  expect grown(level, 1, Options { budget: 3 }) fails :over_budget(3)
+}
+
+test "growth stays within any budget" (seed: Int, spare: u8) {
+  var rng = random.new(seed)
+  level = maze(3, 3, 2, edit rng)
+  options = Options { budget: 9 + Int(spare), tries: 5 }
+  expect_sound(level, grow(level, edit rng, options), options)
+}
+
+test "an addition that could strand a player is withdrawn" {
+  // A player could drop from S without a key that's placed there, or in b.
+  level = sketch("S-b S>a a-G", [brass])
+  results = List.filled_by(20, seed => grown(level, seed))
+  expect results.all(result => model.stranded(result.level).is_empty())
+  expect results.any(result => result.withdrawals.any(it => it.reason is :unverified(:strands(_))))
+}
+
+test "a kept kind is used once, and a spent kind as often as needed" {
+  corridor = "S-a a-b b-c c-d d-G"
+  expect grown(sketch(corridor, [brass]), 1).additions.size == 1
+  expect grown(sketch(corridor, [coin]), 1).additions.size >= 3
+  expect grown(sketch(corridor, []), 1).additions.is_empty()
+}
+
+test "options that allow nothing leave the level as it was" {
+  level = sketch("S-a S-b a-G")
+  options = each(Options { additions: 0 }, Options { motifs: [] }, Options { tries: 0 })
+  expect grown(level, 1, options).level == level
+}
+
+test "the same random numbers give the same level, and others give other levels" {
+  var rng = random.new(1)
+  level = maze(4, 4, 3, edit rng)
+  expect grown(level, 7) == grown(level, 7)
+  expect grown(level, 7).level != grown(level, 8).level
+}
