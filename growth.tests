@@ -110,3 +110,15 @@ test "the same random numbers give the same level, and others give other levels"
   expect grown(level, 7) == grown(level, 7)
   expect grown(level, 7).level != grown(level, 8).level
 }
+
+test "a nested key has to be fetched before the key that it guards" (seed: Int) {
+  level = sketch("S-G:brass S-a a-b S-c brass@b")
+  result = grown(level, seed, Options { additions: 1, motifs: [:nested_key] })
+  expect result.additions.size == 1
+  expect model.futures(result.level, model.start(result.level))
+    .all((player, _) => { player.collected.has(1) or not player.collected.has(0) })
+}
+
+test "there's nothing to nest until the level has a key" {
+  expect grown(sketch("S-a S-b a-G"), 1, Options { motifs: [:nested_key] }).additions.is_empty()
+}

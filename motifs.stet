@@ -9,6 +9,9 @@ pub type Motif =
   // Locks the way to the goal, with the key somewhere before it.
   | gate
 
+  // Locks away a key that the walkthrough needs, behind another key.
+  | nested_key
+
 // The doors that a motif changed, and the key that it placed.
 pub data Addition { motif: Motif, doors: List<DoorId>, key: KeyId? }
 
@@ -18,6 +21,11 @@ pub data Proposal { level: Level, addition: Addition }
 pub fn propose(motif: Motif, level: Level, walkthrough: Walkthrough, edit rng: Rng) -> Proposal? {
   match motif {
     :gate => wall_off(motif, level, walkthrough, level.goal, edit rng)
+    :nested_key => {
+      needed =
+        walkthrough.moves.filter_map(move => if move is :collect(key) { some(key) } else { none })
+      wall_off(motif, level, walkthrough, level.keys[try rng.choice(needed)].place, edit rng)
+    }
   }
 }
 
