@@ -122,3 +122,16 @@ test "a nested key has to be fetched before the key that it guards" (seed: Int) 
 test "there's nothing to nest until the level has a key" {
   expect grown(sketch("S-a S-b a-G"), 1, Options { motifs: [:nested_key] }).additions.is_empty()
 }
+
+test "a locked shortcut is reached the long way, and then opened from its far side" (seed: Int) {
+  // The brass key is next door, on a ring of five places.
+  level = sketch("S-a S-b b-c c-d d-a S-G:brass brass@a")
+  result = grown(level, seed, Options { additions: 1, motifs: [:locked_shortcut] })
+  expect result.additions.map(added => added.doors) == [[0]]
+  expect result.walkthrough.route.map(place => level.places[place]).join("") == "SbcdaSG"
+}
+
+test "a map without loops has no shortcuts" {
+  level = sketch("S-a a-b S-G:brass brass@b")
+  expect grown(level, 1, Options { motifs: [:locked_shortcut] }).level == level
+}

@@ -12,6 +12,10 @@ pub type Motif =
   // Locks away a key that the walkthrough needs, behind another key.
   | nested_key
 
+  // Locks a door that has a way around it, with the key on its far side. The player goes the long
+  // way once, and can then use the door.
+  | locked_shortcut
+
 // The doors that a motif changed, and the key that it placed.
 pub data Addition { motif: Motif, doors: List<DoorId>, key: KeyId? }
 
@@ -26,6 +30,7 @@ pub fn propose(motif: Motif, level: Level, walkthrough: Walkthrough, edit rng: R
         walkthrough.moves.filter_map(move => if move is :collect(key) { some(key) } else { none })
       wall_off(motif, level, walkthrough, level.keys[try rng.choice(needed)].place, edit rng)
     }
+    :locked_shortcut => locked_shortcut(level, walkthrough, edit rng)
   }
 }
 
@@ -43,6 +48,39 @@ fn wall_off(
 
   spots = terrain.reachable_without(level, doors)
   lock_and_key(motif, level, doors, try hiding_place(level, walkthrough, spots, edit rng), edit rng)
+}
+
+fn locked_shortcut(level: Level, walkthrough: Walkthrough, edit rng: Rng) -> Proposal? {
+  crossing = try rng.choice(crossings_on_loops(level, walkthrough))
+  from_near = terrain.distances(level, [crossing.near], (id, _) => id != crossing.door)
+  from_far = terrain.distances(level, [crossing.far], (id, _) => id != crossing.door)
+  spots = terrain.reachable_without(level, [crossing.door]).filter(place => {
+    from_far[place] is some(far) and from_near[place] is some(near) and far < near
+  })
+
+  // The walkthrough has to gain by the shortcut, so the key is kept close to it.
+  place = try rng.sample(without_keys(level, spots), 3)
+    .min_by(spot => from_far[spot] else panic("it was filtered"))
+  lock_and_key(:locked_shortcut, level, [crossing.door], place, edit rng)
+}
+
+// A walk through a door, from the near place to the far one.
+data Crossing { door: DoorId, near: PlaceId, far: PlaceId }
+
+// Returns the walkthrough's first crossing of each plain door that has a way around it.
+fn crossings_on_loops(level: Level, walkthrough: Walkthrough) -> List<Crossing> {
+  var crossings = Map<DoorId, Crossing>()
+  for step, id in walkthrough.moves.filter_map(move => move.door_walked()) {
+    if level.doors[id].lock is none and not level.doors[id].is_one_way {
+      near = walkthrough.route[step]
+      _ = crossings.get_or_insert(id, Crossing { door: id, near, far: walkthrough.route[step + 1] })
+    }
+  }
+
+  crossings.values().filter(crossing => {
+    terrain.distances(level, [crossing.near], (id, _) => id != crossing.door)[crossing.far]
+      is not none
+  })
 }
 
 fn lock_and_key(
@@ -70,16 +108,20 @@ fn free_kinds(level: Level) -> List<KindId> {
   free
 }
 
-// Picks one of the spots for a key. It favors those far from the walkthrough, which make a detour,
-// and only shares a place with another key if it has to.
+// Picks one of the spots for a key, and favors those far from the walkthrough, which make a detour.
 fn hiding_place(
   level: Level,
   walkthrough: Walkthrough,
   spots: [PlaceId],
   edit rng: Rng,
 ) -> PlaceId? {
-  empty = spots.filter(place => not level.keys.any(key => key.place == place))
-  candidates = if empty.is_empty() { copy spots } else { empty }
   from_route = terrain.distances(level, walkthrough.route, (_, _) => true)
-  rng.sample(candidates, 3).max_by(place => from_route[place] else panic("a spot can be reached"))
+  rng.sample(without_keys(level, spots), 3)
+    .max_by(spot => from_route[spot] else panic("a spot can be reached"))
+}
+
+// Returns the spots that have no key yet, or all of them if each has one.
+fn without_keys(level: Level, spots: [PlaceId]) -> List<PlaceId> {
+  empty = spots.filter(place => not level.keys.any(key => key.place == place))
+  if empty.is_empty() { copy spots } else { empty }
 }

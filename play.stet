@@ -7,6 +7,11 @@ import ./levels { DoorId, KeyId, Level, PlaceId }
 // since its key can't be lost, and recording it would double the number of situations for each one.
 pub type Move = collect(KeyId) | walk(DoorId) | walk_with(DoorId, KeyId) | spend(DoorId, KeyId)
 
+// Returns the door that the move goes through, if it goes anywhere.
+pub fn Move.door_walked(self) -> DoorId? {
+  if self is :walk(door) | :walk_with(door, _) { door } else { none }
+}
+
 pub type KeyState = lying | held | spent
 
 // Everything that decides what a player can do next. The lists line up with the level's keys and

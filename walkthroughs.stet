@@ -17,7 +17,7 @@ pub data Walkthrough {
 pub fn Walkthrough.of(level: Level, take moves: List<Move>) -> Walkthrough {
   var route: List<PlaceId> = [level.start], place = level.start
   for move in moves {
-    if move is :walk(door) | :walk_with(door, _) {
+    if move.door_walked() is some(door) {
       place = level.doors[door].leads_from(place) else panic("the moves can be made")
       route.push(place)
     }
