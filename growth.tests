@@ -31,6 +31,15 @@ fn expect_only_listed_changes(given: Level, result: Progression) {
 
   var doors = copy given.doors, keys = copy given.keys
   for added in result.additions {
+    if added.motif == :one_way_loop {
+      expect added.key is none and added.doors.size == 1
+      edit door = doors[added.doors[0]]
+      expect not door.is_one_way
+      if level.doors[added.doors[0]].from != door.from { swap(edit door.from, edit door.to) }
+      door.is_one_way = true
+      continue
+    }
+
     expect added.key == keys.size and not added.doors.is_empty()
     key = level.keys[keys.size]
     keys.push(key)
@@ -134,4 +143,20 @@ test "a locked shortcut is reached the long way, and then opened from its far si
 test "a map without loops has no shortcuts" {
   level = sketch("S-a a-b S-G:brass brass@b")
   expect grown(level, 1, Options { motifs: [:locked_shortcut] }).level == level
+}
+
+test "a one-way loop sends the player around, and needs no key" (seed: Int) {
+  level = sketch("S-a S-b b-a a-G", [])
+  result = grown(level, seed, Options { tries: 100 })
+  expect result.additions.map(added => added.motif) == [:one_way_loop]
+  expect result.walkthrough.route.map(place => level.places[place]).join("") == "SbaG"
+}
+
+test "an addition that would seal a place off is withdrawn" {
+  // The only way around S-a is through b, but by a lock whose key doesn't exist. The goal is still
+  // in reach by c, so turning S-a around strands nobody.
+  level = sketch("S-a a>G S-b b-a:brass S-c c-d d-G")
+  result = grown(level, 1, Options { motifs: [:one_way_loop] })
+  expect result.level == level
+  expect result.withdrawals.any(it => it.reason == :seals_off(2))
 }

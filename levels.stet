@@ -87,6 +87,13 @@ internal fn Level.lock_door(edit self, door: DoorId, kind: KindId) {
   @doors[door].lock = kind
 }
 
+// Leaves a door that can only be entered from `entrance`, which has to be one of its ends.
+internal fn Level.make_one_way(edit self, door: DoorId, entrance: PlaceId) {
+  edit changed = @doors[door]
+  if entrance != changed.from { swap(edit changed.from, edit changed.to) }
+  changed.is_one_way = true
+}
+
 internal fn Level.place_key(edit self, kind: KindId, place: PlaceId) -> KeyId {
   require kind < @kinds.size and place < @places.size
 

@@ -16,6 +16,9 @@ pub type Motif =
   // way once, and can then use the door.
   | locked_shortcut
 
+  // Makes a door on a loop one-way, so that the player has to go around in the other direction.
+  | one_way_loop
+
 // The doors that a motif changed, and the key that it placed.
 pub data Addition { motif: Motif, doors: List<DoorId>, key: KeyId? }
 
@@ -31,6 +34,7 @@ pub fn propose(motif: Motif, level: Level, walkthrough: Walkthrough, edit rng: R
       wall_off(motif, level, walkthrough, level.keys[try rng.choice(needed)].place, edit rng)
     }
     :locked_shortcut => locked_shortcut(level, walkthrough, edit rng)
+    :one_way_loop => one_way_loop(level, walkthrough, edit rng)
   }
 }
 
@@ -62,6 +66,16 @@ fn locked_shortcut(level: Level, walkthrough: Walkthrough, edit rng: Rng) -> Pro
   place = try rng.sample(without_keys(level, spots), 3)
     .min_by(spot => from_far[spot] else panic("it was filtered"))
   lock_and_key(:locked_shortcut, level, [crossing.door], place, edit rng)
+}
+
+// The door either blocks the walkthrough's first crossing, or lets it through and blocks its
+// return.
+fn one_way_loop(level: Level, walkthrough: Walkthrough, edit rng: Rng) -> Proposal? {
+  crossing = try rng.choice(crossings_on_loops(level, walkthrough))
+  var changed = copy level
+  changed.make_one_way(crossing.door, if rng.below(2) == 0 { crossing.near } else { crossing.far })
+  addition = Addition { motif: :one_way_loop, doors: [crossing.door], key: none }
+  Proposal { level: changed, addition }
 }
 
 // A walk through a door, from the near place to the far one.
