@@ -81,6 +81,15 @@ pub fn Level.add_key(edit self, kind: Str, place: Str) fails NameError {
   @keys.push(PlacedKey { kind: find_kind(@kinds, kind), place: find_place(@places, place) })
 }
 
+// Returns the name of the key's kind.
+pub fn Level.key_name(self, key: KeyId) -> Str { @kinds[@keys[key].kind].name }
+
+// Returns "Hall - Study", or "Hall -> Study" for a one-way door.
+pub fn Level.door_name(self, id: DoorId) -> Text {
+  door = @doors[id]
+  "{@places[door.from]} {if door.is_one_way { "->" } else { "-" }} {@places[door.to]}"
+}
+
 internal fn Level.lock_door(edit self, door: DoorId, kind: KindId) {
   require door < @doors.size and kind < @kinds.size
 

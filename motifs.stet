@@ -22,6 +22,14 @@ pub type Motif =
 // The doors that a motif changed, and the key that it placed.
 pub data Addition { motif: Motif, doors: List<DoorId>, key: KeyId? }
 
+// Says what was put where. The level has to be one that has the addition.
+pub fn Addition.describe(self, level: Level) -> Text {
+  title = @motif.name.replace("_", " ")
+  doors = @doors.map(door => level.door_name(door)).join(", ")
+  key = @key else return "{title}: {doors}"
+  "{title}: the {level.key_name(key)} in {level.places[level.keys[key].place]} opens {doors}"
+}
+
 pub data Proposal { level: Level, addition: Addition }
 
 // Returns none if this try found no room for the motif, though another may.

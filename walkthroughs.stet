@@ -26,6 +26,27 @@ pub fn Walkthrough.of(level: Level, take moves: List<Move>) -> Walkthrough {
   Walkthrough { moves, backtracking: count_returns(route), route }
 }
 
+// Returns a sentence for each move. The level has to be the one that the walkthrough is for.
+pub fn Walkthrough.describe(self, level: Level) -> List<Text> {
+  var lines = List<Text>(), step = 0
+  for move in @moves {
+    if move.door_walked() is not none { step += 1 }
+    place = @route[step]
+    way = "{if @route[..step].has(place) { "back to" } else { "to" }} {level.places[place]}"
+    lines.push(match move {
+      :collect(key) => "Pick up the {level.key_name(key)}."
+      :walk(_) => "Go {way}."
+      :walk_with(_, key) => "Use the {level.key_name(key)} to go {way}."
+      :spend(door, key) => {
+        beyond = level.doors[door].leads_from(place) else panic("the moves can be made")
+        "Spend the {level.key_name(key)} on the door to {level.places[beyond]}."
+      }
+    })
+  }
+
+  lines
+}
+
 fn count_returns(route: [PlaceId]) -> Size {
   var visited = Set<PlaceId>(), returns = 0
   for place in route {

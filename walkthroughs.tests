@@ -22,3 +22,16 @@ test "there's nothing to do if the start is the goal" {
   level = Level.new(["Hall"], "Hall", "Hall", [])
   expect verify(level).walkthrough == Walkthrough { moves: [], route: [0], backtracking: 0 }
 }
+
+test "each move is described in a sentence" {
+  level = sketch("S-a S-b:coin b-G:brass coin@a brass@b")
+  expect verify(level).walkthrough.describe(level) == [
+    "Go to a.",
+    "Pick up the coin.",
+    "Go back to S.",
+    "Spend the coin on the door to b.",
+    "Go to b.",
+    "Pick up the brass.",
+    "Use the brass to go to G.",
+  ]
+}
