@@ -1,10 +1,19 @@
 // Grows a progression of locks and keys over a map of places, without letting a player become
 // stranded.
+//
+//     var map = Level.new(["Hall", "Study", "Vault"], "Hall", "Vault", [KeyKind { name: "brass key" }])
+//     map.add_door("Hall", "Study")
+//     map.add_door("Hall", "Vault")
+//     var rng = random.new(7)
+//     progression = grow(map, edit rng)
 
 pub module
 
+import random { Rng }
 import ./checks
+import ./growth
 import ./levels
+import ./motifs
 import ./play
 import ./walkthroughs
 
@@ -13,7 +22,44 @@ pub type KeyKind = levels.KeyKind
 pub type Door = levels.Door
 pub type PlacedKey = levels.PlacedKey
 pub type NameError = levels.NameError
-pub type Move = play.Move
+
+pub type Options = growth.Options
+pub type Progression = growth.Progression
+pub type Motif = motifs.Motif
+pub type Addition = motifs.Addition
+pub type Withdrawal = growth.Withdrawal
+pub type Reason = growth.Reason
+pub type Walkthrough = walkthroughs.Walkthrough
+
 pub type Report = checks.Report
 pub type Unverified = checks.Unverified
-pub type Walkthrough = walkthroughs.Walkthrough
+
+pub type Situation = play.Situation
+pub type KeyState = play.KeyState
+pub type Move = play.Move
+
+// Adds motifs to a copy of the level, one at a time, and keeps those that can be verified. It fails
+// only if the level can't be verified as it's given.
+pub fn grow(level: Level, edit rng: Rng, options: Options = Options {}) -> Progression
+    fails Unverified {
+  growth.grow(level, edit rng, options)
+}
+
+// Succeeds if the goal can be reached from every situation that a player can get into, and there
+// are no more of those than the budget. Use it on a level that you've made or changed by hand.
+pub fn verify(level: Level, budget: Size = checks.default_budget) -> Report fails Unverified {
+  checks.verify(level, budget)
+}
+
+// The next three let a game run a level by the same rules that it was verified under. A situation
+// has to be used with the level that it came from.
+
+pub fn first_situation(level: Level) -> Situation { play.first_situation(level) }
+
+// Returns every move that the player may make. There are none at the goal, where play ends.
+pub fn allowed_moves(level: Level, now: Situation) -> List<Move> { play.allowed_moves(level, now) }
+
+// Returns the situation that a move leads to, or none if the move isn't allowed.
+pub fn try_move(level: Level, now: Situation, move: Move) -> Situation? {
+  play.try_move(level, now, move)
+}

@@ -1,0 +1,26 @@
+import system { FakeEnv, FakeLog, FakeStdout }
+
+fn run(take arguments: List<Text>) -> (u8, Text) {
+  var stdout = FakeStdout.new()
+  code = with Console = edit stdout, Log = FakeLog.new(), Env = FakeEnv { arguments } { main() }
+  (code, stdout.out.utf8_lossy())
+}
+
+test "the demo prints placements, and a walkthrough that ends in the crypt" {
+  (code, output) = run(["2"])
+  expect code == 0
+    and output.starts_with("Placements\n")
+    and output.contains("Crypt.\n\nBacktracking")
+}
+
+test "a seed that isn't a number is refused" { expect run(["two"]) == (2, "") }
+
+test "the manor nearly always has room for all six additions" {
+  var full = 0
+  for seed in 0..100 {
+    var rng = random.new(seed)
+    full += Int(detours.grow(manor(), edit rng).additions.size == 6)
+  }
+
+  expect full >= 90
+}
