@@ -16,13 +16,15 @@ pub data Options {
   // The most situations that one check may visit.
   budget: Size = checks.default_budget,
 
-  // How many times each motif is tried for one addition, before growth stops.
-  tries: Size = 20,
+  // For each addition, how many times each motif is tried for a detour. If none makes one, they're
+  // all tried as often again without that demand, and if that fails too, growth stops.
+  tries: Size = 15,
 }
 
 // Why an addition was withdrawn. It `adds_nothing` if the walkthrough gets no longer, or skips a
-// key that this or an earlier addition placed.
-pub type Reason = unverified(Unverified) | seals_off(PlaceId) | adds_nothing
+// key that this or an earlier addition placed. It makes `no_detour` if its key is just picked up on
+// the way, which is only accepted if no motif could make a detour.
+pub type Reason = unverified(Unverified) | seals_off(PlaceId) | adds_nothing | no_detour
 
 pub data Withdrawal { motif: Motif, reason: Reason }
 
@@ -49,18 +51,26 @@ pub fn grow(level: Level, edit rng: Rng, options: Options) -> Progression fails 
   }
 
   for _ in 0..options.additions {
-    if not progression.add_one(report.can_visit, edit rng, options) { break }
+    is_added = progression.add_one(report.can_visit, edit rng, options, needs_detour: true)
+      or progression.add_one(report.can_visit, edit rng, options, needs_detour: false)
+    if not is_added { break }
   }
 
   progression
 }
 
 // Returns false if no motif could be added.
-fn Progression.add_one(edit self, must_visit: [Bool], edit rng: Rng, options: Options) -> Bool {
+fn Progression.add_one(
+  edit self,
+  must_visit: [Bool],
+  edit rng: Rng,
+  options: Options,
+  needs_detour: Bool,
+) -> Bool {
   for motif in motif_order(options.motifs, @additions, edit rng) {
     for _ in 0..options.tries {
       proposal = motifs.propose(motif, @level, @walkthrough, edit rng) else continue
-      @adopt(proposal, must_visit, options.budget) catch reason {
+      @adopt(proposal, must_visit, options.budget, needs_detour) catch reason {
         @withdrawals.push(Withdrawal { motif, reason })
         continue
       }
@@ -80,7 +90,13 @@ fn motif_order(allowed: [Motif], additions: [Addition], edit rng: Rng) -> List<M
 }
 
 // Takes the proposed level if it passes every check, and otherwise changes nothing.
-fn Progression.adopt(edit self, proposal: Proposal, must_visit: [Bool], budget: Size) fails Reason {
+fn Progression.adopt(
+  edit self,
+  proposal: Proposal,
+  must_visit: [Bool],
+  budget: Size,
+  needs_detour: Bool,
+) fails Reason {
   report = checks.verify(proposal.level, budget) catch e { fail Reason.unverified(e) }
   for place, must in must_visit {
     if must and not report.can_visit[place] { fail Reason.seals_off(place) }
@@ -90,6 +106,9 @@ fn Progression.adopt(edit self, proposal: Proposal, must_visit: [Bool], budget: 
   moves = report.walkthrough.moves
   skips_a_key = additions.any(added => added.key is some(key) and not moves.has(:collect(key)))
   if skips_a_key or moves.size <= @walkthrough.moves.size { fail Reason.adds_nothing }
+
+  is_detour = report.walkthrough.route.size > @walkthrough.route.size
+  if needs_detour and not is_detour { fail Reason.no_detour }
 
   self = Progression {
     level: proposal.level,

@@ -160,3 +160,12 @@ test "an addition that would seal a place off is withdrawn" {
   expect result.level == level
   expect result.withdrawals.any(it => it.reason == :seals_off(2))
 }
+
+test "a key goes down a side passage if there is one, and otherwise on the way" (seed: Int) {
+  options = Options { additions: 1, tries: 100 }
+  with_passage = grown(sketch("S-a a-b b-c c-d d-G c-e", [brass]), seed, options)
+  expect with_passage.level.places[with_passage.level.keys[0].place] == "e"
+
+  corridor = grown(sketch("S-a a-b b-c c-d d-G", [brass]), seed, options)
+  expect corridor.additions.size == 1 and corridor.walkthrough.backtracking == 0
+}
