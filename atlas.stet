@@ -1,7 +1,8 @@
 // Charts every situation that a player can get into on a level.
 
 import ./levels { Level, PlaceId }
-import ./play { Move, Situation }
+import ./play { Move, Situation, fits, is_allowed, opening, outcome }
+import ./promises { Plan, after, can_play, can_win, never_strands }
 
 // A way into a situation, from the one at position `from`.
 data Arrival { from: Size, move: Move }
@@ -11,16 +12,26 @@ pub type Atlas { arrivals: Map<Situation, List<Arrival>> }
 
 // Returns none if the level has more situations than the budget.
 pub fn Atlas.chart(level: Level, budget: Size) -> Atlas? {
+  claim if result is some(atlas) { atlas.charts(level) and atlas.size() <= budget }
+
   var arrivals = Map<Situation, List<Arrival>>()
   arrivals[play.first_situation(level)] = []
 
   var from = 0
   while from < arrivals.size {
+    invariant 0 <= from <= arrivals.size and from <= budget
+    invariant is_truthful(level, arrivals) and is_explored(level, arrivals, from)
+
     if arrivals.size > budget { return none }
 
     now = copy arrivals.key_at(from)
-    for move in play.allowed_moves(level, now) {
-      arrivals.get_or_insert(play.make_move(level, now, move), []).push(Arrival { from, move })
+    moves = play.allowed_moves(level, now)
+    for done, move in moves {
+      invariant from < arrivals.size and arrivals.key_at(from) == now
+      invariant is_truthful(level, arrivals) and is_explored(level, arrivals, from)
+      invariant every made in moves[..done] { arrivals.has(outcome(level, now, made)) }
+
+      record(edit arrivals, play.make_move(level, now, move), Arrival { from, move })
     }
 
     from += 1
@@ -29,10 +40,30 @@ pub fn Atlas.chart(level: Level, budget: Size) -> Atlas? {
   Atlas { arrivals }
 }
 
+fn record(edit arrivals: Map<Situation, List<Arrival>>, situation: Situation, arrival: Arrival) {
+  claim arrivals.has(situation) and arrivals.size >= old arrivals.size
+  claim every known: Situation {
+    if (old arrivals).has(known) { arrivals.has(known) }
+  }
+
+  claim every at in 0..old arrivals.size { arrivals.key_at(at) == (old arrivals).key_at(at) }
+  claim every at in old arrivals.size..arrivals.size { arrivals.key_at(at) == situation }
+  claim every at in 0..arrivals.size {
+    every way in arrivals.value_at(at) {
+      (way == arrival and arrivals.key_at(at) == situation)
+        or (at < old arrivals.size and (old arrivals).value_at(at).has(way))
+    }
+  }
+
+  arrivals.get_or_insert(situation, []).push(arrival)
+}
+
 pub fn Atlas.size(self) -> Size { @arrivals.size }
 
 // Returns the position of the nearest situation at this place.
 pub fn Atlas.find_place(self, place: PlaceId) -> Size? {
+  claim if result is some(at) { at < @size() and @situation(at).place == place }
+
   for at in 0..@arrivals.size {
     if @arrivals.key_at(at).place == place { return at }
   }
@@ -49,34 +80,106 @@ pub fn Atlas.can_visit(self, level: Level) -> List<Bool> {
 
 // Returns the position of the nearest situation from which the goal can't be reached.
 pub fn Atlas.find_stranded(self, level: Level) -> Size? {
-  var can_win = List.filled(@arrivals.size, false), pending = List<Size>()
+  proved require @charts(level)
+  claim if result is some(at) { at < @size() } else { never_strands(level) }
+
+  var is_safe = List.filled(@arrivals.size, false), pending = List<Size>()
   for at in 0..@arrivals.size {
+    invariant @marks_only_safe(level, is_safe, pending)
+
     if @arrivals.key_at(at).place == level.goal {
-      can_win[at] = true
+      proof promises.wins_at_goal(level, @arrivals.key_at(at))
+      is_safe[at] = true
       pending.push(at)
     }
   }
 
   while pending.pop() is some(at) {
+    invariant @marks_only_safe(level, is_safe, pending)
+
     for arrival in @arrivals.value_at(at) {
-      if not can_win[arrival.from] {
-        can_win[arrival.from] = true
+      invariant @marks_only_safe(level, is_safe, pending)
+
+      if not is_safe[arrival.from] {
+        proof promises.wins_a_move_earlier(level, @arrivals.key_at(arrival.from), arrival.move)
+        is_safe[arrival.from] = true
         pending.push(arrival.from)
       }
     }
   }
 
-  can_win.find(false)
+  proof all_safe_never_strands(self, level)
+  is_safe.find(false)
 }
 
 // Returns the fewest moves that lead from the start to the situation at this position.
-pub fn Atlas.moves_to(self, target: Size) -> List<Move> {
-  var backwards = List<Move>(), at = target
+pub fn Atlas.moves_to(self, target: Size, level: Level) -> List<Move> {
+  proved require @charts(level) and target < @size()
+  claim can_play(level, opening(level), result)
+  claim after(level, opening(level), result) == @situation(target)
+
+  var moves = Deque<Move>(), at = target
   while at > 0 {
+    invariant 0 <= at < @arrivals.size and can_play(level, @situation(at), moves.items())
+    invariant after(level, @situation(at), moves.items()) == @situation(target)
+
     arrival = @arrivals.value_at(at)[0]
-    backwards.push(arrival.move)
+    moves.push_front(arrival.move)
     at = arrival.from
   }
 
-  backwards.reversed()
+  moves.map(move => move)
+}
+
+pub spec fn Atlas.situation(self, at: Int) -> Situation { @arrivals.key_at(at) }
+
+pub spec fn Atlas.charts(self, level: Level) -> Bool {
+  is_truthful(level, @arrivals) and is_explored(level, @arrivals, @arrivals.size)
+}
+
+// The first situation is the opening, and each arrival is a move that really leads where it says.
+spec fn is_truthful(level: Level, arrivals: Map<Situation, List<Arrival>>) -> Bool {
+  arrivals.size > 0 and arrivals.key_at(0) == opening(level) and every at in 0..arrivals.size {
+    fits(level, arrivals.key_at(at)) and every way in arrivals.value_at(at) {
+      way.from < arrivals.size
+        and is_allowed(level, arrivals.key_at(way.from), way.move)
+        and outcome(level, arrivals.key_at(way.from), way.move) == arrivals.key_at(at)
+    }
+  }
+}
+
+// No move from the first `count` situations leads off the chart.
+spec fn is_explored(level: Level, arrivals: Map<Situation, List<Arrival>>, count: Int) -> Bool {
+  count <= arrivals.size and every at in 0..count {
+    every move: Move { arrivals.has(outcome(level, arrivals.key_at(at), move)) }
+  }
+}
+
+spec fn Atlas.marks_only_safe(self, level: Level, is_safe: [Bool], pending: [Size]) -> Bool {
+  is_safe.size == @arrivals.size
+    and (every at in pending { at < is_safe.size and is_safe[at] })
+    and every at in 0..is_safe.size {
+      if is_safe[at] { can_win(level, @arrivals.key_at(at)) }
+    }
+}
+
+proof fn stays_on_chart(atlas: Atlas, level: Level, now: Situation, moves: [Move]) {
+  require atlas.charts(level) and atlas.arrivals.has(now)
+  claim atlas.arrivals.has(after(level, now, moves))
+
+  if moves.first() is some(move) and atlas.arrivals.position(now) is some(at) {
+    prove atlas.arrivals.key_at(at) == now
+    stays_on_chart(atlas, level, outcome(level, now, move), moves[1..])
+  }
+}
+
+proof fn all_safe_never_strands(atlas: Atlas, level: Level) {
+  require atlas.charts(level)
+  claim if every at in 0..atlas.arrivals.size { can_win(level, atlas.arrivals.key_at(at)) } {
+    never_strands(level)
+  }
+
+  prove every plan: Plan { atlas.arrivals.has(after(level, opening(level), plan.moves)) } by {
+    stays_on_chart(atlas, level, opening(level), plan.moves)
+  }
 }

@@ -2,7 +2,8 @@
 
 import ./atlas { Atlas }
 import ./levels { Level }
-import ./play { Move }
+import ./play { Move, opening }
+import ./promises { never_strands, wins }
 import ./walkthroughs { Walkthrough }
 
 pub const default_budget = 100_000
@@ -33,12 +34,15 @@ pub data Report {
 // Visits every situation that a player can get into, and succeeds if the goal can be reached from
 // all of them. The budget is the most situations that there may be.
 pub fn verify(level: Level, budget: Size = default_budget) -> Report fails Unverified {
+  claim if succeeds { never_strands(level) and result.situation_count <= budget }
+  claim if succeeds { wins(level, opening(level), result.walkthrough.moves) }
+
   charted = Atlas.chart(level, budget) else fail :over_budget(budget)
-  if charted.find_stranded(level) is some(at) { fail :strands(charted.moves_to(at)) }
+  if charted.find_stranded(level) is some(at) { fail :strands(charted.moves_to(at, level)) }
 
   finish = charted.find_place(level.goal) else panic("the start isn't stranded")
   Report {
-    walkthrough: Walkthrough.of(level, charted.moves_to(finish)),
+    walkthrough: Walkthrough.of(level, charted.moves_to(finish, level)),
     can_visit: charted.can_visit(level),
     situation_count: charted.size(),
   }

@@ -19,9 +19,7 @@ pub type KeyState = lying | held | spent
 pub data Situation { place: PlaceId, keys: List<KeyState>, is_open: List<Bool> }
 
 pub fn first_situation(level: Level) -> Situation {
-  claim fits(level, result) and result.place == level.start
-  claim every state in result.keys { state == :lying }
-  claim every id, door in level.doors { result.is_open[id] == (door.lock is none) }
+  claim result == opening(level) and fits(level, result)
 
   Situation {
     place: level.start,
@@ -98,6 +96,14 @@ pub fn fits(level: Level, now: Situation) -> Bool {
 }
 
 // The package's claims are written in terms of the definitions below.
+
+pub spec fn opening(level: Level) -> Situation {
+  Situation {
+    place: level.start,
+    keys: level.keys.map(_ => KeyState.lying),
+    is_open: level.doors.map(door => door.lock is none),
+  }
+}
 
 pub spec fn is_allowed(level: Level, now: Situation, move: Move) -> Bool {
   if not fits(level, now) or now.place == level.goal { return false }
