@@ -35,7 +35,7 @@ pub data Report {
 // all of them. The budget is the most situations that there may be.
 pub fn verify(level: Level, budget: Size = default_budget) -> Report fails Unverified {
   claim if succeeds { never_strands(level) and result.situation_count <= budget }
-  claim if succeeds { wins(level, opening(level), result.walkthrough.moves) }
+  claim if succeeds { result.walkthrough.solves(level) }
 
   charted = Atlas.chart(level, budget) else fail :over_budget(budget)
   if charted.find_stranded(level) is some(at) { fail :strands(charted.moves_to(at, level)) }

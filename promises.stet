@@ -1,7 +1,7 @@
 // What the package promises, defined by the rules of play alone. None of this is compiled.
 
-import ./levels { Level }
-import ./play { Move, Situation, is_allowed, opening, outcome }
+import ./levels { KeyId, Level }
+import ./play { Move, Situation, is_allowed, is_spent_by_use, opening, outcome }
 
 // Some moves, however many.
 pub spec data Plan { moves: List<Move> }
@@ -28,6 +28,48 @@ pub spec fn can_play(level: Level, now: Situation, moves: [Move]) -> Bool {
 pub spec fn after(level: Level, now: Situation, moves: [Move]) -> Situation {
   move = moves.first() else return now
   after(level, outcome(level, now, move), moves[1..])
+}
+
+// This reads the moves alone, and not the rules, so that a mistake in the rules can't hide here. A
+// key is collected before it's used, and a key that's used up by a lock is never used again.
+pub spec fn uses_keys_fairly(level: Level, moves: [Move]) -> Bool {
+  every at, move in moves {
+    if key_used(move) is some(key) {
+      moves[..at].has(:collect(key))
+        and if is_spent_by_use(level, key) { moves[..at].all(earlier => key_used(earlier) != key) }
+    }
+  }
+}
+
+pub spec fn key_used(move: Move) -> KeyId? {
+  if move is :walk_with(_, key) | :spend(_, key) { key } else { none }
+}
+
+pub proof fn playable_moves_use_keys_fairly(level: Level, moves: [Move]) {
+  require can_play(level, opening(level), moves)
+  claim uses_keys_fairly(level, moves)
+
+  prove every at, move in moves {
+    if key_used(move) is some(key) {
+      moves[..at].has(:collect(key))
+        and if is_spent_by_use(level, key) { moves[..at].all(earlier => key_used(earlier) != key) }
+    }
+  } by {
+    if key_used(move) is some(key) { history_of_key(level, opening(level), moves, at, key) }
+  }
+}
+
+proof fn history_of_key(level: Level, now: Situation, moves: [Move], at: Int, key: KeyId) {
+  require can_play(level, now, moves) and 0 <= at < moves.size and key_used(moves[at]) == key
+  claim now.keys.get(key) == :held
+    or (now.keys.get(key) == :lying and moves[..at].has(:collect(key)))
+  claim if is_spent_by_use(level, key) {
+    every earlier in 0..at { key_used(moves[earlier]) != key }
+  }
+
+  if at > 0 {
+    history_of_key(level, outcome(level, now, moves[0]), moves[1..], at - 1, key)
+  }
 }
 
 pub proof fn wins_at_goal(level: Level, now: Situation) {

@@ -1,7 +1,8 @@
 // A way through a level, and how much backtracking it involves.
 
 import ./levels { Level, PlaceId }
-import ./play { Move }
+import ./play { Move, Situation, opening, outcome }
+import ./promises { can_play, uses_keys_fairly, wins }
 
 pub data Walkthrough {
   moves: List<Move>,
@@ -13,16 +14,48 @@ pub data Walkthrough {
   backtracking: Size,
 }
 
-// The moves have to be ones that a player can make, in this order, from the start.
+// What's promised of each walkthrough that the package returns.
+pub spec fn Walkthrough.solves(self, level: Level) -> Bool {
+  wins(level, opening(level), @moves)
+    and uses_keys_fairly(level, @moves)
+    and @route == [level.start] + arrivals(level, opening(level), @moves)
+    and @backtracking == returns_in(@route)
+}
+
+// Where the player is after each of the moves that goes through a door.
+pub spec fn arrivals(level: Level, now: Situation, moves: [Move]) -> [PlaceId] {
+  move = moves.first() else return []
+  next = outcome(level, now, move)
+  rest = arrivals(level, next, moves[1..])
+  if move is :walk(_) | :walk_with(_, _) { [next.place] + rest } else { rest }
+}
+
+pub spec fn returns_in(route: [PlaceId]) -> Int {
+  last = route.last() else return 0
+  before = route[..route.size - 1]
+  returns_in(before) + if before.has(last) { 1 } else { 0 }
+}
+
 pub fn Walkthrough.of(level: Level, take moves: List<Move>) -> Walkthrough {
+  proved require wins(level, opening(level), moves)
+  claim result.moves == old moves and result.solves(level)
+
   var route: List<PlaceId> = [level.start], place = level.start
-  for move in moves {
+  spec var now = opening(level)
+  for at, move in moves {
+    invariant now.place == place and can_play(level, now, moves[at..])
+    invariant route + arrivals(level, now, moves[at..])
+      == [level.start] + arrivals(level, opening(level), moves)
+
+    prove moves[at..][1..] == moves[at + 1..]
+    spec now = outcome(level, now, move)
     if move.door_walked() is some(door) {
       place = level.doors[door].leads_from(place) else panic("the moves can be made")
       route.push(place)
     }
   }
 
+  proof promises.playable_moves_use_keys_fairly(level, moves)
   Walkthrough { moves, backtracking: count_returns(route), route }
 }
 
@@ -48,10 +81,15 @@ pub fn Walkthrough.describe(self, level: Level) -> List<Text> {
 }
 
 fn count_returns(route: [PlaceId]) -> Size {
-  var visited = Set<PlaceId>(), returns = 0
-  for place in route {
-    if not visited.add(place) { returns += 1 }
+  claim result == returns_in(route)
+
+  var visited = Set<PlaceId>(), count = 0
+  for at, place in route {
+    invariant count == returns_in(route[..at])
+    invariant every known: PlaceId { visited.has(known) == route[..at].has(known) }
+
+    if not visited.add(place) { count += 1 }
   }
 
-  returns
+  count
 }
