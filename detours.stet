@@ -15,6 +15,7 @@ import ./growth
 import ./levels
 import ./motifs
 import ./play
+import ./promises { never_strands }
 import ./walkthroughs
 
 pub type Level = levels.Level
@@ -42,12 +43,18 @@ pub type Move = play.Move
 // only if the level can't be verified as it's given.
 pub fn grow(level: Level, edit rng: Rng, options: Options = Options {}) -> Progression
     fails Unverified {
+  claim succeeds == (checks.verify(level, options.budget) returns _)
+  claim if succeeds { result.is_verified_within(options.budget) }
+
   growth.grow(level, edit rng, options)
 }
 
 // Succeeds if the goal can be reached from every situation that a player can get into, and there
 // are no more of those than the budget. Use it on a level that you've made or changed by hand.
 pub fn verify(level: Level, budget: Size = checks.default_budget) -> Report fails Unverified {
+  claim if succeeds { never_strands(level) and result.walkthrough.solves(level) }
+  claim if succeeds { result.situation_count <= budget }
+
   checks.verify(level, budget)
 }
 

@@ -4,6 +4,7 @@ import random { Rng }
 import ./checks { Report, Unverified }
 import ./levels { Level, PlaceId }
 import ./motifs { Addition, Motif, Proposal }
+import ./promises { never_strands }
 import ./walkthroughs { Walkthrough }
 
 pub data Options {
@@ -38,11 +39,20 @@ pub type Progression {
   pub readonly additions: List<Addition> = [],
   pub readonly withdrawals: List<Withdrawal> = [],
 }
+  claim never_strands(@level)
+  claim @walkthrough.solves(@level)
 
 Progression is Equal
 
+pub spec fn Progression.is_verified_within(self, budget: Size) -> Bool {
+  @situation_count <= budget and checks.verify(@level, budget) returns _
+}
+
 // Fails only if the level can't be verified as it's given.
 pub fn grow(level: Level, edit rng: Rng, options: Options) -> Progression fails Unverified {
+  claim succeeds == (checks.verify(level, options.budget) returns _)
+  claim if succeeds { result.is_verified_within(options.budget) }
+
   report = checks.verify(level, options.budget)
   var progression = Progression {
     level,
@@ -51,6 +61,8 @@ pub fn grow(level: Level, edit rng: Rng, options: Options) -> Progression fails 
   }
 
   for _ in 0..options.additions {
+    invariant progression.is_verified_within(options.budget)
+
     is_added = progression.add_one(report.can_visit, edit rng, options, needs_detour: true)
       or progression.add_one(report.can_visit, edit rng, options, needs_detour: false)
     if not is_added { break }
@@ -67,8 +79,14 @@ fn Progression.add_one(
   options: Options,
   needs_detour: Bool,
 ) -> Bool {
+  claim if (old self).is_verified_within(options.budget) { @is_verified_within(options.budget) }
+
   for motif in motif_order(options.motifs, @additions, edit rng) {
+    invariant @level == old @level and @situation_count == old @situation_count
+
     for _ in 0..options.tries {
+      invariant @level == old @level and @situation_count == old @situation_count
+
       proposal = motifs.propose(motif, @level, @walkthrough, edit rng) else continue
       @adopt(proposal, must_visit, options.budget, needs_detour) catch reason {
         @withdrawals.push(Withdrawal { motif, reason })
@@ -97,6 +115,8 @@ fn Progression.adopt(
   budget: Size,
   needs_detour: Bool,
 ) fails Reason {
+  claim if succeeds { @is_verified_within(budget) } else { self == old self }
+
   report = checks.verify(proposal.level, budget) catch e { fail Reason.unverified(e) }
   for place, must in must_visit {
     if must and not report.can_visit[place] { fail Reason.seals_off(place) }
