@@ -2,7 +2,7 @@
 
 import ./levels { Level, PlaceId }
 import ./play { Move, Situation, fits, is_allowed, opening, outcome }
-import ./promises { Plan, after, can_play, can_win, never_strands }
+import ./promises { Plan, after, can_play, can_win, never_strands, wins }
 
 // A way into a situation, from the one at position `from`.
 data Arrival { from: Size, move: Move }
@@ -29,7 +29,7 @@ pub fn Atlas.chart(level: Level, budget: Size) -> Atlas? {
     for done, move in moves {
       invariant from < arrivals.size and arrivals.key_at(from) == now
       invariant is_truthful(level, arrivals) and is_explored(level, arrivals, from)
-      invariant every made in moves[..done] { arrivals.has(outcome(level, now, made)) }
+      invariant every made in moves[..done] { is_recorded(level, arrivals, from, made) }
 
       record(edit arrivals, play.make_move(level, now, move), Arrival { from, move })
     }
@@ -41,9 +41,11 @@ pub fn Atlas.chart(level: Level, budget: Size) -> Atlas? {
 }
 
 fn record(edit arrivals: Map<Situation, List<Arrival>>, situation: Situation, arrival: Arrival) {
-  claim arrivals.has(situation) and arrivals.size >= old arrivals.size
+  claim leads_to(arrivals, arrival, situation) and arrivals.size >= old arrivals.size
   claim every known: Situation {
-    if (old arrivals).has(known) { arrivals.has(known) }
+    every way: Arrival {
+      if leads_to(old arrivals, way, known) { leads_to(arrivals, way, known) }
+    }
   }
 
   claim every at in 0..old arrivals.size { arrivals.key_at(at) == (old arrivals).key_at(at) }
@@ -81,11 +83,22 @@ pub fn Atlas.can_visit(self, level: Level) -> List<Bool> {
 // Returns the position of the nearest situation from which the goal can't be reached.
 pub fn Atlas.find_stranded(self, level: Level) -> Size? {
   proved require @charts(level)
-  claim if result is some(at) { at < @size() } else { never_strands(level) }
+  claim if result is some(at) {
+    at < @size() and not can_win(level, @situation(at))
+  } else {
+    never_strands(level)
+  }
 
   var is_safe = List.filled(@arrivals.size, false), pending = List<Size>()
   for at in 0..@arrivals.size {
     invariant @marks_only_safe(level, is_safe, pending)
+    invariant every seen in 0..at {
+      if @situation(seen).place == level.goal { is_safe[seen] }
+    }
+
+    invariant every marked in 0..is_safe.size {
+      if is_safe[marked] { pending.has(marked) }
+    }
 
     if @arrivals.key_at(at).place == level.goal {
       proof promises.wins_at_goal(level, @arrivals.key_at(at))
@@ -96,9 +109,12 @@ pub fn Atlas.find_stranded(self, level: Level) -> Size? {
 
   while pending.pop() is some(at) {
     invariant @marks_only_safe(level, is_safe, pending)
+    invariant @misses_none(level, is_safe, pending, -1)
 
-    for arrival in @arrivals.value_at(at) {
+    for done, arrival in @arrivals.value_at(at) {
       invariant @marks_only_safe(level, is_safe, pending)
+      invariant @misses_none(level, is_safe, pending, at)
+      invariant every way in @arrivals.value_at(at)[..done] { is_safe.get(way.from) == true }
 
       if not is_safe[arrival.from] {
         proof promises.wins_a_move_earlier(level, @arrivals.key_at(arrival.from), arrival.move)
@@ -109,7 +125,12 @@ pub fn Atlas.find_stranded(self, level: Level) -> Size? {
   }
 
   proof all_safe_never_strands(self, level)
-  is_safe.find(false)
+  stranded = try is_safe.find(false)
+  prove every plan: Plan { not wins(level, @situation(stranded), plan.moves) } by {
+    winners_are_marked(self, level, is_safe, stranded, plan.moves)
+  }
+
+  stranded
 }
 
 // Returns the fewest moves that lead from the start to the situation at this position.
@@ -148,10 +169,63 @@ spec fn is_truthful(level: Level, arrivals: Map<Situation, List<Arrival>>) -> Bo
   }
 }
 
-// No move from the first `count` situations leads off the chart.
+// Every move from the first `count` situations is on the chart.
 spec fn is_explored(level: Level, arrivals: Map<Situation, List<Arrival>>, count: Int) -> Bool {
   count <= arrivals.size and every at in 0..count {
-    every move: Move { arrivals.has(outcome(level, arrivals.key_at(at), move)) }
+    every move: Move {
+      if is_allowed(level, arrivals.key_at(at), move) { is_recorded(level, arrivals, at, move) }
+    }
+  }
+}
+
+spec fn is_recorded(
+  level: Level,
+  arrivals: Map<Situation, List<Arrival>>,
+  from: Int,
+  move: Move,
+) -> Bool {
+  0 <= from < arrivals.size
+    and leads_to(arrivals, Arrival { from, move }, outcome(level, arrivals.key_at(from), move))
+}
+
+spec fn leads_to(
+  arrivals: Map<Situation, List<Arrival>>,
+  way: Arrival,
+  situation: Situation,
+) -> Bool {
+  arrivals.get(situation) is some(ways) and ways.has(way)
+}
+
+// Every situation at the goal is marked, and so is every way into one that's marked and dealt with.
+spec fn Atlas.misses_none(
+  self,
+  level: Level,
+  is_safe: [Bool],
+  pending: [Size],
+  current: Int,
+) -> Bool {
+  is_safe.size == @arrivals.size and every at in 0..is_safe.size {
+    (if @arrivals.key_at(at).place == level.goal { is_safe[at] })
+      and if is_safe[at] and at != current and not pending.has(at) {
+        every way in @arrivals.value_at(at) { is_safe.get(way.from) == true }
+      }
+  }
+}
+
+proof fn winners_are_marked(atlas: Atlas, level: Level, is_safe: [Bool], at: Int, moves: [Move]) {
+  require atlas.charts(level)
+    and atlas.misses_none(level, is_safe, [], -1)
+    and 0 <= at < is_safe.size
+  claim if wins(level, atlas.arrivals.key_at(at), moves) { is_safe[at] }
+
+  now = atlas.arrivals.key_at(at)
+  if moves.first() is some(move) and is_allowed(level, now, move) {
+    prove is_recorded(level, atlas.arrivals, at, move)
+    if atlas.arrivals.position(outcome(level, now, move)) is some(next) {
+      prove atlas.arrivals.key_at(next) == outcome(level, now, move)
+      prove atlas.arrivals.value_at(next).has(Arrival { from: at, move })
+      winners_are_marked(atlas, level, is_safe, next, moves[1..])
+    }
   }
 }
 

@@ -3,7 +3,7 @@
 import ./atlas { Atlas }
 import ./levels { Level }
 import ./play { Move, opening }
-import ./promises { never_strands, wins }
+import ./promises { never_strands, strands }
 import ./walkthroughs { Walkthrough }
 
 pub const default_budget = 100_000
@@ -36,6 +36,7 @@ pub data Report {
 pub fn verify(level: Level, budget: Size = default_budget) -> Report fails Unverified {
   claim if succeeds { never_strands(level) and result.situation_count <= budget }
   claim if succeeds { result.walkthrough.solves(level) }
+  claim if fails :strands(moves) { strands(level, moves) }
 
   charted = Atlas.chart(level, budget) else fail :over_budget(budget)
   if charted.find_stranded(level) is some(at) { fail :strands(charted.moves_to(at, level)) }

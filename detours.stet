@@ -15,7 +15,7 @@ import ./growth
 import ./levels
 import ./motifs
 import ./play
-import ./promises { never_strands }
+import ./promises { never_strands, strands }
 import ./walkthroughs
 
 pub type Level = levels.Level
@@ -53,6 +53,7 @@ pub fn grow(level: Level, edit rng: Rng, options: Options = Options {}) -> Progr
 // are no more of those than the budget. Use it on a level that you've made or changed by hand.
 pub fn verify(level: Level, budget: Size = checks.default_budget) -> Report fails Unverified {
   claim if succeeds { never_strands(level) and result.walkthrough.solves(level) }
+  claim if fails :strands(moves) { strands(level, moves) }
   claim if succeeds { result.situation_count <= budget }
 
   checks.verify(level, budget)

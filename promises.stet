@@ -11,6 +11,11 @@ pub spec fn never_strands(level: Level) -> Bool {
   every plan: Plan { can_win(level, after(level, opening(level), plan.moves)) }
 }
 
+// A player can make these moves from the start, and then has no way to the goal.
+pub spec fn strands(level: Level, moves: [Move]) -> Bool {
+  can_play(level, opening(level), moves) and not can_win(level, after(level, opening(level), moves))
+}
+
 pub spec fn can_win(level: Level, now: Situation) -> Bool {
   any plan: Plan { wins(level, now, plan.moves) }
 }
