@@ -61,8 +61,6 @@ pub fn grow(level: Level, edit rng: Rng, options: Options) -> Progression fails 
   }
 
   for _ in 0..options.additions {
-    invariant progression.is_verified_within(options.budget)
-
     is_added = progression.add_one(report.can_visit, edit rng, options, needs_detour: true)
       or progression.add_one(report.can_visit, edit rng, options, needs_detour: false)
     if not is_added { break }
@@ -82,11 +80,7 @@ fn Progression.add_one(
   claim if (old self).is_verified_within(options.budget) { @is_verified_within(options.budget) }
 
   for motif in motif_order(options.motifs, @additions, edit rng) {
-    invariant @level == old @level and @situation_count == old @situation_count
-
     for _ in 0..options.tries {
-      invariant @level == old @level and @situation_count == old @situation_count
-
       proposal = motifs.propose(motif, @level, @walkthrough, edit rng) else continue
       @adopt(proposal, must_visit, options.budget, needs_detour) catch reason {
         @withdrawals.push(Withdrawal { motif, reason })

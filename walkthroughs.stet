@@ -47,7 +47,6 @@ pub fn Walkthrough.of(level: Level, take moves: List<Move>) -> Walkthrough {
     invariant route + arrivals(level, now, moves[at..])
       == [level.start] + arrivals(level, opening(level), moves)
 
-    prove moves[at..][1..] == moves[at + 1..]
     spec now = outcome(level, now, move)
     if move.door_walked() is some(door) {
       place = level.doors[door].leads_from(place) else panic("the moves can be made")
@@ -85,7 +84,7 @@ fn count_returns(route: [PlaceId]) -> Size {
 
   var visited = Set<PlaceId>(), count = 0
   for at, place in route {
-    invariant count == returns_in(route[..at])
+    invariant count == returns_in(route[..at])  // The count is right for the part that's done.
     invariant every known: PlaceId { visited.has(known) == route[..at].has(known) }
 
     if not visited.add(place) { count += 1 }

@@ -1,0 +1,100 @@
+// The definitions and lemmas behind the claims in atlas.stet.
+
+part of atlas
+
+// The first situation is the opening, and each arrival is a move that really leads where it says.
+spec fn is_truthful(level: Level, arrivals: Map<Situation, List<Arrival>>) -> Bool {
+  arrivals.size > 0 and arrivals.key_at(0) == opening(level) and every at in 0..arrivals.size {
+    fits(level, arrivals.key_at(at)) and every way in arrivals.value_at(at) {
+      way.from < arrivals.size
+        and is_allowed(level, arrivals.key_at(way.from), way.move)
+        and outcome(level, arrivals.key_at(way.from), way.move) == arrivals.key_at(at)
+    }
+  }
+}
+
+// Every move from the first `count` situations is on the chart.
+spec fn is_explored(level: Level, arrivals: Map<Situation, List<Arrival>>, count: Int) -> Bool {
+  count <= arrivals.size and every at in 0..count {
+    every move: Move {
+      if is_allowed(level, arrivals.key_at(at), move) { is_recorded(level, arrivals, at, move) }
+    }
+  }
+}
+
+spec fn is_recorded(
+  level: Level,
+  arrivals: Map<Situation, List<Arrival>>,
+  from: Int,
+  move: Move,
+) -> Bool {
+  0 <= from < arrivals.size
+    and leads_to(arrivals, Arrival { from, move }, outcome(level, arrivals.key_at(from), move))
+}
+
+spec fn leads_to(
+  arrivals: Map<Situation, List<Arrival>>,
+  way: Arrival,
+  situation: Situation,
+) -> Bool {
+  arrivals.get(situation) is some(ways) and ways.has(way)
+}
+
+// The goal can be reached from every situation that's marked.
+spec fn Atlas.marks_only_safe(self, level: Level, is_safe: [Bool], pending: [Size]) -> Bool {
+  is_safe.size == @arrivals.size
+    and (every at in pending { at < is_safe.size and is_safe[at] })
+    and every at in 0..is_safe.size {
+      if is_safe[at] { can_win(level, @arrivals.key_at(at)) }
+    }
+}
+
+// Every situation at the goal is marked, and so is every way into one that's marked and dealt with.
+spec fn Atlas.misses_none(
+  self,
+  level: Level,
+  is_safe: [Bool],
+  pending: [Size],
+  current: Int,
+) -> Bool {
+  is_safe.size == @arrivals.size and every at in 0..is_safe.size {
+    (if @arrivals.key_at(at).place == level.goal { is_safe[at] })
+      and if is_safe[at] and at != current and not pending.has(at) {
+        every way in @arrivals.value_at(at) { is_safe.get(way.from) == true }
+      }
+  }
+}
+
+proof fn winners_are_marked(atlas: Atlas, level: Level, is_safe: [Bool], at: Int, moves: [Move]) {
+  require atlas.charts(level)
+    and atlas.misses_none(level, is_safe, [], -1)
+    and 0 <= at < is_safe.size
+  claim if wins(level, atlas.arrivals.key_at(at), moves) { is_safe[at] }
+
+  now = atlas.arrivals.key_at(at)
+  if moves.first() is some(move) and is_allowed(level, now, move) {
+    if atlas.arrivals.position(outcome(level, now, move)) is some(next) {
+      winners_are_marked(atlas, level, is_safe, next, moves[1..])
+    }
+  }
+}
+
+proof fn stays_on_chart(atlas: Atlas, level: Level, now: Situation, moves: [Move]) {
+  require atlas.charts(level) and atlas.arrivals.has(now)
+  claim atlas.arrivals.has(after(level, now, moves))
+
+  if moves.first() is some(move) and atlas.arrivals.position(now) is some(at) {
+    stays_on_chart(atlas, level, outcome(level, now, move), moves[1..])
+  }
+}
+
+proof fn all_safe_never_strands(atlas: Atlas, level: Level) {
+  require atlas.charts(level)
+  claim if every at in 0..atlas.arrivals.size { can_win(level, atlas.arrivals.key_at(at)) } {
+    never_strands(level)
+  }
+
+  prove every plan: Plan { atlas.arrivals.has(after(level, opening(level), plan.moves)) } by {
+    stays_on_chart(atlas, level, opening(level), plan.moves)
+  }
+}
