@@ -14,3 +14,15 @@
 5. The backtracking that's reported is what the walkthrough really involves.
 6. My map is still my map: no place, door, lock or key of mine is lost, and no place is sealed off.
 7. The same map, options and random numbers give me the same level.
+
+## Other rules that a user would notice
+- A map that can already strand a player, or is already over the budget, is refused and not repaired.
+- Only a door without a lock is locked, and only a plain two-way door is made one-way. A one-way door may be locked later.
+- A gate or a nested key on a map with loops locks every unlocked door into its region, all with the same kind.
+- A kept kind is used for one addition, and not at all if the given level uses it. A spent kind can be used any number of times.
+- With no kind left to use, only one-way loops are added.
+- An addition is withdrawn unless the walkthrough gets longer and collects every key added so far.
+- An addition that makes the player walk farther is preferred. One whose key just lies on the way is kept only if no motif found better.
+- A motif's name says what it was when it was added. Later additions may change how the player meets it.
+- A spent key can be used on a door without going through it. A two-way door can be unlocked from either side, and a one-way door only from its entrance.
+- Two doors may join the same places, a door may lead back to its own place, and the start may be the goal.

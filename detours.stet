@@ -1,11 +1,5 @@
 // Grows a progression of locks and keys over a map of places, without letting a player become
-// stranded.
-//
-//     var map = Level.new(["Hall", "Study", "Vault"], "Hall", "Vault", [KeyKind { name: "brass key" }])
-//     map.add_door("Hall", "Study")
-//     map.add_door("Hall", "Vault")
-//     var rng = random.new(7)
-//     progression = grow(map, edit rng)
+// stranded. README.md has an example.
 
 pub module
 

@@ -27,6 +27,8 @@ pub data Options {
 // the way, which is only accepted if no motif could make a detour.
 pub type Reason = unverified(Unverified) | seals_off(PlaceId) | adds_nothing | no_detour
 
+// The moves in a `strands` are on the level as it would have been, so they may name a key that the
+// final level doesn't have.
 pub data Withdrawal { motif: Motif, reason: Reason }
 
 pub type Progression {

@@ -36,7 +36,7 @@ pub spec fn returns_in(route: [PlaceId]) -> Int {
   returns_in(before) + if before.has(last) { 1 } else { 0 }
 }
 
-pub fn Walkthrough.of(level: Level, take moves: List<Move>) -> Walkthrough {
+internal fn Walkthrough.of(level: Level, take moves: List<Move>) -> Walkthrough {
   proved require wins(level, opening(level), moves)
   claim result.moves == old moves and result.solves(level)
 
