@@ -1,10 +1,7 @@
 # Notes
 
 ## Open questions about the spec
-- **May a player walk past a key?** The spec doesn't say. Here they may, so a level is only safe if it survives a missed key. Such a level is also safe in a game that picks keys up automatically.
-- **Does play go on after the goal?** Here it ends there, so what lies beyond the goal is never checked or used.
-- **What does the budget count?** Here it's the number of situations that one check may visit, so the same input gives the same level on any machine.
-- **May a motif add places or doors?** Here it may not. It only locks doors, makes them one-way and places keys.
+None.
 
 ## Rules that must always hold
 1. I can always still reach the goal, wherever I've wandered and however I've spent my keys.
@@ -16,6 +13,10 @@
 7. The same map, options and random numbers give me the same level.
 
 ## Other rules that a user would notice
+- A player may walk past a key, so a level is only safe if it survives a missed key. Such a level is also safe in a game that picks keys up automatically.
+- Play ends at the goal, so what lies beyond it is never checked or used.
+- The budget is the number of situations that one check may visit, so the same input gives the same level on any machine.
+- A motif adds no places or doors. It only locks doors, makes them one-way and places keys.
 - A map that can already strand a player, or is already over the budget, is refused and not repaired.
 - Only a door without a lock is locked, and only a plain two-way door is made one-way. A one-way door may be locked later.
 - A gate or a nested key on a map with loops locks every unlocked door into its region, all with the same kind.
