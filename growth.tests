@@ -1,4 +1,5 @@
 import random
+import ./levels { KeyKind }
 import ./model
 import ./samples { brass, coin, maze, sketch, strewn }
 
@@ -168,4 +169,43 @@ test "a key goes down a side passage if there is one, and otherwise on the way" 
 
   corridor = grown(sketch("S-a a-b b-c c-d d-G", [brass]), seed, options)
   expect corridor.additions.size == 1 and corridor.walkthrough.backtracking == 0
+}
+
+const iron = KeyKind { name: "iron" }
+const gold = KeyKind { name: "gold" }
+
+fn expect_added_key_is_needed(level: Level, motif: Motif) {
+  for seed in 0..100 {
+    result = grown(level, seed, Options { additions: 1, motifs: [motif] })
+    expect result.level == level or not model.can_skip(result.level, level.keys.size)
+  }
+}
+
+test "a gate can't be passed by a door that another key opens" {
+  expect_added_key_is_needed(sketch("S-G S-G:brass S-a a-b b-c brass@c", [brass, iron]), :gate)
+}
+
+test "a gate can't be opened by another key of its kind instead" {
+  expect_added_key_is_needed(sketch("S-G S-a a-b b-c coin@c", [coin]), :gate)
+}
+
+test "a nested key's door can't be passed by one that another key opens" {
+  level = sketch("S-G:brass S-s S-s:iron S-a a-b b-c c-d brass@s iron@d", [brass, iron, gold])
+  expect_added_key_is_needed(level, :nested_key)
+}
+
+test "a gate that can't be passed is added" {
+  for seed in 0..100 {
+    result = grown(sketch("S-G S-a", [brass]), seed, Options { additions: 1, motifs: [:gate] })
+    expect result.additions.map(added => added.describe(result.level))
+      == ["gate: the brass in a opens S - G"]
+  }
+}
+
+test "a locked shortcut's key may be optional" {
+  level = sketch("S-a S-b b-c c-d d-a S-G:brass brass@a", [brass, iron])
+  result = grown(level, each(0..100), Options { additions: 1, motifs: [:locked_shortcut] })
+  expect result.additions.map(added => added.doors) == [[0]] and result.level.key_name(1) == "iron"
+  expect result.walkthrough.route.map(place => level.places[place]).join("") == "SbcdaSG"
+  expect model.can_skip(result.level, 1)
 }

@@ -100,3 +100,9 @@ pub fn stranded(level: Level) -> Map<Player, Int> {
     if left.size == before.size { return left }
   }
 }
+
+// Whether some way to the goal, however long, never picks up this key.
+pub fn can_skip(level: Level, key: Int) -> Bool {
+  futures(level, start(level))
+    .any((player, _) => player.place == level.goal and not player.collected.has(key))
+}

@@ -1,4 +1,5 @@
 import system { FakeEnv, FakeLog, FakeStdout }
+import ../model
 
 fn run(take arguments: List<Text>) -> (u8, Text) {
   var stdout = FakeStdout.new()
@@ -23,4 +24,14 @@ test "the manor nearly always has room for all six additions" {
   }
 
   expect full >= 90
+}
+
+test "nobody reaches the crypt without the key of every gate and nested key" {
+  var rng = random.new(each(0..400))
+  progression = detours.grow(manor(), edit rng)
+  for added in progression.additions {
+    if added.motif is :gate | :nested_key {
+      expect added.key is some(key) and not model.can_skip(progression.level, key)
+    }
+  }
 }
