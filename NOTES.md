@@ -11,6 +11,7 @@ None.
 5. The backtracking that's reported is what the walkthrough really involves.
 6. My map is still my map: no place, door, lock or key of mine is lost, and no place is sealed off.
 7. The same map, options and random numbers give me the same level.
+8. Nobody can reach the goal without picking up the key of every gate and nested key that was added, however long a way they take.
 
 ## Other rules that a user would notice
 - A player may walk past a key, so a level is only safe if it survives a missed key. Such a level is also safe in a game that picks keys up automatically.

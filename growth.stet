@@ -4,7 +4,7 @@ import random { Rng }
 import ./checks { Report, Unverified }
 import ./levels { Level, PlaceId }
 import ./motifs { Addition, Motif, Proposal }
-import ./promises { never_strands }
+import ./promises { needs_key, never_strands }
 import ./walkthroughs { Walkthrough }
 
 pub data Options {
@@ -43,6 +43,9 @@ pub type Progression {
 }
   claim never_strands(@level)
   claim @walkthrough.solves(@level)
+  claim every added in @additions {
+    if added.motif is :gate | :nested_key and added.key is some(key) { needs_key(@level, key) }
+  }
 
 Progression is Equal
 

@@ -22,6 +22,12 @@ fn expect_sound(given: Level, result: Progression, options: Options) {
     expect futures.any((player, _) => player.place == before.place)
   }
 
+  for added in result.additions {
+    if added.motif is :gate | :nested_key {
+      expect added.key is some(key) and not model.can_skip(level, key)
+    }
+  }
+
   expect_only_listed_changes(given, result)
 }
 

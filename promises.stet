@@ -16,6 +16,13 @@ pub spec fn strands(level: Level, moves: [Move]) -> Bool {
   can_play(level, opening(level), moves) and not can_win(level, after(level, opening(level), moves))
 }
 
+// Every way from the start to the goal, however long, picks up this key.
+pub spec fn needs_key(level: Level, key: KeyId) -> Bool {
+  every plan: Plan {
+    if wins(level, opening(level), plan.moves) { plan.moves.has(:collect(key)) }
+  }
+}
+
 pub spec fn can_win(level: Level, now: Situation) -> Bool {
   any plan: Plan { wins(level, now, plan.moves) }
 }
