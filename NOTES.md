@@ -25,6 +25,7 @@ None.
 - With no kind left to use, only one-way loops are added.
 - An addition is withdrawn unless the walkthrough gets longer and collects every key added so far.
 - An addition that makes the player walk farther is preferred. One whose key just lies on the way is kept only if no motif found better.
-- A motif's name says what it was when it was added. Later additions may change how the player meets it.
+- A motif's name says what it was when it was added. Later additions may change how the player meets it, but never make the key of a gate or a nested key optional.
+- A withdrawal gives one reason. A level that can't be verified, or that seals a place off, is reported as that even if a key could also be skipped. A key that could be skipped is reported before an addition that adds nothing or makes no detour.
 - A spent key can be used on a door without going through it. A two-way door can be unlocked from either side, and a one-way door only from its entrance.
 - Two doors may join the same places, a door may lead back to its own place, and the start may be the goal.

@@ -67,6 +67,8 @@ demo/main.stet does the same for a manor house. Build it with `stet build demo/m
 | `:locked_shortcut` | Locks a door on a loop, with the key on its far side. |
 | `:one_way_loop` | Makes a door on a loop one-way, so the player has to go around. |
 
+Every player has to pick up the key of each gate and nested key. An addition that would let one be skipped, whether its own or an earlier one, is withdrawn with the reason `:key_can_be_skipped`. A locked shortcut's key may be optional, and so may keys that you place yourself.
+
 | Option | Default | Meaning |
 |-|-|-|
 | `additions` | 6 | How many motifs to add. |
@@ -89,10 +91,12 @@ For every level that `grow` returns or `verify` accepts:
 - The walkthrough never uses a key before collecting it, or spends one twice.
 - The route is where the walkthrough goes, and the backtracking is the number of its returns to a place.
 
+In a level that `grow` returns, every way to the goal, however long, picks up each key that `additions` lists for a gate or a nested key.
+
 When a level is refused as stranding, the moves that come with the refusal really do strand a player. `grow` fails only when `verify` refuses the level that it was given. `allowed_moves` and `try_move` follow the same rules as the proofs, which are in play.stet. The promises are defined in promises.stet.
 
 ## What's only tested
-- That the rules in play.stet are the ones above, that the walkthrough is a shortest one, and that a level is only called over budget when it is. These are compared with a separate plain model on thousands of levels.
+- That the rules in play.stet are the ones above, that the walkthrough is a shortest one, that a level is only called over budget when it is, and that a key is only called skippable when it is. These are compared with a separate plain model on thousands of levels.
 - That your places, doors, locks and keys survive, that `additions` lists exactly what changed, and that a seed repeats its level.
 - That each motif has the shape described, that growth finds additions at all, and the wording of `describe`.
 - That calls end, and don't panic. A Situation or a Walkthrough has to be used with its own level, or the call may panic.

@@ -2,9 +2,9 @@
 
 part proofs/atlas
 
-import ./levels { Level, PlaceId }
+import ./levels { KeyId, Level, PlaceId }
 import ./play { Move, Situation, fits, is_allowed, opening, outcome }
-import ./promises { Plan, after, can_play, can_win, never_strands, wins }
+import ./promises { Plan, after, can_play, can_win, needs_key, never_strands, wins }
 
 // A way into a situation, from the one at position `from`.
 data Arrival { from: Size, move: Move }
@@ -79,6 +79,33 @@ pub fn Atlas.can_visit(self, level: Level) -> List<Bool> {
   var can_visit = List.filled(level.places.size, false)
   for situation, _ in @arrivals { can_visit[situation.place] = true }
   can_visit
+}
+
+// Returns, for each key, whether a player can get to the goal and leave it lying.
+pub fn Atlas.can_skip(self, level: Level) -> List<Bool> {
+  proved require @charts(level)
+  claim result.size == level.keys.size
+  claim every key in 0..result.size {
+    if not result[key] { needs_key(level, key) }
+  }
+
+  var can_skip = List.filled(level.keys.size, false)
+  for at in 0..@arrivals.size {
+    invariant can_skip.size == level.keys.size
+    invariant every key in 0..can_skip.size { can_skip[key] or @finishes_have_key(level, key, at) }
+
+    now = @arrivals.key_at(at)
+    if now.place != level.goal { continue }
+    for key, state in now.keys {
+      if state == :lying { can_skip[key] = true }
+    }
+  }
+
+  prove every key in 0..can_skip.size { can_skip[key] or needs_key(level, key) } by {
+    key_at_every_finish_is_needed(self, level, key)
+  }
+
+  can_skip
 }
 
 // Returns the position of the nearest situation from which the goal can't be reached.

@@ -3,7 +3,7 @@
 import ./atlas { Atlas }
 import ./levels { Level }
 import ./play { Move, opening }
-import ./promises { never_strands, strands }
+import ./promises { needs_key, never_strands, strands }
 import ./walkthroughs { Walkthrough }
 
 pub const default_budget = 100_000
@@ -38,13 +38,40 @@ pub fn verify(level: Level, budget: Size = default_budget) -> Report fails Unver
   claim if succeeds { result.walkthrough.solves(level) }
   claim if fails :strands(moves) { strands(level, moves) }
 
+  survey(level, budget).report
+}
+
+// A report, with what only growth has to know.
+internal data Survey {
+  report: Report,
+
+  // For each key, whether some way to the goal never picks it up.
+  can_skip: List<Bool>,
+}
+
+// Verifies the level, and learns from the same search which keys can be skipped.
+internal fn survey(level: Level, budget: Size) -> Survey fails Unverified {
+  claim if succeeds {
+    never_strands(level) and result.report.situation_count <= budget
+  }
+
+  claim if succeeds { result.report.walkthrough.solves(level) }
+  claim if fails :strands(moves) { strands(level, moves) }
+  claim if succeeds {
+    every key, can_skip in result.can_skip {
+      if not can_skip { needs_key(level, key) }
+    }
+  }
+
   charted = Atlas.chart(level, budget) else fail :over_budget(budget)
   if charted.find_stranded(level) is some(at) { fail :strands(charted.moves_to(at, level)) }
 
   finish = charted.find_place(level.goal) else panic("the start isn't stranded")
-  Report {
+  report = Report {
     walkthrough: Walkthrough.of(level, charted.moves_to(finish, level)),
     can_visit: charted.can_visit(level),
     situation_count: charted.size(),
   }
+
+  Survey { report, can_skip: charted.can_skip(level) }
 }

@@ -57,6 +57,9 @@ fn compare_with_model(level: Level) -> Bool {
     expect can_visit == futures.any((player, _) => player.place == place)
   }
 
+  can_skip = List.filled_by(level.keys.size, key => model.can_skip(level, key))
+  expect survey(level, default_budget).can_skip == can_skip
+
   moves = report.walkthrough.moves
   expect model.replay(level, moves)?.place == level.goal
   expect futures.filter((player, _) => player.place == level.goal).values().min() == moves.size

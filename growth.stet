@@ -2,7 +2,7 @@
 
 import random { Rng }
 import ./checks { Report, Unverified }
-import ./levels { Level, PlaceId }
+import ./levels { KeyId, Level, PlaceId }
 import ./motifs { Addition, Motif, Proposal }
 import ./promises { needs_key, never_strands }
 import ./walkthroughs { Walkthrough }
@@ -22,13 +22,23 @@ pub data Options {
   tries: Size = 15,
 }
 
-// Why an addition was withdrawn. It `adds_nothing` if the walkthrough gets no longer, or skips a
-// key that this or an earlier addition placed. It makes `no_detour` if its key is just picked up on
-// the way, which is only accepted if no motif could make a detour.
-pub type Reason = unverified(Unverified) | seals_off(PlaceId) | adds_nothing | no_detour
+// Why an addition was withdrawn.
+pub type Reason =
+  | unverified(Unverified)
+  | seals_off(PlaceId)
 
-// The moves in a `strands` are on the level as it would have been, so they may name a key that the
-// final level doesn't have.
+  // A player could reach the goal without this key, which belongs to a gate or a nested key. That
+  // may be the addition itself, or an earlier one.
+  | key_can_be_skipped(KeyId)
+
+  // The walkthrough gets no longer, or skips the key of this or an earlier locked shortcut.
+  | adds_nothing
+
+  // Its key is just picked up on the way, which is only accepted if no motif could make a detour.
+  | no_detour
+
+// A reason is about the level as it would have been. So it may name the addition's own key, whose
+// id is missing from the final level, or belongs to a later key there.
 pub data Withdrawal { motif: Motif, reason: Reason }
 
 pub type Progression {
@@ -116,12 +126,19 @@ fn Progression.adopt(
 ) fails Reason {
   claim if succeeds { @is_verified_within(budget) } else { self == old self }
 
-  report = checks.verify(proposal.level, budget) catch e { fail Reason.unverified(e) }
+  survey = checks.survey(proposal.level, budget) catch e { fail Reason.unverified(e) }
+  report = survey.report
   for place, must in must_visit {
     if must and not report.can_visit[place] { fail Reason.seals_off(place) }
   }
 
   additions = @additions + [proposal.addition]
+  for added in additions {
+    if added.motif is :gate | :nested_key and added.key is some(key) and survey.can_skip[key] {
+      fail Reason.key_can_be_skipped(key)
+    }
+  }
+
   moves = report.walkthrough.moves
   skips_a_key = additions.any(added => added.key is some(key) and not moves.has(:collect(key)))
   if skips_a_key or moves.size <= @walkthrough.moves.size { fail Reason.adds_nothing }

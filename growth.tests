@@ -215,3 +215,40 @@ test "a locked shortcut's key may be optional" {
   expect result.walkthrough.route.map(place => level.places[place]).join("") == "SbcdaSG"
   expect model.can_skip(result.level, 1)
 }
+
+test "a key that the designer placed may be optional" (seed: Int) {
+  result = grown(sketch("S-G S-a coin@S", [brass, coin]), seed, Options { additions: 1 })
+  expect result.additions.map(added => added.motif) == [:gate] and model.can_skip(result.level, 0)
+}
+
+test "a withdrawal names the key that could be skipped, even if the walkthrough skips it too" {
+  // The coin that's already there is either farther than the new one, or nearer.
+  level = sketch(each("S-G S-a a-b b-c coin@c", "S-G S-a coin@S"), [coin])
+  result = grown(level, 1, Options { motifs: [:gate] })
+  expect result.level == level and not result.withdrawals.is_empty()
+  expect result.withdrawals.all(it => it.reason == :key_can_be_skipped(1))
+}
+
+test "an addition is withdrawn if an earlier one's key could then be skipped" {
+  // The gate's coin is in a. A shortcut's coin in b would open the gate as well.
+  level = sketch("S-G:coin S-a S-b b-a coin@a")
+  report = checks.verify(level)
+  var progression = Progression {
+    level,
+    walkthrough: report.walkthrough,
+    situation_count: report.situation_count,
+    additions: [Addition { motif: :gate, doors: [0], key: 0 }],
+  }
+
+  proposal = Proposal {
+    level: sketch("S-G:coin S-a:coin S-b b-a coin@a coin@b"),
+    addition: Addition { motif: :locked_shortcut, doors: [1], key: 1 },
+  }
+
+  expect progression.adopt(
+    proposal,
+    report.can_visit,
+    1000,
+    needs_detour: false,
+  ) fails :key_can_be_skipped(0)
+}

@@ -84,6 +84,16 @@ proof fn history_of_key(level: Level, now: Situation, moves: [Move], at: Int, ke
   }
 }
 
+pub proof fn key_lies_until_collected(level: Level, now: Situation, moves: [Move], key: KeyId) {
+  claim if now.keys.get(key) == :lying and not moves.has(:collect(key)) {
+    after(level, now, moves).keys.get(key) == :lying
+  }
+
+  if moves.first() is some(move) {
+    key_lies_until_collected(level, outcome(level, now, move), moves[1..], key)
+  }
+}
+
 pub proof fn wins_at_goal(level: Level, now: Situation) {
   claim if now.place == level.goal { can_win(level, now) }
 

@@ -98,3 +98,24 @@ proof fn all_safe_never_strands(atlas: Atlas, level: Level) {
     stays_on_chart(atlas, level, opening(level), plan.moves)
   }
 }
+
+// None of the first `count` situations is at the goal with this key still lying.
+spec fn Atlas.finishes_have_key(self, level: Level, key: Int, count: Int) -> Bool {
+  count <= @arrivals.size and every at in 0..count {
+    if @arrivals.key_at(at).place == level.goal { @arrivals.key_at(at).keys.get(key) != :lying }
+  }
+}
+
+proof fn key_at_every_finish_is_needed(atlas: Atlas, level: Level, key: KeyId) {
+  require atlas.charts(level) and key < level.keys.size
+  claim if atlas.finishes_have_key(level, key, atlas.arrivals.size) { needs_key(level, key) }
+
+  if atlas.finishes_have_key(level, key, atlas.arrivals.size) {
+    prove every plan: Plan {
+      if wins(level, opening(level), plan.moves) { plan.moves.has(:collect(key)) }
+    } by {
+      stays_on_chart(atlas, level, opening(level), plan.moves)
+      promises.key_lies_until_collected(level, opening(level), plan.moves, key)
+    }
+  }
+}
