@@ -21,6 +21,7 @@ pub fn Atlas.chart(level: Level, budget: Size) -> Atlas? {
 
   var from = 0
   while from < arrivals.size {
+    // The chart has only real moves, and has every move from the situations before `from`.
     invariant is_truthful(level, arrivals) and is_explored(level, arrivals, from)
 
     if arrivals.size > budget { return none }
@@ -91,7 +92,6 @@ pub fn Atlas.can_skip(self, level: Level) -> List<Bool> {
 
   var can_skip = List.filled(level.keys.size, false)
   for at in 0..@arrivals.size {
-    invariant can_skip.size == level.keys.size
     invariant every key in 0..can_skip.size { can_skip[key] or @finishes_have_key(level, key, at) }
 
     now = @arrivals.key_at(at)
