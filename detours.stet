@@ -4,6 +4,7 @@
 pub module
 
 import random { Rng }
+import ./changes { keeps_map }
 import ./checks
 import ./growth
 import ./levels
@@ -39,6 +40,7 @@ pub fn grow(level: Level, edit rng: Rng, options: Options = Options {}) -> Progr
     fails Unverified {
   claim succeeds == (checks.verify(level, options.budget) returns _)
   claim if succeeds { result.is_verified_within(options.budget) }
+  claim if succeeds { keeps_map(result.level, level) }
 
   growth.grow(level, edit rng, options)
 }

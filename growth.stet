@@ -1,6 +1,7 @@
 // Grows a level one motif at a time, and withdraws each one that doesn't pass its checks.
 
 import random { Rng }
+import ./changes { keeps_map }
 import ./checks { Report, Unverified }
 import ./levels { KeyId, Level, PlaceId }
 import ./motifs { Addition, Motif, Proposal }
@@ -67,6 +68,7 @@ pub spec fn Progression.is_verified_within(self, budget: Size) -> Bool {
 pub fn grow(level: Level, edit rng: Rng, options: Options) -> Progression fails Unverified {
   claim succeeds == (checks.verify(level, options.budget) returns _)
   claim if succeeds { result.is_verified_within(options.budget) }
+  claim if succeeds { keeps_map(result.level, level) }
 
   report = checks.verify(level, options.budget)
   var progression = Progression {
@@ -93,6 +95,7 @@ fn Progression.add_one(
   needs_detour: Bool,
 ) -> Bool {
   claim if (old self).is_verified_within(options.budget) { @is_verified_within(options.budget) }
+  claim keeps_map(@level, old @level)
 
   for motif in motif_order(options.motifs, @additions, edit rng) {
     for _ in 0..options.tries {
@@ -125,6 +128,7 @@ fn Progression.adopt(
   needs_detour: Bool,
 ) fails Reason {
   claim if succeeds { @is_verified_within(budget) } else { self == old self }
+  claim if succeeds { @level == proposal.level }
 
   survey = checks.survey(proposal.level, budget) catch e { fail Reason.unverified(e) }
   report = survey.report

@@ -1,6 +1,8 @@
-// Proposes changes to a level. Nothing here has to be safe, since the caller verifies each one.
+// Proposes changes to a level. Each has to keep the map, but needn't be safe to play, since the
+// caller verifies that.
 
 import random { Rng }
+import ./changes { is_plain, is_unlocked, keeps_map }
 import ./levels { DoorId, KeyId, KindId, Level, PlaceId }
 import ./terrain
 import ./walkthroughs { Walkthrough }
@@ -34,6 +36,8 @@ pub data Proposal { level: Level, addition: Addition }
 
 // Returns none if this try found no room for the motif, though another may.
 pub fn propose(motif: Motif, level: Level, walkthrough: Walkthrough, edit rng: Rng) -> Proposal? {
+  claim if result is some(proposal) { keeps_map(proposal.level, level) }
+
   match motif {
     :gate => wall_off(motif, level, walkthrough, level.goal, edit rng)
     :nested_key => {
@@ -53,6 +57,8 @@ fn wall_off(
   target: PlaceId,
   edit rng: Rng,
 ) -> Proposal? {
+  claim if result is some(proposal) { keeps_map(proposal.level, level) }
+
   // The narrower of two borders favors the map's natural chokepoints.
   first = terrain.random_border(level, target, edit rng)
   second = terrain.random_border(level, target, edit rng)
@@ -63,6 +69,8 @@ fn wall_off(
 }
 
 fn locked_shortcut(level: Level, walkthrough: Walkthrough, edit rng: Rng) -> Proposal? {
+  claim if result is some(proposal) { keeps_map(proposal.level, level) }
+
   crossing = try rng.choice(crossings_on_loops(level, walkthrough))
   from_near = terrain.distances(level, [crossing.near], (id, _) => id != crossing.door)
   from_far = terrain.distances(level, [crossing.far], (id, _) => id != crossing.door)
@@ -79,6 +87,8 @@ fn locked_shortcut(level: Level, walkthrough: Walkthrough, edit rng: Rng) -> Pro
 // The door either blocks the walkthrough's first crossing, or lets it through and blocks its
 // return.
 fn one_way_loop(level: Level, walkthrough: Walkthrough, edit rng: Rng) -> Proposal? {
+  claim if result is some(proposal) { keeps_map(proposal.level, level) }
+
   crossing = try rng.choice(crossings_on_loops(level, walkthrough))
   var changed = copy level
   changed.make_one_way(crossing.door, if rng.below(2) == 0 { crossing.near } else { crossing.far })
@@ -91,8 +101,12 @@ data Crossing { door: DoorId, near: PlaceId, far: PlaceId }
 
 // Returns the walkthrough's first crossing of each plain door that has a way around it.
 fn crossings_on_loops(level: Level, walkthrough: Walkthrough) -> List<Crossing> {
+  claim every crossing in result { is_plain(level, crossing.door) }
+
   var crossings = Map<DoorId, Crossing>()
   for step, id in walkthrough.moves.filter_map(move => move.door_walked()) {
+    invariant every _, crossing in crossings { is_plain(level, crossing.door) }
+
     if level.doors[id].lock is none and not level.doors[id].is_one_way {
       near = walkthrough.route[step]
       _ = crossings.get_or_insert(id, Crossing { door: id, near, far: walkthrough.route[step + 1] })
@@ -112,6 +126,9 @@ fn lock_and_key(
   place: PlaceId,
   edit rng: Rng,
 ) -> Proposal? {
+  proved require every id in doors { is_unlocked(level, id) }
+  claim if result is some(proposal) { keeps_map(proposal.level, level) }
+
   kind = try rng.choice(free_kinds(level))
   var changed = copy level
   for door in doors { changed.lock_door(door, kind) }

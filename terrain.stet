@@ -2,6 +2,7 @@
 // guesses, since each addition is verified afterward.
 
 import random { Rng }
+import ./changes { is_unlocked }
 import ./levels { DoorId, Level, PlaceId }
 
 // Returns how many doors each place is from the nearest source, or none if it can't be reached.
@@ -54,6 +55,8 @@ pub fn reachable_without(level: Level, barred: [DoorId]) -> List<PlaceId> {
 // Picks a region around the target, and returns the unlocked doors that lead into it from the
 // start's side. There are none if the target is the start.
 pub fn random_border(level: Level, target: PlaceId, edit rng: Rng) -> List<DoorId> {
+  claim every id in result { is_unlocked(level, id) }
+
   if target == level.start { return [] }
 
   region = random_region(level, target, edit rng)
