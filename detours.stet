@@ -4,7 +4,7 @@
 pub module
 
 import random { Rng }
-import ./changes { keeps_map }
+import ./changes { keeps_map, lists_changes }
 import ./checks
 import ./growth
 import ./levels
@@ -41,6 +41,11 @@ pub fn grow(level: Level, edit rng: Rng, options: Options = Options {}) -> Progr
   claim succeeds == (checks.verify(level, options.budget) returns _)
   claim if succeeds { result.is_verified_within(options.budget) }
   claim if succeeds { keeps_map(result.level, level) }
+  claim if succeeds { lists_changes(result.additions, result.level, level) }
+  claim if succeeds { result.additions.size <= options.additions }
+  claim if succeeds {
+    every added in result.additions { options.motifs.has(added.motif) }
+  }
 
   growth.grow(level, edit rng, options)
 }

@@ -1,7 +1,7 @@
 // Grows a level one motif at a time, and withdraws each one that doesn't pass its checks.
 
 import random { Rng }
-import ./changes { keeps_map }
+import ./changes { adds_just, keeps_map, lists_changes }
 import ./checks { Report, Unverified }
 import ./levels { KeyId, Level, PlaceId }
 import ./motifs { Addition, Motif, Proposal }
@@ -55,7 +55,7 @@ pub type Progression {
   claim never_strands(@level)
   claim @walkthrough.solves(@level)
   claim every added in @additions {
-    if added.motif is :gate | :nested_key and added.key is some(key) { needs_key(@level, key) }
+    if added.motif is :gate | :nested_key { added.key is some(key) and needs_key(@level, key) }
   }
 
 Progression is Equal
@@ -69,6 +69,11 @@ pub fn grow(level: Level, edit rng: Rng, options: Options) -> Progression fails 
   claim succeeds == (checks.verify(level, options.budget) returns _)
   claim if succeeds { result.is_verified_within(options.budget) }
   claim if succeeds { keeps_map(result.level, level) }
+  claim if succeeds { lists_changes(result.additions, result.level, level) }
+  claim if succeeds { result.additions.size <= options.additions }
+  claim if succeeds {
+    every added in result.additions { options.motifs.has(added.motif) }
+  }
 
   report = checks.verify(level, options.budget)
   var progression = Progression {
@@ -77,10 +82,23 @@ pub fn grow(level: Level, edit rng: Rng, options: Options) -> Progression fails 
     situation_count: report.situation_count,
   }
 
-  for _ in 0..options.additions {
+  for count in 0..options.additions {
+    invariant progression.additions.size == count
+    invariant keeps_map(progression.level, level)
+    invariant lists_changes(progression.additions, progression.level, level)
+
+    spec before = progression
     is_added = progression.add_one(report.can_visit, edit rng, options, needs_detour: true)
       or progression.add_one(report.can_visit, edit rng, options, needs_detour: false)
     if not is_added { break }
+
+    proof changes.one_more_is_listed(
+      before.additions,
+      progression.additions[count],
+      progression.level,
+      before.level,
+      level,
+    )
   }
 
   progression
@@ -95,7 +113,14 @@ fn Progression.add_one(
   needs_detour: Bool,
 ) -> Bool {
   claim if (old self).is_verified_within(options.budget) { @is_verified_within(options.budget) }
-  claim keeps_map(@level, old @level)
+  claim if result {
+    @additions.last() is some(added)
+      and @additions == old @additions + [added]
+      and options.motifs.has(added.motif)
+      and adds_just(added, @level, old @level)
+  } else {
+    @level == old @level and @additions == old @additions
+  }
 
   for motif in motif_order(options.motifs, @additions, edit rng) {
     for _ in 0..options.tries {
@@ -114,6 +139,8 @@ fn Progression.add_one(
 
 // For variety, the motif that was added last is tried last.
 fn motif_order(allowed: [Motif], additions: [Addition], edit rng: Rng) -> List<Motif> {
+  claim every motif in result { allowed.has(motif) }
+
   var order = copy allowed
   rng.shuffle(edit order)
   order.sorted_by(motif => additions.last()?.motif == motif)
@@ -127,8 +154,11 @@ fn Progression.adopt(
   budget: Size,
   needs_detour: Bool,
 ) fails Reason {
+  proved require proposal.follows(@level, proposal.addition.motif)
   claim if succeeds { @is_verified_within(budget) } else { self == old self }
-  claim if succeeds { @level == proposal.level }
+  claim if succeeds {
+    @level == proposal.level and @additions == old @additions + [proposal.addition]
+  }
 
   survey = checks.survey(proposal.level, budget) catch e { fail Reason.unverified(e) }
   report = survey.report

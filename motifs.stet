@@ -2,8 +2,8 @@
 // caller verifies that.
 
 import random { Rng }
-import ./changes { is_plain, is_unlocked, keeps_map }
-import ./levels { DoorId, KeyId, KindId, Level, PlaceId }
+import ./changes { adds_just, has_same_frame, is_plain, is_unlocked }
+import ./levels { Door, DoorId, KeyId, KindId, Level, PlaceId }
 import ./terrain
 import ./walkthroughs { Walkthrough }
 
@@ -34,9 +34,13 @@ pub fn Addition.describe(self, level: Level) -> Text {
 
 pub data Proposal { level: Level, addition: Addition }
 
+pub spec fn Proposal.follows(self, before: Level, motif: Motif) -> Bool {
+  @addition.motif == motif and adds_just(@addition, @level, before)
+}
+
 // Returns none if this try found no room for the motif, though another may.
 pub fn propose(motif: Motif, level: Level, walkthrough: Walkthrough, edit rng: Rng) -> Proposal? {
-  claim if result is some(proposal) { keeps_map(proposal.level, level) }
+  claim if result is some(proposal) { proposal.follows(level, motif) }
 
   match motif {
     :gate => wall_off(motif, level, walkthrough, level.goal, edit rng)
@@ -57,7 +61,8 @@ fn wall_off(
   target: PlaceId,
   edit rng: Rng,
 ) -> Proposal? {
-  claim if result is some(proposal) { keeps_map(proposal.level, level) }
+  proved require motif != :one_way_loop
+  claim if result is some(proposal) { proposal.follows(level, motif) }
 
   // The narrower of two borders favors the map's natural chokepoints.
   first = terrain.random_border(level, target, edit rng)
@@ -69,7 +74,7 @@ fn wall_off(
 }
 
 fn locked_shortcut(level: Level, walkthrough: Walkthrough, edit rng: Rng) -> Proposal? {
-  claim if result is some(proposal) { keeps_map(proposal.level, level) }
+  claim if result is some(proposal) { proposal.follows(level, :locked_shortcut) }
 
   crossing = try rng.choice(crossings_on_loops(level, walkthrough))
   from_near = terrain.distances(level, [crossing.near], (id, _) => id != crossing.door)
@@ -87,7 +92,7 @@ fn locked_shortcut(level: Level, walkthrough: Walkthrough, edit rng: Rng) -> Pro
 // The door either blocks the walkthrough's first crossing, or lets it through and blocks its
 // return.
 fn one_way_loop(level: Level, walkthrough: Walkthrough, edit rng: Rng) -> Proposal? {
-  claim if result is some(proposal) { keeps_map(proposal.level, level) }
+  claim if result is some(proposal) { proposal.follows(level, :one_way_loop) }
 
   crossing = try rng.choice(crossings_on_loops(level, walkthrough))
   var changed = copy level
@@ -126,12 +131,22 @@ fn lock_and_key(
   place: PlaceId,
   edit rng: Rng,
 ) -> Proposal? {
+  proved require motif != :one_way_loop and doors.size > 0
   proved require every id in doors { is_unlocked(level, id) }
-  claim if result is some(proposal) { keeps_map(proposal.level, level) }
+  claim if result is some(proposal) { proposal.follows(level, motif) }
 
   kind = try rng.choice(free_kinds(level))
   var changed = copy level
-  for door in doors { changed.lock_door(door, kind) }
+  for done, door in doors {
+    invariant has_same_frame(changed, level) and changed.keys == level.keys
+    invariant every id, was in level.doors {
+      changed.doors[id]
+        == if doors[..done].any(it => it == id) { Door { ..was, lock: kind } } else { was }
+    }
+
+    changed.lock_door(door, kind)
+  }
+
   key = changed.place_key(kind, place)
   Proposal { level: changed, addition: Addition { motif, doors: copy doors, key } }
 }
