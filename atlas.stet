@@ -4,7 +4,9 @@ part proofs/atlas
 
 import ./levels { KeyId, Level, PlaceId }
 import ./play { Move, Situation, fits, is_allowed, opening, outcome }
-import ./promises { Plan, after, can_play, can_win, needs_key, never_strands, wins }
+import ./promises {
+  Plan, after, can_get_into, can_get_to, can_play, can_win, needs_key, never_strands, wins,
+}
 
 // A way into a situation, from the one at position `from`.
 data Arrival { from: Size, move: Move }
@@ -23,6 +25,7 @@ pub fn Atlas.chart(level: Level, budget: Size) -> Atlas? {
   while from < arrivals.size {
     // The chart has only real moves, and has every move from the situations before `from`.
     invariant is_truthful(level, arrivals) and is_explored(level, arrivals, from)
+    invariant is_breadth_first(arrivals, from)
 
     if arrivals.size > budget { return none }
 
@@ -31,6 +34,7 @@ pub fn Atlas.chart(level: Level, budget: Size) -> Atlas? {
     for done, move in moves {
       invariant from < arrivals.size and arrivals.key_at(from) == now
       invariant is_truthful(level, arrivals) and is_explored(level, arrivals, from)
+      invariant is_breadth_first(arrivals, from)
       invariant every made in moves[..done] { is_recorded(level, arrivals, from, made) }
 
       record(edit arrivals, play.make_move(level, now, move), Arrival { from, move })
@@ -59,6 +63,10 @@ fn record(edit arrivals: Map<Situation, List<Arrival>>, situation: Situation, ar
     }
   }
 
+  claim if arrival.from < old arrivals.size and is_breadth_first(old arrivals, arrival.from) {
+    is_breadth_first(arrivals, arrival.from)
+  }
+
   arrivals.get_or_insert(situation, []).push(arrival)
 }
 
@@ -77,8 +85,21 @@ pub fn Atlas.find_place(self, place: PlaceId) -> Size? {
 
 // Returns, for each place, whether a player can get there.
 pub fn Atlas.can_visit(self, level: Level) -> List<Bool> {
+  proved require @charts(level)
+  claim result.size == level.places.size
+  claim every place in 0..result.size { result[place] == can_get_to(level, place) }
+
   var can_visit = List.filled(level.places.size, false)
-  for situation, _ in @arrivals { can_visit[situation.place] = true }
+  for at in 0..@arrivals.size {
+    invariant every place in 0..can_visit.size { can_visit[place] == @has_place(place, at) }
+
+    can_visit[@arrivals.key_at(at).place] = true
+  }
+
+  prove every place in 0..can_visit.size { can_visit[place] == can_get_to(level, place) } by {
+    charted_places_are_real(self, level, place)
+  }
+
   can_visit
 }
 
@@ -179,5 +200,7 @@ pub fn Atlas.moves_to(self, target: Size, level: Level) -> List<Move> {
 pub spec fn Atlas.situation(self, at: Int) -> Situation { @arrivals.key_at(at) }
 
 pub spec fn Atlas.charts(self, level: Level) -> Bool {
-  is_truthful(level, @arrivals) and is_explored(level, @arrivals, @arrivals.size)
+  is_truthful(level, @arrivals)
+    and is_explored(level, @arrivals, @arrivals.size)
+    and is_breadth_first(@arrivals, @arrivals.size)
 }

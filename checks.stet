@@ -3,7 +3,7 @@
 import ./atlas { Atlas }
 import ./levels { Level }
 import ./play { Move, opening }
-import ./promises { needs_key, never_strands, strands }
+import ./promises { can_get_to, needs_key, never_strands, strands }
 import ./walkthroughs { Walkthrough }
 
 pub const default_budget = 100_000
@@ -31,11 +31,19 @@ pub data Report {
   situation_count: Size,
 }
 
+pub spec fn Report.lists_places(self, level: Level) -> Bool {
+  @can_visit.size == level.places.size
+    and every place, can_visit in @can_visit { can_visit == can_get_to(level, place) }
+}
+
 // Visits every situation that a player can get into, and succeeds if the goal can be reached from
 // all of them. The budget is the most situations that there may be.
 pub fn verify(level: Level, budget: Size = default_budget) -> Report fails Unverified {
   claim if succeeds { never_strands(level) and result.situation_count <= budget }
-  claim if succeeds { result.walkthrough.solves(level) }
+  claim if succeeds {
+    result.walkthrough.solves(level) and result.lists_places(level)
+  }
+
   claim if fails :strands(moves) { strands(level, moves) }
 
   survey(level, budget).report
@@ -55,7 +63,10 @@ internal fn survey(level: Level, budget: Size) -> Survey fails Unverified {
     never_strands(level) and result.report.situation_count <= budget
   }
 
-  claim if succeeds { result.report.walkthrough.solves(level) }
+  claim if succeeds {
+    result.report.walkthrough.solves(level) and result.report.lists_places(level)
+  }
+
   claim if fails :strands(moves) { strands(level, moves) }
   claim if succeeds {
     every key, can_skip in result.can_skip {

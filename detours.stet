@@ -10,7 +10,7 @@ import ./growth
 import ./levels
 import ./motifs
 import ./play
-import ./promises { never_strands, strands }
+import ./promises { never_strands, seals_nothing_off, strands }
 import ./walkthroughs
 
 pub type Level = levels.Level
@@ -40,7 +40,10 @@ pub fn grow(level: Level, edit rng: Rng, options: Options = Options {}) -> Progr
     fails Unverified {
   claim succeeds == (checks.verify(level, options.budget) returns _)
   claim if succeeds { result.is_verified_within(options.budget) }
-  claim if succeeds { keeps_map(result.level, level) }
+  claim if succeeds {
+    keeps_map(result.level, level) and seals_nothing_off(result.level, level)
+  }
+
   claim if succeeds { lists_changes(result.additions, result.level, level) }
   claim if succeeds { result.additions.size <= options.additions }
   claim if succeeds {
@@ -55,7 +58,9 @@ pub fn grow(level: Level, edit rng: Rng, options: Options = Options {}) -> Progr
 pub fn verify(level: Level, budget: Size = checks.default_budget) -> Report fails Unverified {
   claim if succeeds { never_strands(level) and result.walkthrough.solves(level) }
   claim if fails :strands(moves) { strands(level, moves) }
-  claim if succeeds { result.situation_count <= budget }
+  claim if succeeds {
+    result.situation_count <= budget and result.lists_places(level)
+  }
 
   checks.verify(level, budget)
 }

@@ -5,7 +5,7 @@ import ./changes { adds_just, keeps_map, lists_changes }
 import ./checks { Report, Unverified }
 import ./levels { KeyId, Level, PlaceId }
 import ./motifs { Addition, Motif, Proposal }
-import ./promises { needs_key, never_strands }
+import ./promises { can_get_to, needs_key, never_strands, seals_nothing_off }
 import ./walkthroughs { Walkthrough }
 
 pub data Options {
@@ -64,11 +64,20 @@ pub spec fn Progression.is_verified_within(self, budget: Size) -> Bool {
   @situation_count <= budget and checks.verify(@level, budget) returns _
 }
 
+spec fn Progression.visits(self, must_visit: [Bool]) -> Bool {
+  every place, must in must_visit {
+    if must { can_get_to(@level, place) }
+  }
+}
+
 // Fails only if the level can't be verified as it's given.
 pub fn grow(level: Level, edit rng: Rng, options: Options) -> Progression fails Unverified {
   claim succeeds == (checks.verify(level, options.budget) returns _)
   claim if succeeds { result.is_verified_within(options.budget) }
-  claim if succeeds { keeps_map(result.level, level) }
+  claim if succeeds {
+    keeps_map(result.level, level) and seals_nothing_off(result.level, level)
+  }
+
   claim if succeeds { lists_changes(result.additions, result.level, level) }
   claim if succeeds { result.additions.size <= options.additions }
   claim if succeeds {
@@ -76,6 +85,7 @@ pub fn grow(level: Level, edit rng: Rng, options: Options) -> Progression fails 
   }
 
   report = checks.verify(level, options.budget)
+  must_visit = take report.can_visit
   var progression = Progression {
     level,
     walkthrough: report.walkthrough,
@@ -84,12 +94,12 @@ pub fn grow(level: Level, edit rng: Rng, options: Options) -> Progression fails 
 
   for count in 0..options.additions {
     invariant progression.additions.size == count
-    invariant keeps_map(progression.level, level)
+    invariant keeps_map(progression.level, level) and progression.visits(must_visit)
     invariant lists_changes(progression.additions, progression.level, level)
 
     spec before = progression
-    is_added = progression.add_one(report.can_visit, edit rng, options, needs_detour: true)
-      or progression.add_one(report.can_visit, edit rng, options, needs_detour: false)
+    is_added = progression.add_one(must_visit, edit rng, options, needs_detour: true)
+      or progression.add_one(must_visit, edit rng, options, needs_detour: false)
     if not is_added { break }
 
     proof changes.one_more_is_listed(
@@ -118,6 +128,7 @@ fn Progression.add_one(
       and @additions == old @additions + [added]
       and options.motifs.has(added.motif)
       and adds_just(added, @level, old @level)
+      and @visits(must_visit)
   } else {
     @level == old @level and @additions == old @additions
   }
@@ -155,7 +166,12 @@ fn Progression.adopt(
   needs_detour: Bool,
 ) fails Reason {
   proved require proposal.follows(@level, proposal.addition.motif)
-  claim if succeeds { @is_verified_within(budget) } else { self == old self }
+  claim if succeeds {
+    @is_verified_within(budget) and @visits(must_visit)
+  } else {
+    self == old self
+  }
+
   claim if succeeds {
     @level == proposal.level and @additions == old @additions + [proposal.addition]
   }

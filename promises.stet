@@ -23,6 +23,27 @@ pub spec fn needs_key(level: Level, key: KeyId) -> Bool {
   }
 }
 
+// A player can get to every place in the level that they could get to in the given one.
+pub spec fn seals_nothing_off(level: Level, given: Level) -> Bool {
+  every place in 0..given.places.size {
+    if can_get_to(given, place) { can_get_to(level, place) }
+  }
+}
+
+pub spec fn can_get_to(level: Level, place: Int) -> Bool {
+  any plan: Plan {
+    can_play(level, opening(level), plan.moves)
+      and after(level, opening(level), plan.moves).place == place
+  }
+}
+
+pub spec fn can_get_into(level: Level, situation: Situation) -> Bool {
+  any plan: Plan {
+    can_play(level, opening(level), plan.moves)
+      and after(level, opening(level), plan.moves) == situation
+  }
+}
+
 pub spec fn can_win(level: Level, now: Situation) -> Bool {
   any plan: Plan { wins(level, now, plan.moves) }
 }
@@ -114,4 +135,21 @@ pub proof fn wins_a_move_earlier(level: Level, now: Situation, move: Move) {
 
 proof fn wins_by(level: Level, now: Situation, plan: Plan) {
   claim if wins(level, now, plan.moves) { can_win(level, now) }
+}
+
+pub proof fn gets_there_by(level: Level, plan: Plan) {
+  require can_play(level, opening(level), plan.moves)
+  claim can_get_into(level, after(level, opening(level), plan.moves))
+  claim can_get_to(level, after(level, opening(level), plan.moves).place)
+}
+
+pub proof fn plays_one_more(level: Level, now: Situation, moves: [Move], move: Move) {
+  require can_play(level, now, moves) and is_allowed(level, after(level, now, moves), move)
+  claim can_play(level, now, moves + [move])
+  claim after(level, now, moves + [move]) == outcome(level, after(level, now, moves), move)
+
+  if moves.first() is some(first) {
+    prove (moves + [move])[1..] == moves[1..] + [move]
+    plays_one_more(level, outcome(level, now, first), moves[1..], move)
+  }
 }

@@ -22,6 +22,19 @@ spec fn is_explored(level: Level, arrivals: Map<Situation, List<Arrival>>, count
   }
 }
 
+// Each situation after the opening was found from an earlier one, no later than `latest`. No way
+// into it, or into any that follows it, comes from a situation that's earlier still.
+spec fn is_breadth_first(arrivals: Map<Situation, List<Arrival>>, latest: Int) -> Bool {
+  every at in 1..arrivals.size {
+    arrivals.value_at(at).size > 0
+      and arrivals.value_at(at)[0].from < at
+      and arrivals.value_at(at)[0].from <= latest
+      and every later in at..arrivals.size {
+        every way in arrivals.value_at(later) { arrivals.value_at(at)[0].from <= way.from }
+      }
+  }
+}
+
 spec fn is_recorded(
   level: Level,
   arrivals: Map<Situation, List<Arrival>>,
@@ -117,5 +130,51 @@ proof fn key_at_every_finish_is_needed(atlas: Atlas, level: Level, key: KeyId) {
       stays_on_chart(atlas, level, opening(level), plan.moves)
       promises.key_lies_until_collected(level, opening(level), plan.moves, key)
     }
+  }
+}
+
+// The moves that lead to a situation by the first way into each.
+spec fn Atlas.way_to(self, at: Int) -> [Move] {
+  decreases max(at, 0)
+
+  if not 0 < at < @arrivals.size { return [] }
+
+  first = @arrivals.value_at(at).first() else return []
+  if first.from < at { @way_to(first.from) + [first.move] } else { [] }
+}
+
+proof fn way_leads_there(atlas: Atlas, level: Level, at: Int) {
+  require atlas.charts(level) and 0 <= at < atlas.arrivals.size
+  claim can_play(level, opening(level), atlas.way_to(at))
+  claim after(level, opening(level), atlas.way_to(at)) == atlas.arrivals.key_at(at)
+  decreases at
+
+  if at > 0 {
+    first = atlas.arrivals.value_at(at)[0]
+    way_leads_there(atlas, level, first.from)
+    promises.plays_one_more(level, opening(level), atlas.way_to(first.from), first.move)
+  }
+}
+
+// One of the first `count` situations is at this place.
+spec fn Atlas.has_place(self, place: Int, count: Int) -> Bool {
+  count <= @arrivals.size and any at in 0..count { @arrivals.key_at(at).place == place }
+}
+
+proof fn charted_places_are_real(atlas: Atlas, level: Level, place: Int) {
+  require atlas.charts(level)
+  claim atlas.has_place(place, atlas.arrivals.size) == can_get_to(level, place)
+
+  prove every at in 0..atlas.arrivals.size {
+    can_get_to(level, atlas.arrivals.key_at(at).place)
+  } by {
+    way_leads_there(atlas, level, at)
+    promises.gets_there_by(level, Plan { moves: atlas.way_to(at) })
+  }
+
+  prove every plan: Plan {
+    atlas.has_place(after(level, opening(level), plan.moves).place, atlas.arrivals.size)
+  } by {
+    stays_on_chart(atlas, level, opening(level), plan.moves)
   }
 }
