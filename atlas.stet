@@ -75,6 +75,7 @@ pub fn Atlas.size(self) -> Size { @arrivals.size }
 // Returns the position of the nearest situation at this place.
 pub fn Atlas.find_place(self, place: PlaceId) -> Size? {
   claim if result is some(at) { at < @size() and @situation(at).place == place }
+  claim every earlier in 0..(result else @size()) { @situation(earlier).place != place }
 
   for at in 0..@arrivals.size {
     if @arrivals.key_at(at).place == place { return at }
@@ -133,7 +134,9 @@ pub fn Atlas.can_skip(self, level: Level) -> List<Bool> {
 pub fn Atlas.find_stranded(self, level: Level) -> Size? {
   proved require @charts(level)
   claim if result is some(at) {
-    at < @size() and not can_win(level, @situation(at))
+    at < @size()
+      and not can_win(level, @situation(at))
+      and every earlier in 0..at { can_win(level, @situation(earlier)) }
   } else {
     never_strands(level)
   }
@@ -184,20 +187,37 @@ pub fn Atlas.moves_to(self, target: Size, level: Level) -> List<Move> {
   claim can_play(level, opening(level), result)
   claim after(level, opening(level), result) == @situation(target)
 
+  // No fewer moves lead to this situation, or to any that comes after it.
+  claim every plan: Plan {
+    plan.moves.size >= result.size
+      or @comes_before(after(level, opening(level), plan.moves), target)
+  }
+
   var moves = Deque<Move>(), at = target
   while at > 0 {
     invariant 0 <= at < @arrivals.size and can_play(level, @situation(at), moves.items())
     invariant after(level, @situation(at), moves.items()) == @situation(target)
+    invariant @depth(at) + moves.size == @depth(target)
 
     arrival = @arrivals.value_at(at)[0]
     moves.push_front(arrival.move)
     at = arrival.from
   }
 
+  prove every plan: Plan {
+    plan.moves.size >= moves.size or @comes_before(after(level, opening(level), plan.moves), target)
+  } by {
+    fewer_moves_end_earlier(self, level, 0, plan.moves, target)
+  }
+
   moves.map(move => move)
 }
 
 pub spec fn Atlas.situation(self, at: Int) -> Situation { @arrivals.key_at(at) }
+
+pub spec fn Atlas.comes_before(self, situation: Situation, at: Int) -> Bool {
+  @arrivals.position(situation) is some(earlier) and earlier < at
+}
 
 pub spec fn Atlas.charts(self, level: Level) -> Bool {
   is_truthful(level, @arrivals)

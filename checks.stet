@@ -3,7 +3,7 @@
 import ./atlas { Atlas }
 import ./levels { Level }
 import ./play { Move, opening }
-import ./promises { can_get_to, needs_key, never_strands, strands }
+import ./promises { can_get_to, is_safe_before, needs_key, never_strands, strands }
 import ./walkthroughs { Walkthrough }
 
 pub const default_budget = 100_000
@@ -41,10 +41,12 @@ pub spec fn Report.lists_places(self, level: Level) -> Bool {
 pub fn verify(level: Level, budget: Size = default_budget) -> Report fails Unverified {
   claim if succeeds { never_strands(level) and result.situation_count <= budget }
   claim if succeeds {
-    result.walkthrough.solves(level) and result.lists_places(level)
+    result.walkthrough.solves(level)
+      and result.walkthrough.is_shortest(level)
+      and result.lists_places(level)
   }
 
-  claim if fails :strands(moves) { strands(level, moves) }
+  claim if fails :strands(moves) { strands(level, moves) and is_safe_before(level, moves.size) }
 
   survey(level, budget).report
 }
@@ -64,10 +66,12 @@ internal fn survey(level: Level, budget: Size) -> Survey fails Unverified {
   }
 
   claim if succeeds {
-    result.report.walkthrough.solves(level) and result.report.lists_places(level)
+    result.report.walkthrough.solves(level)
+      and result.report.walkthrough.is_shortest(level)
+      and result.report.lists_places(level)
   }
 
-  claim if fails :strands(moves) { strands(level, moves) }
+  claim if fails :strands(moves) { strands(level, moves) and is_safe_before(level, moves.size) }
   claim if succeeds {
     every key, can_skip in result.can_skip {
       if not can_skip { needs_key(level, key) }

@@ -10,7 +10,7 @@ import ./growth
 import ./levels
 import ./motifs
 import ./play
-import ./promises { never_strands, seals_nothing_off, strands }
+import ./promises { is_safe_before, never_strands, seals_nothing_off, strands }
 import ./walkthroughs
 
 pub type Level = levels.Level
@@ -57,7 +57,8 @@ pub fn grow(level: Level, edit rng: Rng, options: Options = Options {}) -> Progr
 // are no more of those than the budget. Use it on a level that you've made or changed by hand.
 pub fn verify(level: Level, budget: Size = checks.default_budget) -> Report fails Unverified {
   claim if succeeds { never_strands(level) and result.walkthrough.solves(level) }
-  claim if fails :strands(moves) { strands(level, moves) }
+  claim if succeeds { result.walkthrough.is_shortest(level) }
+  claim if fails :strands(moves) { strands(level, moves) and is_safe_before(level, moves.size) }
   claim if succeeds {
     result.situation_count <= budget and result.lists_places(level)
   }

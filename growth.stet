@@ -53,7 +53,7 @@ pub type Progression {
   pub readonly withdrawals: List<Withdrawal> = [],
 }
   claim never_strands(@level)
-  claim @walkthrough.solves(@level)
+  claim @walkthrough.solves(@level) and @walkthrough.is_shortest(@level)
   claim every added in @additions {
     if added.motif is :gate | :nested_key { added.key is some(key) and needs_key(@level, key) }
   }

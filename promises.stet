@@ -16,6 +16,20 @@ pub spec fn strands(level: Level, moves: [Move]) -> Bool {
   can_play(level, opening(level), moves) and not can_win(level, after(level, opening(level), moves))
 }
 
+// No way from the start to the goal has fewer moves than this.
+pub spec fn takes_at_least(level: Level, count: Int) -> Bool {
+  every plan: Plan {
+    if wins(level, opening(level), plan.moves) { plan.moves.size >= count }
+  }
+}
+
+// No player can be stranded in fewer moves than this.
+pub spec fn is_safe_before(level: Level, count: Int) -> Bool {
+  every plan: Plan {
+    if strands(level, plan.moves) { plan.moves.size >= count }
+  }
+}
+
 // Every way from the start to the goal, however long, picks up this key.
 pub spec fn needs_key(level: Level, key: KeyId) -> Bool {
   every plan: Plan {

@@ -2,7 +2,7 @@
 
 import ./levels { Level, PlaceId }
 import ./play { Move, Situation, opening, outcome }
-import ./promises { can_play, uses_keys_fairly, wins }
+import ./promises { can_play, takes_at_least, uses_keys_fairly, wins }
 
 pub data Walkthrough {
   moves: List<Move>,
@@ -20,6 +20,11 @@ pub spec fn Walkthrough.solves(self, level: Level) -> Bool {
     and uses_keys_fairly(level, @moves)
     and @route == [level.start] + arrivals(level, opening(level), @moves)
     and @backtracking == returns_in(@route)
+}
+
+// No way to the goal has fewer moves.
+pub spec fn Walkthrough.is_shortest(self, level: Level) -> Bool {
+  takes_at_least(level, @moves.size)
 }
 
 // Where the player is after each of the moves that goes through a door.

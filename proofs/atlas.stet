@@ -178,3 +178,49 @@ proof fn charted_places_are_real(atlas: Atlas, level: Level, place: Int) {
     stays_on_chart(atlas, level, opening(level), plan.moves)
   }
 }
+
+spec fn Atlas.depth(self, at: Int) -> Int { @way_to(at).size }
+
+proof fn later_is_deeper(atlas: Atlas, level: Level, earlier: Int, later: Int) {
+  require atlas.charts(level) and 0 <= earlier <= later < atlas.arrivals.size
+  claim atlas.depth(earlier) <= atlas.depth(later)
+  decreases later
+
+  if earlier > 0 {
+    later_is_deeper(
+      atlas,
+      level,
+      atlas.arrivals.value_at(earlier)[0].from,
+      atlas.arrivals.value_at(later)[0].from,
+    )
+  }
+}
+
+// A move leads at most one step deeper, so it takes as many moves as the depths differ by to get
+// to the target or past it.
+proof fn fewer_moves_end_earlier(atlas: Atlas, level: Level, at: Int, moves: [Move], target: Int) {
+  require atlas.charts(level)
+    and 0 <= at < atlas.arrivals.size
+    and 0 <= target < atlas.arrivals.size
+  claim if atlas.depth(at) + moves.size < atlas.depth(target) {
+    atlas.comes_before(after(level, atlas.arrivals.key_at(at), moves), target)
+  }
+
+  decreases moves.size
+
+  now = atlas.arrivals.key_at(at)
+  if moves.first() is some(move) {
+    prove atlas.arrivals.has(outcome(level, now, move))
+    if atlas.arrivals.position(outcome(level, now, move)) is some(next) {
+      if next > 0 and is_allowed(level, now, move) {
+        prove atlas.arrivals.value_at(next).has(Arrival { from: at, move })
+        later_is_deeper(atlas, level, atlas.arrivals.value_at(next)[0].from, at)
+      }
+
+      prove atlas.depth(next) <= atlas.depth(at) + 1
+      fewer_moves_end_earlier(atlas, level, next, moves[1..], target)
+    }
+  } else if target <= at {
+    later_is_deeper(atlas, level, target, at)
+  }
+}
