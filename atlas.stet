@@ -5,7 +5,8 @@ part proofs/atlas
 import ./levels { KeyId, Level, PlaceId }
 import ./play { Move, Situation, fits, is_allowed, opening, outcome }
 import ./promises {
-  Plan, after, can_get_into, can_get_to, can_play, can_win, needs_key, never_strands, wins,
+  Plan, Situations, after, are_more_than, can_get_into, can_get_to, can_play, can_win,
+  has_more_situations_than, has_situations, needs_key, never_strands, wins,
 }
 
 // A way into a situation, from the one at position `from`.
@@ -17,6 +18,8 @@ pub type Atlas { arrivals: Map<Situation, List<Arrival>> }
 // Returns none if the level has more situations than the budget.
 pub fn Atlas.chart(level: Level, budget: Size) -> Atlas? {
   claim if result is some(atlas) { atlas.charts(level) and atlas.size() <= budget }
+  claim if result is some(atlas) { has_situations(level, atlas.size()) }
+  claim (result is none) == has_more_situations_than(level, budget)
 
   var arrivals = Map<Situation, List<Arrival>>()
   arrivals[play.first_situation(level)] = []
@@ -27,6 +30,7 @@ pub fn Atlas.chart(level: Level, budget: Size) -> Atlas? {
     invariant is_truthful(level, arrivals) and is_explored(level, arrivals, from)
     invariant is_breadth_first(arrivals, from)
 
+    proof charted_situations_are_real(level, arrivals, budget)
     if arrivals.size > budget { return none }
 
     now = copy arrivals.key_at(from)
@@ -43,7 +47,11 @@ pub fn Atlas.chart(level: Level, budget: Size) -> Atlas? {
     from += 1
   }
 
-  Atlas { arrivals }
+  atlas = Atlas { arrivals }
+  proof charted_situations_are_real(level, atlas.arrivals, atlas.size() - 1)
+  proof no_situation_is_missed(atlas, level, atlas.size())
+  proof no_situation_is_missed(atlas, level, budget)
+  atlas
 }
 
 fn record(edit arrivals: Map<Situation, List<Arrival>>, situation: Situation, arrival: Arrival) {

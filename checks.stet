@@ -3,7 +3,10 @@
 import ./atlas { Atlas }
 import ./levels { Level }
 import ./play { Move, opening }
-import ./promises { can_get_to, is_safe_before, needs_key, never_strands, strands }
+import ./promises {
+  can_get_to, has_more_situations_than, has_situations, is_safe_before, is_safe_within, needs_key,
+  strands,
+}
 import ./walkthroughs { Walkthrough }
 
 pub const default_budget = 100_000
@@ -31,22 +34,24 @@ pub data Report {
   situation_count: Size,
 }
 
-pub spec fn Report.lists_places(self, level: Level) -> Bool {
-  @can_visit.size == level.places.size
+pub spec fn Report.is_true_of(self, level: Level) -> Bool {
+  @walkthrough.solves(level)
+    and @walkthrough.is_shortest(level)
+    and has_situations(level, @situation_count)
+    and @can_visit.size == level.places.size
     and every place, can_visit in @can_visit { can_visit == can_get_to(level, place) }
 }
 
 // Visits every situation that a player can get into, and succeeds if the goal can be reached from
 // all of them. The budget is the most situations that there may be.
 pub fn verify(level: Level, budget: Size = default_budget) -> Report fails Unverified {
-  claim if succeeds { never_strands(level) and result.situation_count <= budget }
+  claim succeeds == is_safe_within(level, budget)
   claim if succeeds {
-    result.walkthrough.solves(level)
-      and result.walkthrough.is_shortest(level)
-      and result.lists_places(level)
+    result.is_true_of(level) and result.situation_count <= budget
   }
 
   claim if fails :strands(moves) { strands(level, moves) and is_safe_before(level, moves.size) }
+  claim if fails :over_budget(limit) { limit == budget and has_more_situations_than(level, budget) }
 
   survey(level, budget).report
 }
@@ -61,17 +66,13 @@ internal data Survey {
 
 // Verifies the level, and learns from the same search which keys can be skipped.
 internal fn survey(level: Level, budget: Size) -> Survey fails Unverified {
+  claim succeeds == is_safe_within(level, budget)
   claim if succeeds {
-    never_strands(level) and result.report.situation_count <= budget
-  }
-
-  claim if succeeds {
-    result.report.walkthrough.solves(level)
-      and result.report.walkthrough.is_shortest(level)
-      and result.report.lists_places(level)
+    result.report.is_true_of(level) and result.report.situation_count <= budget
   }
 
   claim if fails :strands(moves) { strands(level, moves) and is_safe_before(level, moves.size) }
+  claim if fails :over_budget(limit) { limit == budget and has_more_situations_than(level, budget) }
   claim if succeeds {
     every key, can_skip in result.can_skip {
       if not can_skip { needs_key(level, key) }

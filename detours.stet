@@ -10,7 +10,9 @@ import ./growth
 import ./levels
 import ./motifs
 import ./play
-import ./promises { is_safe_before, never_strands, seals_nothing_off, strands }
+import ./promises {
+  has_more_situations_than, is_safe_before, is_safe_within, seals_nothing_off, strands,
+}
 import ./walkthroughs
 
 pub type Level = levels.Level
@@ -38,7 +40,12 @@ pub type Move = play.Move
 // only if the level can't be verified as it's given.
 pub fn grow(level: Level, edit rng: Rng, options: Options = Options {}) -> Progression
     fails Unverified {
-  claim succeeds == (checks.verify(level, options.budget) returns _)
+  claim succeeds == is_safe_within(level, options.budget)
+  claim if fails :strands(moves) { strands(level, moves) and is_safe_before(level, moves.size) }
+  claim if fails :over_budget(limit) {
+    limit == options.budget and has_more_situations_than(level, limit)
+  }
+
   claim if succeeds { result.is_verified_within(options.budget) }
   claim if succeeds {
     keeps_map(result.level, level) and seals_nothing_off(result.level, level)
@@ -56,12 +63,13 @@ pub fn grow(level: Level, edit rng: Rng, options: Options = Options {}) -> Progr
 // Succeeds if the goal can be reached from every situation that a player can get into, and there
 // are no more of those than the budget. Use it on a level that you've made or changed by hand.
 pub fn verify(level: Level, budget: Size = checks.default_budget) -> Report fails Unverified {
-  claim if succeeds { never_strands(level) and result.walkthrough.solves(level) }
-  claim if succeeds { result.walkthrough.is_shortest(level) }
-  claim if fails :strands(moves) { strands(level, moves) and is_safe_before(level, moves.size) }
+  claim succeeds == is_safe_within(level, budget)
   claim if succeeds {
-    result.situation_count <= budget and result.lists_places(level)
+    result.is_true_of(level) and result.situation_count <= budget
   }
+
+  claim if fails :strands(moves) { strands(level, moves) and is_safe_before(level, moves.size) }
+  claim if fails :over_budget(limit) { limit == budget and has_more_situations_than(level, budget) }
 
   checks.verify(level, budget)
 }

@@ -5,7 +5,10 @@ import ./changes { adds_just, keeps_map, lists_changes }
 import ./checks { Report, Unverified }
 import ./levels { KeyId, Level, PlaceId }
 import ./motifs { Addition, Motif, Proposal }
-import ./promises { can_get_to, needs_key, never_strands, seals_nothing_off }
+import ./promises {
+  can_get_to, has_more_situations_than, has_situations, is_safe_before, is_safe_within, needs_key,
+  never_strands, seals_nothing_off, strands,
+}
 import ./walkthroughs { Walkthrough }
 
 pub data Options {
@@ -52,7 +55,7 @@ pub type Progression {
   pub readonly additions: List<Addition> = [],
   pub readonly withdrawals: List<Withdrawal> = [],
 }
-  claim never_strands(@level)
+  claim never_strands(@level) and has_situations(@level, @situation_count)
   claim @walkthrough.solves(@level) and @walkthrough.is_shortest(@level)
   claim every added in @additions {
     if added.motif is :gate | :nested_key { added.key is some(key) and needs_key(@level, key) }
@@ -61,7 +64,9 @@ pub type Progression {
 Progression is Equal
 
 pub spec fn Progression.is_verified_within(self, budget: Size) -> Bool {
-  @situation_count <= budget and checks.verify(@level, budget) returns _
+  @situation_count <= budget
+    and is_safe_within(@level, budget)
+    and checks.verify(@level, budget) returns _
 }
 
 spec fn Progression.visits(self, must_visit: [Bool]) -> Bool {
@@ -72,7 +77,12 @@ spec fn Progression.visits(self, must_visit: [Bool]) -> Bool {
 
 // Fails only if the level can't be verified as it's given.
 pub fn grow(level: Level, edit rng: Rng, options: Options) -> Progression fails Unverified {
-  claim succeeds == (checks.verify(level, options.budget) returns _)
+  claim succeeds == is_safe_within(level, options.budget)
+  claim if fails :strands(moves) { strands(level, moves) and is_safe_before(level, moves.size) }
+  claim if fails :over_budget(limit) {
+    limit == options.budget and has_more_situations_than(level, limit)
+  }
+
   claim if succeeds { result.is_verified_within(options.budget) }
   claim if succeeds {
     keeps_map(result.level, level) and seals_nothing_off(result.level, level)

@@ -6,6 +6,8 @@ import ./play { Move, Situation, is_allowed, is_spent_by_use, opening, outcome }
 // Some moves, however many.
 pub spec data Plan { moves: List<Move> }
 
+pub spec data Situations { items: List<Situation> }
+
 // Whatever moves a player has made, there are more that lead to the goal.
 pub spec fn never_strands(level: Level) -> Bool {
   every plan: Plan { can_win(level, after(level, opening(level), plan.moves)) }
@@ -35,6 +37,26 @@ pub spec fn needs_key(level: Level, key: KeyId) -> Bool {
   every plan: Plan {
     if wins(level, opening(level), plan.moves) { plan.moves.has(:collect(key)) }
   }
+}
+
+// The level strands nobody, and has no more situations than the budget.
+pub spec fn is_safe_within(level: Level, budget: Int) -> Bool {
+  never_strands(level) and not has_more_situations_than(level, budget)
+}
+
+// A player can get into exactly this many different situations.
+pub spec fn has_situations(level: Level, count: Int) -> Bool {
+  has_more_situations_than(level, count - 1) and not has_more_situations_than(level, count)
+}
+
+pub spec fn has_more_situations_than(level: Level, count: Int) -> Bool {
+  any situations: Situations { are_more_than(level, situations, count) }
+}
+
+pub spec fn are_more_than(level: Level, situations: Situations, count: Int) -> Bool {
+  situations.items.size > count
+    and situations.items.all_distinct(situation => situation)
+    and every situation in situations.items { can_get_into(level, situation) }
 }
 
 // A player can get to every place in the level that they could get to in the given one.
@@ -166,4 +188,8 @@ pub proof fn plays_one_more(level: Level, now: Situation, moves: [Move], move: M
     prove (moves + [move])[1..] == moves[1..] + [move]
     plays_one_more(level, outcome(level, now, first), moves[1..], move)
   }
+}
+
+pub proof fn has_more_by(level: Level, situations: Situations, count: Int) {
+  claim if are_more_than(level, situations, count) { has_more_situations_than(level, count) }
 }

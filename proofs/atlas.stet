@@ -134,25 +134,58 @@ proof fn key_at_every_finish_is_needed(atlas: Atlas, level: Level, key: KeyId) {
 }
 
 // The moves that lead to a situation by the first way into each.
-spec fn Atlas.way_to(self, at: Int) -> [Move] {
+spec fn way_to(arrivals: Map<Situation, List<Arrival>>, at: Int) -> [Move] {
   decreases max(at, 0)
 
-  if not 0 < at < @arrivals.size { return [] }
+  if not 0 < at < arrivals.size { return [] }
 
-  first = @arrivals.value_at(at).first() else return []
-  if first.from < at { @way_to(first.from) + [first.move] } else { [] }
+  first = arrivals.value_at(at).first() else return []
+  if first.from < at { way_to(arrivals, first.from) + [first.move] } else { [] }
 }
 
-proof fn way_leads_there(atlas: Atlas, level: Level, at: Int) {
-  require atlas.charts(level) and 0 <= at < atlas.arrivals.size
-  claim can_play(level, opening(level), atlas.way_to(at))
-  claim after(level, opening(level), atlas.way_to(at)) == atlas.arrivals.key_at(at)
+proof fn way_leads_there(level: Level, arrivals: Map<Situation, List<Arrival>>, at: Int) {
+  require is_truthful(level, arrivals) and is_breadth_first(arrivals, arrivals.size)
+  require 0 <= at < arrivals.size
+  claim can_play(level, opening(level), way_to(arrivals, at))
+  claim after(level, opening(level), way_to(arrivals, at)) == arrivals.key_at(at)
   decreases at
 
   if at > 0 {
-    first = atlas.arrivals.value_at(at)[0]
-    way_leads_there(atlas, level, first.from)
-    promises.plays_one_more(level, opening(level), atlas.way_to(first.from), first.move)
+    first = arrivals.value_at(at)[0]
+    way_leads_there(level, arrivals, first.from)
+    promises.plays_one_more(level, opening(level), way_to(arrivals, first.from), first.move)
+  }
+}
+
+// This holds of an unfinished chart too, which is how one is known to be over its budget.
+proof fn charted_situations_are_real(
+  level: Level,
+  arrivals: Map<Situation, List<Arrival>>,
+  count: Int,
+) {
+  require is_truthful(level, arrivals) and is_breadth_first(arrivals, arrivals.size)
+  claim if count < arrivals.size { has_more_situations_than(level, count) }
+
+  prove every at in 0..arrivals.size { can_get_into(level, arrivals.key_at(at)) } by {
+    way_leads_there(level, arrivals, at)
+    promises.gets_there_by(level, Plan { moves: way_to(arrivals, at) })
+  }
+
+  promises.has_more_by(level, Situations { items: arrivals.keys() }, count)
+}
+
+proof fn no_situation_is_missed(atlas: Atlas, level: Level, count: Int) {
+  require atlas.charts(level)
+  claim if count >= atlas.arrivals.size { not has_more_situations_than(level, count) }
+
+  prove every plan: Plan { atlas.arrivals.has(after(level, opening(level), plan.moves)) } by {
+    stays_on_chart(atlas, level, opening(level), plan.moves)
+  }
+
+  prove every situations: Situations {
+    if are_more_than(level, situations, count) { count < atlas.arrivals.size }
+  } by {
+    pigeonhole(situations.items, situation => situation, atlas.arrivals.keys())
   }
 }
 
@@ -168,8 +201,8 @@ proof fn charted_places_are_real(atlas: Atlas, level: Level, place: Int) {
   prove every at in 0..atlas.arrivals.size {
     can_get_to(level, atlas.arrivals.key_at(at).place)
   } by {
-    way_leads_there(atlas, level, at)
-    promises.gets_there_by(level, Plan { moves: atlas.way_to(at) })
+    way_leads_there(level, atlas.arrivals, at)
+    promises.gets_there_by(level, Plan { moves: way_to(atlas.arrivals, at) })
   }
 
   prove every plan: Plan {
@@ -179,7 +212,7 @@ proof fn charted_places_are_real(atlas: Atlas, level: Level, place: Int) {
   }
 }
 
-spec fn Atlas.depth(self, at: Int) -> Int { @way_to(at).size }
+spec fn Atlas.depth(self, at: Int) -> Int { way_to(@arrivals, at).size }
 
 proof fn later_is_deeper(atlas: Atlas, level: Level, earlier: Int, later: Int) {
   require atlas.charts(level) and 0 <= earlier <= later < atlas.arrivals.size
