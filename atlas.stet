@@ -116,23 +116,29 @@ pub fn Atlas.can_visit(self, level: Level) -> List<Bool> {
 pub fn Atlas.can_skip(self, level: Level) -> List<Bool> {
   proved require @charts(level)
   claim result.size == level.keys.size
-  claim every key in 0..result.size {
-    if not result[key] { needs_key(level, key) }
-  }
+  claim every key in 0..result.size { result[key] == not needs_key(level, key) }
 
   var can_skip = List.filled(level.keys.size, false)
   for at in 0..@arrivals.size {
-    invariant every key in 0..can_skip.size { can_skip[key] or @finishes_have_key(level, key, at) }
+    invariant every key in 0..can_skip.size {
+      can_skip[key] == not @finishes_have_key(level, key, at)
+    }
 
     now = @arrivals.key_at(at)
     if now.place != level.goal { continue }
     for key, state in now.keys {
+      invariant every other in 0..can_skip.size {
+        can_skip[other]
+          == not @finishes_have_key(level, other, if other < key { at + 1 } else { at })
+      }
+
       if state == :lying { can_skip[key] = true }
     }
   }
 
-  prove every key in 0..can_skip.size { can_skip[key] or needs_key(level, key) } by {
+  prove every key in 0..can_skip.size { can_skip[key] == not needs_key(level, key) } by {
     key_at_every_finish_is_needed(self, level, key)
+    needed_key_is_at_every_finish(self, level, key)
   }
 
   can_skip

@@ -74,9 +74,8 @@ internal fn survey(level: Level, budget: Size) -> Survey fails Unverified {
   claim if fails :strands(moves) { strands(level, moves) and is_safe_before(level, moves.size) }
   claim if fails :over_budget(limit) { limit == budget and has_more_situations_than(level, budget) }
   claim if succeeds {
-    every key, can_skip in result.can_skip {
-      if not can_skip { needs_key(level, key) }
-    }
+    result.can_skip.size == level.keys.size
+      and every key, can_skip in result.can_skip { can_skip == not needs_key(level, key) }
   }
 
   charted = Atlas.chart(level, budget) else fail :over_budget(budget)

@@ -57,8 +57,9 @@ pub type Progression {
 }
   claim never_strands(@level) and has_situations(@level, @situation_count)
   claim @walkthrough.solves(@level) and @walkthrough.is_shortest(@level)
+  claim needs_keys_of(@level, @additions)
   claim every added in @additions {
-    if added.motif is :gate | :nested_key { added.key is some(key) and needs_key(@level, key) }
+    if added.key is some(key) { @walkthrough.moves.has(:collect(key)) }
   }
 
 Progression is Equal
@@ -69,9 +70,16 @@ pub spec fn Progression.is_verified_within(self, budget: Size) -> Bool {
     and checks.verify(@level, budget) returns _
 }
 
-spec fn Progression.visits(self, must_visit: [Bool]) -> Bool {
+// Each gate and nested key has a key, which every way to the goal picks up.
+pub spec fn needs_keys_of(level: Level, additions: [Addition]) -> Bool {
+  every added in additions {
+    if added.motif is :gate | :nested_key { added.key is some(key) and needs_key(level, key) }
+  }
+}
+
+spec fn visits(level: Level, must_visit: [Bool]) -> Bool {
   every place, must in must_visit {
-    if must { can_get_to(@level, place) }
+    if must { can_get_to(level, place) }
   }
 }
 
@@ -104,7 +112,7 @@ pub fn grow(level: Level, edit rng: Rng, options: Options) -> Progression fails 
 
   for count in 0..options.additions {
     invariant progression.additions.size == count
-    invariant keeps_map(progression.level, level) and progression.visits(must_visit)
+    invariant keeps_map(progression.level, level) and visits(progression.level, must_visit)
     invariant lists_changes(progression.additions, progression.level, level)
 
     spec before = progression
@@ -138,7 +146,7 @@ fn Progression.add_one(
       and @additions == old @additions + [added]
       and options.motifs.has(added.motif)
       and adds_just(added, @level, old @level)
-      and @visits(must_visit)
+      and visits(@level, must_visit)
   } else {
     @level == old @level and @additions == old @additions
   }
@@ -177,13 +185,34 @@ fn Progression.adopt(
 ) fails Reason {
   proved require proposal.follows(@level, proposal.addition.motif)
   claim if succeeds {
-    @is_verified_within(budget) and @visits(must_visit)
+    @is_verified_within(budget) and visits(@level, must_visit)
   } else {
     self == old self
   }
 
   claim if succeeds {
     @level == proposal.level and @additions == old @additions + [proposal.addition]
+  }
+
+  claim if succeeds { @walkthrough.moves.size > old @walkthrough.moves.size }
+
+  // Each reason is true of the proposed level, and is only given if those above it don't apply.
+  claim (fails :unverified(_)) == not is_safe_within(proposal.level, budget)
+  claim if fails :seals_off(place) {
+    must_visit.get(place) == true and not can_get_to(proposal.level, place)
+  }
+
+  claim if fails :key_can_be_skipped(key) {
+    visits(proposal.level, must_visit)
+      and not needs_key(proposal.level, key)
+      and (old @additions + [proposal.addition]).any(
+        added => added.motif is :gate | :nested_key and added.key == key
+      )
+  }
+
+  claim if fails :adds_nothing | :no_detour {
+    visits(proposal.level, must_visit)
+      and needs_keys_of(proposal.level, old @additions + [proposal.addition])
   }
 
   survey = checks.survey(proposal.level, budget) catch e { fail Reason.unverified(e) }

@@ -151,6 +151,23 @@ pub proof fn key_lies_until_collected(level: Level, now: Situation, moves: [Move
   }
 }
 
+pub proof fn collected_key_never_lies(level: Level, now: Situation, moves: [Move], key: KeyId) {
+  require can_play(level, now, moves)
+  claim if now.keys.get(key) != :lying or moves.has(:collect(key)) {
+    after(level, now, moves).keys.get(key) != :lying
+  }
+
+  if moves.first() is some(move) {
+    collected_key_never_lies(level, outcome(level, now, move), moves[1..], key)
+  }
+}
+
+pub proof fn needed_key_is_collected(level: Level, plan: Plan, key: KeyId) {
+  claim if needs_key(level, key) and wins(level, opening(level), plan.moves) {
+    plan.moves.has(:collect(key))
+  }
+}
+
 pub proof fn wins_at_goal(level: Level, now: Situation) {
   claim if now.place == level.goal { can_win(level, now) }
 

@@ -133,6 +133,22 @@ proof fn key_at_every_finish_is_needed(atlas: Atlas, level: Level, key: KeyId) {
   }
 }
 
+proof fn needed_key_is_at_every_finish(atlas: Atlas, level: Level, key: KeyId) {
+  require atlas.charts(level)
+  claim if needs_key(level, key) { atlas.finishes_have_key(level, key, atlas.arrivals.size) }
+
+  prove every at in 0..atlas.arrivals.size {
+    if needs_key(level, key) and atlas.arrivals.key_at(at).place == level.goal {
+      atlas.arrivals.key_at(at).keys.get(key) != :lying
+    }
+  } by {
+    plan = Plan { moves: way_to(atlas.arrivals, at) }
+    way_leads_there(level, atlas.arrivals, at)
+    promises.needed_key_is_collected(level, plan, key)
+    promises.collected_key_never_lies(level, opening(level), plan.moves, key)
+  }
+}
+
 // The moves that lead to a situation by the first way into each.
 spec fn way_to(arrivals: Map<Situation, List<Arrival>>, at: Int) -> [Move] {
   decreases max(at, 0)
