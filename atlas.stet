@@ -29,6 +29,7 @@ pub fn Atlas.chart(level: Level, budget: Size) -> Atlas? {
     // The chart has only real moves, and has every move from the situations before `from`.
     invariant is_truthful(level, arrivals) and is_explored(level, arrivals, from)
     invariant is_breadth_first(arrivals, from)
+    decreases max(budget - from, 0)
 
     proof charted_situations_are_real(level, arrivals, budget)
     if arrivals.size > budget { return none }
@@ -152,7 +153,7 @@ pub fn Atlas.find_stranded(self, level: Level) -> Size? {
       and not can_win(level, @situation(at))
       and every earlier in 0..at { can_win(level, @situation(earlier)) }
   } else {
-    never_strands(level)
+    never_strands(level) and any at in 0..@size() { @situation(at).place == level.goal }
   }
 
   // Marks the situations at the goal, and then works backward along the ways into marked ones.
@@ -172,11 +173,14 @@ pub fn Atlas.find_stranded(self, level: Level) -> Size? {
   while pending.pop() is some(at) {
     invariant @marks_only_safe(level, is_safe, pending)
     invariant @misses_none(level, is_safe, pending, -1)
+    decreases is_safe.count(marked => not marked) + pending.size
 
+    spec left = is_safe.count(marked => not marked) + pending.size
     for done, arrival in @arrivals.value_at(at) {
       invariant @marks_only_safe(level, is_safe, pending)
       invariant @misses_none(level, is_safe, pending, at)
       invariant every way in @arrivals.value_at(at)[..done] { is_safe.get(way.from) == true }
+      invariant is_safe.count(marked => not marked) + pending.size == left
 
       if not is_safe[arrival.from] {
         proof promises.wins_a_move_earlier(level, @arrivals.key_at(arrival.from), arrival.move)
@@ -187,6 +191,8 @@ pub fn Atlas.find_stranded(self, level: Level) -> Size? {
   }
 
   proof all_safe_never_strands(self, level)
+  proof charted_places_are_real(self, level, level.goal)
+  proof promises.safe_level_has_goal(level)
   stranded = try is_safe.find(false)
   prove every plan: Plan { not wins(level, @situation(stranded), plan.moves) } by {
     winners_are_marked(self, level, is_safe, stranded, plan.moves)

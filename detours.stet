@@ -63,6 +63,8 @@ pub fn grow(level: Level, edit rng: Rng, options: Options = Options {}) -> Progr
 // Succeeds if the goal can be reached from every situation that a player can get into, and there
 // are no more of those than the budget. Use it on a level that you've made or changed by hand.
 pub fn verify(level: Level, budget: Size = checks.default_budget) -> Report fails Unverified {
+  claim terminates
+  claim never panics
   claim succeeds == is_safe_within(level, budget)
   claim if succeeds {
     result.is_true_of(level) and result.situation_count <= budget
