@@ -40,6 +40,7 @@ pub type Move = play.Move
 // only if the level can't be verified as it's given.
 pub fn grow(level: Level, edit rng: Rng, options: Options = Options {}) -> Progression
     fails Unverified {
+  claim terminates
   claim succeeds == is_safe_within(level, options.budget)
   claim if fails :strands(moves) { strands(level, moves) and is_safe_before(level, moves.size) }
   claim if fails :over_budget(limit) {

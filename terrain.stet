@@ -19,8 +19,13 @@ pub fn distances(
   }
 
   while pending.pop_front() is some((place, distance)) {
+    decreases found.count(it => it is none) + pending.size
+
+    spec left = found.count(it => it is none) + pending.size
     if place == level.goal { continue }
     for id, door in level.doors {
+      invariant found.count(it => it is none) + pending.size == left
+
       if door.leads_from(place) is some(next) and found[next] is none and can_pass(id, next) {
         found[next] = distance + 1
         pending.push_back((next, distance + 1))
@@ -34,21 +39,33 @@ pub fn distances(
 // Returns the places short of the goal that a player could reach without the barred doors, if no
 // key were ever spent.
 pub fn reachable_without(level: Level, barred: [DoorId]) -> List<PlaceId> {
-  var kinds_held = Set<Size>()
+  var is_held = List.filled(level.kinds.size, false)
   loop {
+    decreases is_held.count(held => not held)
+
     found = distances(level, [level.start], (id, next) => {
-      is_locked = level.doors[id].lock is some(kind) and not kinds_held.has(kind)
+      is_locked = level.doors[id].lock is some(kind) and not is_held[kind]
       not is_locked and not barred.has(id) and next != level.goal
     })
 
-    kinds = Set.of(level.keys.filter(key => found[key.place] is not none).map(key => key.kind))
-    if kinds.size == kinds_held.size {
+    fresh = level.keys.filter(key => found[key.place] is not none and not is_held[key.kind])
+    if fresh.is_empty() {
       return List<PlaceId>
         .filled_by(found.size, place => place)
         .filter(place => found[place] is not none)
     }
 
-    kinds_held = kinds
+    spec missing = is_held.count(held => not held)
+    spec before = is_held
+    for done, key in fresh {
+      invariant if done == 0 {
+        is_held == before
+      } else {
+        is_held.count(held => not held) < missing
+      }
+
+      is_held[key.kind] = true
+    }
   }
 }
 
