@@ -39,8 +39,12 @@ pub type Move = play.Move
 // Adds motifs to a copy of the level, one at a time, and keeps those that can be verified. It fails
 // only if the level can't be verified as it's given.
 pub fn grow(level: Level, edit rng: Rng, options: Options = Options {}) -> Progression
-    fails Unverified {
+    fails Unverified uses nothing {
   claim terminates
+
+  // What's left to tests is that the walkthrough's route has a way to each spot for a key.
+  claim never panics except [motifs.hiding_place]
+
   claim succeeds == is_safe_within(level, options.budget)
   claim if fails :strands(moves) { strands(level, moves) and is_safe_before(level, moves.size) }
   claim if fails :over_budget(limit) {

@@ -59,7 +59,9 @@ pub type Progression {
   claim @walkthrough.solves(@level) and @walkthrough.is_shortest(@level)
   claim needs_keys_of(@level, @additions)
   claim every added in @additions {
-    if added.key is some(key) { @walkthrough.moves.has(:collect(key)) }
+    if added.key is some(key) {
+      key < @level.keys.size and @walkthrough.moves.has(:collect(key))
+    }
   }
 
 Progression is Equal
@@ -140,6 +142,7 @@ fn Progression.add_one(
   options: Options,
   needs_detour: Bool,
 ) -> Bool {
+  proved require must_visit.size == @level.places.size
   claim if (old self).is_verified_within(options.budget) { @is_verified_within(options.budget) }
   claim if result {
     @additions.last() is some(added)
@@ -153,6 +156,7 @@ fn Progression.add_one(
 
   for motif in motif_order(options.motifs, @additions, edit rng) {
     for _ in 0..options.tries {
+      proof walkthroughs.solution_fits(@walkthrough, @level)
       proposal = motifs.propose(motif, @level, @walkthrough, edit rng) else continue
       @adopt(proposal, must_visit, options.budget, needs_detour) catch reason {
         @withdrawals.push(Withdrawal { motif, reason })
@@ -183,6 +187,7 @@ fn Progression.adopt(
   budget: Size,
   needs_detour: Bool,
 ) fails Reason {
+  proved require must_visit.size == @level.places.size
   proved require proposal.follows(@level, proposal.addition.motif)
   claim if succeeds {
     @is_verified_within(budget) and visits(@level, must_visit)

@@ -40,6 +40,7 @@ pub spec fn Proposal.follows(self, before: Level, motif: Motif) -> Bool {
 
 // Returns none if this try found no room for the motif, though another may.
 pub fn propose(motif: Motif, level: Level, walkthrough: Walkthrough, edit rng: Rng) -> Proposal? {
+  proved require walkthrough.fits(level)
   claim if result is some(proposal) { proposal.follows(level, motif) }
 
   match motif {
@@ -61,7 +62,8 @@ fn wall_off(
   target: PlaceId,
   edit rng: Rng,
 ) -> Proposal? {
-  proved require motif != :one_way_loop
+  proved require walkthrough.fits(level)
+  proved require motif != :one_way_loop and target < level.places.size
   claim if result is some(proposal) { proposal.follows(level, motif) }
 
   // The narrower of two borders favors the map's natural chokepoints.
@@ -74,6 +76,7 @@ fn wall_off(
 }
 
 fn locked_shortcut(level: Level, walkthrough: Walkthrough, edit rng: Rng) -> Proposal? {
+  proved require walkthrough.fits(level)
   claim if result is some(proposal) { proposal.follows(level, :locked_shortcut) }
 
   crossing = try rng.choice(crossings_on_loops(level, walkthrough))
@@ -92,6 +95,7 @@ fn locked_shortcut(level: Level, walkthrough: Walkthrough, edit rng: Rng) -> Pro
 // The door either blocks the walkthrough's first crossing, or lets it through and blocks its
 // return.
 fn one_way_loop(level: Level, walkthrough: Walkthrough, edit rng: Rng) -> Proposal? {
+  proved require walkthrough.fits(level)
   claim if result is some(proposal) { proposal.follows(level, :one_way_loop) }
 
   crossing = try rng.choice(crossings_on_loops(level, walkthrough))
@@ -104,13 +108,18 @@ fn one_way_loop(level: Level, walkthrough: Walkthrough, edit rng: Rng) -> Propos
 // A walk through a door, from the near place to the far one.
 data Crossing { door: DoorId, near: PlaceId, far: PlaceId }
 
+spec fn Crossing.is_on(self, level: Level) -> Bool {
+  is_plain(level, @door) and @near < level.places.size and @far < level.places.size
+}
+
 // Returns the walkthrough's first crossing of each plain door that has a way around it.
 fn crossings_on_loops(level: Level, walkthrough: Walkthrough) -> List<Crossing> {
-  claim every crossing in result { is_plain(level, crossing.door) }
+  proved require walkthrough.fits(level)
+  claim every crossing in result { crossing.is_on(level) }
 
   var crossings = Map<DoorId, Crossing>()
   for step, id in walkthrough.moves.filter_map(move => move.door_walked()) {
-    invariant every _, crossing in crossings { is_plain(level, crossing.door) }
+    invariant every _, crossing in crossings { crossing.is_on(level) }
 
     if level.doors[id].lock is none and not level.doors[id].is_one_way {
       near = walkthrough.route[step]
@@ -131,7 +140,7 @@ fn lock_and_key(
   place: PlaceId,
   edit rng: Rng,
 ) -> Proposal? {
-  proved require motif != :one_way_loop and doors.size > 0
+  proved require motif != :one_way_loop and doors.size > 0 and place < level.places.size
   proved require every id in doors { is_unlocked(level, id) }
   claim if result is some(proposal) { proposal.follows(level, motif) }
 
@@ -153,6 +162,8 @@ fn lock_and_key(
 
 // A kept kind is used only once, since its first key would open any later lock too.
 fn free_kinds(level: Level) -> List<KindId> {
+  claim every kind in result { kind < level.kinds.size }
+
   var free = List<KindId>()
   for id, kind in level.kinds {
     is_in_use = level.keys.any(key => key.kind == id) or level.doors.any(door => door.lock == id)
@@ -169,6 +180,9 @@ fn hiding_place(
   spots: [PlaceId],
   edit rng: Rng,
 ) -> PlaceId? {
+  proved require walkthrough.fits(level)
+  claim if result is some(place) { spots.has(place) }
+
   from_route = terrain.distances(level, walkthrough.route, (_, _) => true)
   rng.sample(without_keys(level, spots), 3)
     .max_by(spot => from_route[spot] else panic("a spot can be reached"))
@@ -176,6 +190,8 @@ fn hiding_place(
 
 // Returns the spots that have no key yet, or all of them if each has one.
 fn without_keys(level: Level, spots: [PlaceId]) -> List<PlaceId> {
+  claim every place in result { spots.has(place) }
+
   empty = spots.filter(place => not level.keys.any(key => key.place == place))
   if empty.is_empty() { copy spots } else { empty }
 }

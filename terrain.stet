@@ -12,6 +12,9 @@ pub fn distances(
   sources: [PlaceId],
   can_pass: fn(DoorId, PlaceId) -> Bool,
 ) -> List<Size?> {
+  proved require every source in sources { source < level.places.size }
+  claim result.size == level.places.size
+
   var found = List<Size?>.filled(level.places.size, none), pending = Deque<(PlaceId, Size)>()
   for source in sources {
     found[source] = 0
@@ -19,12 +22,15 @@ pub fn distances(
   }
 
   while pending.pop_front() is some((place, distance)) {
-    decreases found.count(it => it is none) + pending.size
+    invariant pending.items().all(((_, far)) => far + unfound(found) <= found.size)
+    decreases unfound(found) + pending.size
 
-    spec left = found.count(it => it is none) + pending.size
+    spec left = unfound(found) + pending.size
     if place == level.goal { continue }
     for id, door in level.doors {
-      invariant found.count(it => it is none) + pending.size == left
+      invariant unfound(found) + pending.size == left
+      invariant pending.items().all(((_, far)) => far + unfound(found) <= found.size)
+      invariant distance + unfound(found) <= found.size
 
       if door.leads_from(place) is some(next) and found[next] is none and can_pass(id, next) {
         found[next] = distance + 1
@@ -36,9 +42,13 @@ pub fn distances(
   found
 }
 
+spec fn unfound(found: [Size?]) -> Int { found.count(distance => distance is none) }
+
 // Returns the places short of the goal that a player could reach without the barred doors, if no
 // key were ever spent.
 pub fn reachable_without(level: Level, barred: [DoorId]) -> List<PlaceId> {
+  claim every place in result { place < level.places.size }
+
   var is_held = List.filled(level.kinds.size, false)
   loop {
     decreases is_held.count(held => not held)
@@ -72,6 +82,7 @@ pub fn reachable_without(level: Level, barred: [DoorId]) -> List<PlaceId> {
 // Picks a region around the target, and returns the unlocked doors that lead into it from the
 // start's side. There are none if the target is the start.
 pub fn random_border(level: Level, target: PlaceId, edit rng: Rng) -> List<DoorId> {
+  proved require target < level.places.size
   claim every id in result { is_unlocked(level, id) }
 
   if target == level.start { return [] }
@@ -92,6 +103,8 @@ pub fn random_border(level: Level, target: PlaceId, edit rng: Rng) -> List<DoorI
 
 // Spreads from the target to a random number of neighboring places, but never to the start.
 fn random_region(level: Level, target: PlaceId, edit rng: Rng) -> Set<PlaceId> {
+  proved require level.places.size > 1
+
   var region = Set.of([target])
   for _ in 0..rng.below(level.places.size - 1) {
     neighbors = level.doors

@@ -27,6 +27,39 @@ pub spec fn Walkthrough.is_shortest(self, level: Level) -> Bool {
   takes_at_least(level, @moves.size)
 }
 
+// It only names the level's own keys, doors and places, and has a place for each walk.
+pub spec fn Walkthrough.fits(self, level: Level) -> Bool {
+  names_only_its_own(level, @moves)
+    and @route.size == @moves.count(move => move.door_walked() is not none) + 1
+    and @route[0] == level.start
+    and every place in @route { place < level.places.size }
+}
+
+pub spec fn names_only_its_own(level: Level, moves: [Move]) -> Bool {
+  every move in moves {
+    (if move is :collect(key) { key < level.keys.size })
+      and if move.door_walked() is some(door) { door < level.doors.size }
+  }
+}
+
+pub proof fn solution_fits(walkthrough: Walkthrough, level: Level) {
+  require walkthrough.solves(level)
+  claim walkthrough.fits(level)
+
+  playable_moves_fit(level, opening(level), walkthrough.moves)
+}
+
+proof fn playable_moves_fit(level: Level, now: Situation, moves: [Move]) {
+  require can_play(level, now, moves)
+  claim names_only_its_own(level, moves)
+  claim arrivals(level, now, moves).size == moves.count(move => move.door_walked() is not none)
+  claim every place in arrivals(level, now, moves) { place < level.places.size }
+
+  if moves.first() is some(move) {
+    playable_moves_fit(level, outcome(level, now, move), moves[1..])
+  }
+}
+
 // Where the player is after each of the moves that goes through a door.
 pub spec fn arrivals(level: Level, now: Situation, moves: [Move]) -> [PlaceId] {
   move = moves.first() else return []
