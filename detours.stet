@@ -9,7 +9,7 @@ import ./checks
 import ./growth
 import ./levels
 import ./motifs
-import ./play
+import ./play { is_allowed, opening, outcome }
 import ./promises {
   has_more_situations_than, is_safe_before, is_safe_within, seals_nothing_off, strands,
 }
@@ -84,12 +84,23 @@ pub fn verify(level: Level, budget: Size = checks.default_budget) -> Report fail
 // The next three let a game run a level by the same rules that it was verified under. A situation
 // has to be used with the level that it came from.
 
-pub fn first_situation(level: Level) -> Situation { play.first_situation(level) }
+pub fn first_situation(level: Level) -> Situation {
+  claim result == opening(level)
+
+  play.first_situation(level)
+}
 
 // Returns every move that the player may make. There are none at the goal, where play ends.
-pub fn allowed_moves(level: Level, now: Situation) -> List<Move> { play.allowed_moves(level, now) }
+pub fn allowed_moves(level: Level, now: Situation) -> List<Move> {
+  claim every move: Move { result.has(move) == is_allowed(level, now, move) }
+
+  play.allowed_moves(level, now)
+}
 
 // Returns the situation that a move leads to, or none if the move isn't allowed.
 pub fn try_move(level: Level, now: Situation, move: Move) -> Situation? {
+  claim (result is not none) == is_allowed(level, now, move)
+  claim if result is some(next) { next == outcome(level, now, move) }
+
   play.try_move(level, now, move)
 }

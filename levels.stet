@@ -50,6 +50,13 @@ NameError is Shown {
 
 // Returns a level that has no doors yet.
 pub fn Level.new(places: [Text], start: Str, goal: Str, kinds: [KeyKind]) -> Level fails NameError {
+  claim if succeeds { result.places == places and result.kinds == kinds }
+  claim if succeeds {
+    places[result.start] == start and places[result.goal] == goal
+  }
+
+  claim if succeeds { result.doors.is_empty() and result.keys.is_empty() }
+
   if first_repeat(places) is some(name) { fail :repeated_place(name) }
   if first_repeat(kinds.map(kind => kind.name)) is some(name) { fail :repeated_kind(name) }
 
@@ -64,7 +71,17 @@ pub fn Level.new(places: [Text], start: Str, goal: Str, kinds: [KeyKind]) -> Lev
 // Joins two places. `lock` names a kind of key, for a door that you want to lock yourself.
 pub fn Level.add_door(edit self, from: Str, to: Str, is_one_way: Bool = false, lock: Str? = none)
     fails NameError {
+  claim succeeds
+    == (@has_place(from) and @has_place(to) and if lock is some(name) { @has_kind(name) })
   claim if fails { self == old self }
+  claim if succeeds {
+    @doors.last() is some(door)
+      and self == Level { ..old self, doors: old @doors + [door] }
+      and @places[door.from] == from
+      and @places[door.to] == to
+      and door.is_one_way == is_one_way
+      and if door.lock is some(kind) { lock == @kinds[kind].name } else { lock is none }
+  }
 
   @doors.push(Door {
     from: find_place(@places, from),
@@ -76,10 +93,21 @@ pub fn Level.add_door(edit self, from: Str, to: Str, is_one_way: Bool = false, l
 
 // Places a key yourself.
 pub fn Level.add_key(edit self, kind: Str, place: Str) fails NameError {
+  claim succeeds == (@has_kind(kind) and @has_place(place))
   claim if fails { self == old self }
+  claim if succeeds {
+    @keys.last() is some(key)
+      and self == Level { ..old self, keys: old @keys + [key] }
+      and @kinds[key.kind].name == kind
+      and @places[key.place] == place
+  }
 
   @keys.push(PlacedKey { kind: find_kind(@kinds, kind), place: find_place(@places, place) })
 }
+
+pub spec fn Level.has_place(self, name: Str) -> Bool { @places.any(place => place == name) }
+
+pub spec fn Level.has_kind(self, name: Str) -> Bool { @kinds.any(kind => kind.name == name) }
 
 // Returns the name of the key's kind.
 pub fn Level.key_name(self, key: KeyId) -> Str { @kinds[@keys[key].kind].name }
