@@ -159,6 +159,11 @@ test "a one-way loop sends the player around, and needs no key" (seed: Int) {
   expect result.walkthrough.route.map(place => level.places[place]).join("") == "SbaG"
 }
 
+test "a one-way loop may turn a door so that it only leads out of the goal" (seed: Int) {
+  result = grown(sketch("S-G S-a a-G", []), seed, Options { tries: 100 })
+  expect result.additions.map(added => added.describe(result.level)) == ["one way loop: G -> S"]
+}
+
 test "an addition that would seal a place off is withdrawn" {
   // The only way around S-a is through b, but by a lock whose key doesn't exist. The goal is still
   // in reach by c, so turning S-a around strands nobody.

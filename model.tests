@@ -61,9 +61,10 @@ pub fn replay(level: Level, moves: [Move]) -> Player? {
   player
 }
 
-fn successors(level: Level, player: Player) -> List<Player> {
+fn successors(level: Level, player: Player, barred: [Int] = []) -> List<Player> {
   var moves = List.filled_by(level.keys.size, key => Move.collect(key))
   for door in 0..level.doors.size {
+    if barred.has(door) { continue }
     moves.push(:walk(door))
     for key in 0..level.keys.size { moves.extend([:spend(door, key), :walk_with(door, key)]) }
   }
@@ -71,12 +72,13 @@ fn successors(level: Level, player: Player) -> List<Player> {
   moves.filter_map(move => step(level, player, move))
 }
 
-// Everyone that this player can become, with the fewest moves that it takes.
-pub fn futures(level: Level, player: Player) -> Map<Player, Int> {
+// Everyone that this player can become, with the fewest moves that it takes. They never use
+// a door that's barred.
+pub fn futures(level: Level, player: Player, barred: [Int] = []) -> Map<Player, Int> {
   var found = Map.of_pairs([(player, 0)]), frontier: List<Player> = [player], moves = 0
   while not frontier.is_empty() {
     moves += 1
-    for next in replace(edit frontier, []).flat_map(each => successors(level, each)) {
+    for next in replace(edit frontier, []).flat_map(each => successors(level, each, barred)) {
       if not found.has(next) {
         found[next] = moves
         frontier.push(next)
@@ -105,4 +107,28 @@ pub fn stranded(level: Level) -> Map<Player, Int> {
 pub fn can_skip(level: Level, key: Int) -> Bool {
   futures(level, start(level))
     .any((player, _) => player.place == level.goal and not player.collected.has(key))
+}
+
+// Whether some way to the goal never unlocks or goes through any of these doors.
+pub fn can_avoid(level: Level, doors: [Int]) -> Bool {
+  futures(level, start(level), doors).any((player, _) => player.place == level.goal)
+}
+
+// The places that could be walked to from this one if nothing were locked, with the fewest doors
+// that it takes. No walk goes through a barred door, or on from the goal.
+pub fn walks(level: Level, from: Int, barred: [Int]) -> Map<Int, Int> {
+  var found = Map.of_pairs([(from, 0)])
+  for length in 0..level.places.size {
+    for place in found.filter((_, far) => far == length).keys() {
+      for door in 0..level.doors.size {
+        if place != level.goal
+            and not barred.has(door)
+            and far_side(level, door, place) is some(next) {
+          _ = found.get_or_insert(next, length + 1)
+        }
+      }
+    }
+  }
+
+  found
 }

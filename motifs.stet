@@ -8,14 +8,14 @@ import ./terrain
 import ./walkthroughs { Walkthrough }
 
 pub type Motif =
-  // Locks the way to the goal, with the key somewhere before it.
+  // Locks every unlocked door into a region around the goal, with the key somewhere before them.
   | gate
 
-  // Locks away a key that the walkthrough needs, behind another key.
+  // Does the same around a key that the walkthrough collects.
   | nested_key
 
-  // Locks a door that has a way around it, with the key on its far side. The player goes the long
-  // way once, and can then use the door.
+  // Locks a door that has a way around it, with the key nearer its far side. The walkthrough
+  // collects that key, but if it's a spent one, may spend it on another door.
   | locked_shortcut
 
   // Makes a door on a loop one-way, so that the player has to go around in the other direction.

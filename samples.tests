@@ -73,3 +73,24 @@ pub fn maze(width: Int, height: Int, loops: Size, edit rng: random.Rng) -> Level
 
   level
 }
+
+// A level of up to eight places that all hang together, with loops, and a few one-way doors, locks
+// and keys of its own. Most are safe, and have more room to grow than a strewn one.
+pub fn tangle(seed: Int) -> Level {
+  var rng = random.new(seed)
+  count = rng.between(4, 8)
+  places: List<Text> = List.filled_by(count, n => "{n}")
+  kinds = [brass, coin, KeyKind { name: "iron" }, KeyKind { name: "token", is_spent: true }]
+  var level = Level.new(places, "0", "{count - 1}", kinds)
+  for n in 1..count { level.add_door("{rng.below(n)}", "{n}") }
+  for _ in 0..rng.below(5) {
+    lock: Str? = if rng.chance(0.25) { kinds[rng.below(2)].name } else { none }
+    level.add_door("{rng.below(count)}", "{rng.below(count)}", rng.chance(0.25), lock)
+  }
+
+  if rng.chance(0.3) {
+    level.add_key(kinds[rng.below(2)].name, "{rng.below(count)}")
+  }
+
+  level
+}

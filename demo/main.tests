@@ -35,3 +35,29 @@ test "nobody reaches the crypt without the key of every gate and nested key" {
     }
   }
 }
+
+fn manor_with(additions: Size, seed: Int) -> detours.Progression {
+  var rng = random.new(seed)
+  detours.grow(manor(), edit rng, Options { additions })
+}
+
+test "the walkthrough may spend a locked shortcut's coin elsewhere, and never go through it" {
+  seed = each(27, 80, 257, 337)
+  expect List.filled_by(6, count => manor_with(count + 1, seed)).any(progression => {
+    progression.additions.last() is some(added)
+      and added.motif == :locked_shortcut
+      and added.key is some(key)
+      and progression.walkthrough.moves.any(move => move is :spend(_, spent) and spent == key)
+      and progression.walkthrough.moves.all(move => move.door_walked() != added.doors[0])
+  })
+}
+
+test "a gate's or a nested key's coin may be needed, though its doors aren't" {
+  progression = manor_with(6, each(16, 147, 290))
+  expect progression.additions.any(added => {
+    added.motif is :gate | :nested_key
+      and added.key is some(key)
+      and not model.can_skip(progression.level, key)
+      and model.can_avoid(progression.level, added.doors.map(id => Int(id)))
+  })
+}
