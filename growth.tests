@@ -120,6 +120,13 @@ test "options that allow nothing leave the level as it was" {
   expect grown(level, 1, options).level == level
 }
 
+test "each motif is tried as often as asked, in each of two rounds" {
+  // A second coin would always make the gate's own coin optional.
+  tries = each(1, 4)
+  result = grown(sketch("S-G S-a coin@S", [coin]), 1, Options { motifs: [:gate], tries })
+  expect result.withdrawals.map(it => it.motif) == List.filled(2 * tries, Motif.gate)
+}
+
 test "the same random numbers give the same level, and others give other levels" {
   var rng = random.new(1)
   level = maze(4, 4, 3, edit rng)

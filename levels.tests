@@ -33,3 +33,10 @@ test "a one-way door can't be entered from its far side" {
   chute = Door { ..door, is_one_way: true }
   expect chute.leads_from(0) == 1 and chute.leads_from(1) is none
 }
+
+test "a refusal says which name is wrong" {
+  expect "{NameError.unknown_place("Attic")}" == "there's no place called Attic"
+  expect "{NameError.unknown_kind("iron")}" == "there's no kind of key called iron"
+  expect "{NameError.repeated_place("Hall")}" == "two places are called Hall"
+  expect "{NameError.repeated_kind("brass")}" == "two kinds of key are called brass"
+}

@@ -1,5 +1,5 @@
 import ./checks { verify }
-import ./samples { sketch }
+import ./samples { sketch, strewn }
 
 test "fetching a key from a dead end is backtracking" {
   level = sketch("S-a a-b S-G:brass brass@b")
@@ -34,4 +34,25 @@ test "each move is described in a sentence" {
     "Pick up the brass.",
     "Use the brass to go to G.",
   ]
+}
+
+test "the sentences follow the route, and go back as often as the backtracking says" {
+  var returns = 0
+  for seed in 0..3000 {
+    level = strewn(seed)
+    walkthrough = verify(level).walkthrough catch _ { continue }
+    lines = walkthrough.describe(level)
+    expect lines.size == walkthrough.moves.size
+    expect lines.count(line => line.contains(" back to ")) == walkthrough.backtracking
+
+    walks = lines.filter(line => line.starts_with("Go ") or line.starts_with("Use "))
+    expect walks.size == walkthrough.route.size - 1
+    for at, line in walks {
+      expect line.ends_with(" to {level.places[walkthrough.route[at + 1]]}.")
+    }
+
+    returns += walkthrough.backtracking
+  }
+
+  expect returns > 0
 }

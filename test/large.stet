@@ -16,6 +16,13 @@ fn grid() -> Level {
   level
 }
 
+fn grow_grid(seed: Int, additions: Size) {
+  var rng = random.new(seed)
+  progression = detours.grow(grid(), edit rng, Options { additions })
+  if progression.additions.size != additions { panic("the grid has room for all the additions") }
+  Console.print("grid with {additions} additions: {progression.situation_count} situations")
+}
+
 // Any of the 2^100 sets of keys can be picked up.
 fn hoard() -> Level {
   var level = Level.new(["Hall", "Vault"], "Hall", "Vault", [KeyKind { name: "coin" }])
@@ -25,10 +32,8 @@ fn hoard() -> Level {
 }
 
 fn main() {
-  var rng = random.new(1)
-  progression = detours.grow(grid(), edit rng, Options { additions: 12 })
-  if progression.additions.size != 12 { panic("the grid has room for twelve additions") }
-  Console.print("grid: {progression.situation_count} situations")
+  grow_grid(seed: 1, additions: 12)
+  grow_grid(seed: 4, additions: 30)
 
   _ = detours.verify(hoard()) catch Unverified.over_budget(budget) {
     Console.print("hoard: stopped at {budget} situations")

@@ -48,3 +48,42 @@ test "a level can be changed by hand and verified again" {
   level.add_door("Hall", "Vault")
   expect detours.verify(level).walkthrough.route == [level.start, level.goal]
 }
+
+// A game may store just a seed, so a change to what one gives should be made on purpose.
+test "the README's example gives the level that it shows" {
+  places: List<Text> = ["Hall", "Study", "Attic", "Cellar", "Garden", "Vault"]
+  kinds = [KeyKind { name: "brass key" }, KeyKind { name: "coin", is_spent: true }]
+  var map = Level.new(places, start: "Hall", goal: "Vault", kinds)
+  map.add_door("Hall", "Study")
+  map.add_door("Hall", "Cellar")
+  map.add_door("Hall", "Garden")
+  map.add_door("Study", "Attic")
+  map.add_door("Attic", "Garden", is_one_way: true)
+  map.add_door("Study", "Vault")
+
+  var rng = random.new(7)
+  progression = detours.grow(map, edit rng, Options { additions: 3 })
+  expect progression.additions.map(added => added.describe(progression.level)) == [
+    "gate: the coin in Attic opens Study - Vault",
+    "nested key: the coin in Cellar opens Hall - Study",
+    "nested key: the brass key in Garden opens Hall - Cellar",
+  ]
+
+  expect progression.walkthrough.describe(progression.level) == [
+    "Go to Garden.",
+    "Pick up the brass key.",
+    "Go back to Hall.",
+    "Use the brass key to go to Cellar.",
+    "Pick up the coin.",
+    "Use the brass key to go back to Hall.",
+    "Spend the coin on the door to Study.",
+    "Go to Study.",
+    "Go to Attic.",
+    "Pick up the coin.",
+    "Go back to Study.",
+    "Spend the coin on the door to Vault.",
+    "Go to Vault.",
+  ]
+
+  expect progression.walkthrough.backtracking == 3
+}
