@@ -1,7 +1,7 @@
 # Notes
 
 ## Open questions about the spec
-None.
+- May a one-way loop turn a door so that it only leads out of the goal? Play ends there, so nobody can use that door again, though it's still on the map. For now it may, and rule 6 is read as being about the map. About one in eleven small drawn levels gets such a door. Forbidding it would change the levels that those seeds give.
 
 ## Rules that must always hold
 1. I can always still reach the goal, wherever I've wandered and however I've spent my keys.

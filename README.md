@@ -62,12 +62,16 @@ demo/main.stet does the same for a manor house. Build it with `stet build demo/m
 
 | Motif | What it does |
 |-|-|
-| `:gate` | Locks the way to the goal, and hides the key before it. |
-| `:nested_key` | Locks away a key that's needed, behind another. |
-| `:locked_shortcut` | Locks a door on a loop, with the key on its far side. |
-| `:one_way_loop` | Makes a door on a loop one-way, so the player has to go around. |
+| `:gate` | Locks every unlocked door into a region around the goal, and hides the key before those doors. |
+| `:nested_key` | Does the same around a key that the walkthrough collects. |
+| `:locked_shortcut` | Locks a door that the walkthrough went through and that has a way around it, with the key nearer its far side. |
+| `:one_way_loop` | Makes such a door one-way, against one of the walkthrough's walks. That may leave a door that only leads out of the goal, which nobody can use. |
+
+The table says what a motif is when it's added, and "before", "around" and "nearer" take no account of locks. Each addition makes the walkthrough longer, and the walkthrough collects every key that was added.
 
 Every player has to pick up the key of each gate and nested key. An addition that would let one be skipped, whether its own or an earlier one, is withdrawn with the reason `:key_can_be_skipped`. A locked shortcut's key may be optional, and so may keys that you place yourself.
+
+**It's the key that's needed, and not always the door.** If an addition's key is a kept one, the walkthrough goes through one of its doors, and for a gate or a nested key, so does every way to the goal. But a spent key fits any lock of its kind, and may be spent on another. So the goal can sometimes be reached without opening a gate's or a nested key's doors, and the walkthrough may never go through a locked shortcut. If the doors matter to you, give `grow` only kept kinds.
 
 | Option | Default | Meaning |
 |-|-|-|
@@ -78,7 +82,13 @@ Every player has to pick up the key of each gate and nested key. An addition tha
 
 You can also place your own locks and keys, with `add_door(…, lock: "coin")` and `add_key("coin", "Attic")`, and grow from there. `detours.verify(level)` checks a level without changing it, and if a player can be stranded, it fails with the moves that do it. `grow` fails in the same way if the map that you give it isn't safe. To run a level in your game, use `first_situation`, `allowed_moves` and `try_move`.
 
-A map of 30 places takes about 5 ms with the default options, and 100 places with 30 additions takes a few seconds.
+The time depends a great deal on the seed, and grows quickly with the number of keys. These were measured on grids like the one in test/large.stet, which has two spent kinds and six kept ones. A smaller `budget` or fewer `tries` puts a lower limit on the work.
+
+| Places | Additions asked for | Seeds | Typical | Range |
+|-|-|-|-|-|
+| 30 | 6 | 200 | 3 ms | 0.5 to 18 ms |
+| 100 | 12 | 10 | 0.5 s | 0.1 to 6 s |
+| 100 | 30 | 10 | 10 s | 2 to 56 s |
 
 ## The rules of play
 A key opens the locks of its kind. A kept key opens all of them, and a spent key opens one, which stays open. A player may walk past a key, or spend it on any lock that it fits, but can't drop it. Play ends at the goal. The guarantees below are for a game that follows these rules.
@@ -86,19 +96,33 @@ A key opens the locks of its kind. A kept key opens all of them, and a spent key
 ## What's proved
 For every level that `grow` returns or `verify` accepts:
 - The goal can be reached from every situation that a player can get into, however keys are spent.
-- The level passes `verify` within the budget, so an addition that doesn't is never kept.
-- The walkthrough can be played from the start, and ends at the goal.
+- `situation_count` is exactly how many situations a player can get into, and is within the budget. So an addition that goes over the budget is never kept.
+- The walkthrough can be played from the start, and ends at the goal. No way to the goal has fewer moves, where picking up a key and spending one are moves too.
 - The walkthrough never uses a key before collecting it, or spends one twice.
 - The route is where the walkthrough goes, and the backtracking is the number of its returns to a place.
 
-In a level that `grow` returns, every way to the goal, however long, picks up each key that `additions` lists for a gate or a nested key.
+For every level that `grow` returns:
+- Your map is still your map. It has the same places, start, goal and kinds, and all your keys where you put them. Each door joins the same places, a door that you locked is unchanged, and one that you made one-way still leads the same way.
+- No place is sealed off. A player can get to every place that they could get to before.
+- `additions` lists exactly what changed. Each new key, new lock and newly one-way door belongs to just one addition, and an addition lists nothing that didn't change. A one-way loop has one door and no key, and any other motif has a key that fits each of its doors.
+- There are no more additions than you asked for, and only of the motifs that you allowed.
+- Every way to the goal, however long, picks up the key of each gate and nested key. The walkthrough picks up a locked shortcut's key too.
 
-When a level is refused as stranding, the moves that come with the refusal really do strand a player. `grow` fails only when `verify` refuses the level that it was given. `allowed_moves` and `try_move` follow the same rules as the proofs, which are in play.stet. The promises are defined in promises.stet.
+About the calls:
+- `verify` and `grow` accept a level exactly when it strands nobody and has no more situations than the budget. A level that's called over budget really is. The moves that come with a refusal really do strand a player, and no fewer would.
+- `verify`'s `can_visit` marks exactly the places that a player can get to.
+- Both always end. Short of running out of memory, `verify` never panics, and `grow` can't panic outside one helper, `hiding_place`.
+- `Level.new`, `add_door` and `add_key` record just what you gave them. The last two fail only for an unknown name, and then change nothing.
+- `first_situation`, `allowed_moves` and `try_move` follow the same rules as the proofs.
+
+The rules of play are defined in play.stet, the promises in promises.stet and walkthroughs.stet, and what growth may change in changes.stet. The compiler also checks that `grow` uses no clock, file or other source of chance, so its result depends on its arguments alone.
 
 ## What's only tested
-- That the rules in play.stet are the ones above, that the walkthrough is a shortest one, that a level is only called over budget when it is, and that a key is only called skippable when it is. These are compared with a separate plain model on thousands of levels.
-- That your places, doors, locks and keys survive, that `additions` lists exactly what changed, and that a seed repeats its level.
-- That each motif has the shape described, that growth finds additions at all, and the wording of `describe`.
-- That calls end, and don't panic. A Situation or a Walkthrough has to be used with its own level, or the call may panic.
+- That the rules in play.stet are the ones above. They're compared with a separate plain model on thousands of levels.
+- That growth finds additions at all. The proofs would allow it to add nothing.
+- That each motif has the shape in the table, that a kept kind is used only once, and that a kept key's door is gone through. These are checked after each addition on over a thousand drawn levels.
+- That `withdrawals` records each try, and that an addition is rightly said to add nothing or to make no detour. The check that gives the other reasons is proved to give true ones.
+- That `hiding_place` doesn't panic, that `Level.new` refuses just the names that it should, and the wording of `describe` and of the failures.
 
-That no place is sealed off is checked on every addition, and tested.
+## What's checked at run time
+A Situation, a Walkthrough or an Addition has to be used with its own level. `allowed_moves` and `try_move` panic if a situation has the wrong number of keys or doors, or a place that the level lacks. Any other mix-up may panic or give a wrong answer.
