@@ -82,7 +82,7 @@ Every player has to pick up the key of each gate and nested key. An addition tha
 
 You can also place your own locks and keys, with `add_door(…, lock: "coin")` and `add_key("coin", "Attic")`, and grow from there. `detours.verify(level)` checks a level without changing it, and if a player can be stranded, it fails with the moves that do it. `grow` fails in the same way if the map that you give it isn't safe. To run a level in your game, use `first_situation`, `allowed_moves` and `try_move`.
 
-The time depends a great deal on the seed, and grows quickly with the number of keys. These were measured on grids like the one in test/large.stet, which has two spent kinds and six kept ones. A smaller `budget` or fewer `tries` puts a lower limit on the work.
+The time depends a great deal on the seed, and grows quickly with the number of keys. These were measured on grids like the one in test/large.stet, which has two spent kinds and six kept ones. A smaller `budget` or fewer `tries` cuts the work.
 
 | Places | Additions asked for | Seeds | Typical | Range |
 |-|-|-|-|-|
@@ -120,7 +120,7 @@ The rules of play are defined in play.stet, the promises in promises.stet and wa
 ## What's only tested
 - That the rules in play.stet are the ones above. They're compared with a separate plain model on thousands of levels.
 - That growth finds additions at all. The proofs would allow it to add nothing.
-- That each motif has the shape in the table, that a kept kind is used only once, and that a kept key's door is gone through. These are checked after each addition on over a thousand drawn levels.
+- That each motif has the shape in the table, that a kept kind is used only once, and that a kept key's door is gone through. These are checked after each addition on about a thousand drawn levels.
 - That `withdrawals` records each try, and that an addition is rightly said to add nothing or to make no detour. The check that gives the other reasons is proved to give true ones.
 - That `hiding_place` doesn't panic, that `Level.new` refuses just the names that it should, and the wording of `describe` and of the failures.
 

@@ -128,11 +128,6 @@ pub fn Atlas.can_skip(self, level: Level) -> List<Bool> {
     now = @arrivals.key_at(at)
     if now.place != level.goal { continue }
     for key, state in now.keys {
-      invariant every other in 0..can_skip.size {
-        can_skip[other]
-          == not @finishes_have_key(level, other, if other < key { at + 1 } else { at })
-      }
-
       if state == :lying { can_skip[key] = true }
     }
   }

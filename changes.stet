@@ -11,7 +11,7 @@ pub spec fn keeps_map(level: Level, given: Level) -> Bool {
     and every id, door in given.doors { keeps_door(level.doors[id], door) }
 }
 
-pub spec fn has_same_frame(level: Level, given: Level) -> Bool {
+spec fn has_same_frame(level: Level, given: Level) -> Bool {
   level.places == given.places
     and level.start == given.start
     and level.goal == given.goal

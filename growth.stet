@@ -114,7 +114,11 @@ pub fn grow(level: Level, edit rng: Rng, options: Options) -> Progression fails 
 
   for count in 0..options.additions {
     invariant progression.additions.size == count
+
+    // Each addition is compared with the level before it, and these tie it to the given one.
     invariant keeps_map(progression.level, level) and visits(progression.level, must_visit)
+
+    // The list so far accounts for every change so far.
     invariant lists_changes(progression.additions, progression.level, level)
 
     spec before = progression

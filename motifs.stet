@@ -2,7 +2,7 @@
 // caller verifies that.
 
 import random { Rng }
-import ./changes { adds_just, has_same_frame, is_plain, is_unlocked }
+import ./changes { adds_just, is_plain, is_unlocked }
 import ./levels { Door, DoorId, KeyId, KindId, Level, PlaceId }
 import ./terrain
 import ./walkthroughs { Walkthrough }
@@ -147,7 +147,6 @@ fn lock_and_key(
   kind = try rng.choice(free_kinds(level))
   var changed = copy level
   for done, door in doors {
-    invariant has_same_frame(changed, level) and changed.keys == level.keys
     invariant every id, was in level.doors {
       changed.doors[id]
         == if doors[..done].any(it => it == id) { Door { ..was, lock: kind } } else { was }

@@ -162,12 +162,6 @@ pub proof fn collected_key_never_lies(level: Level, now: Situation, moves: [Move
   }
 }
 
-pub proof fn needed_key_is_collected(level: Level, plan: Plan, key: KeyId) {
-  claim if needs_key(level, key) and wins(level, opening(level), plan.moves) {
-    plan.moves.has(:collect(key))
-  }
-}
-
 pub proof fn wins_at_goal(level: Level, now: Situation) {
   claim if now.place == level.goal { can_win(level, now) }
 
@@ -202,7 +196,6 @@ pub proof fn plays_one_more(level: Level, now: Situation, moves: [Move], move: M
   claim after(level, now, moves + [move]) == outcome(level, after(level, now, moves), move)
 
   if moves.first() is some(first) {
-    prove (moves + [move])[1..] == moves[1..] + [move]
     plays_one_more(level, outcome(level, now, first), moves[1..], move)
   }
 }

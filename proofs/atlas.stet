@@ -144,7 +144,6 @@ proof fn needed_key_is_at_every_finish(atlas: Atlas, level: Level, key: KeyId) {
   } by {
     plan = Plan { moves: way_to(atlas.arrivals, at) }
     way_leads_there(level, atlas.arrivals, at)
-    promises.needed_key_is_collected(level, plan, key)
     promises.collected_key_never_lies(level, opening(level), plan.moves, key)
   }
 }
@@ -218,7 +217,6 @@ proof fn charted_places_are_real(atlas: Atlas, level: Level, place: Int) {
     can_get_to(level, atlas.arrivals.key_at(at).place)
   } by {
     way_leads_there(level, atlas.arrivals, at)
-    promises.gets_there_by(level, Plan { moves: way_to(atlas.arrivals, at) })
   }
 
   prove every plan: Plan {
@@ -259,13 +257,12 @@ proof fn fewer_moves_end_earlier(atlas: Atlas, level: Level, at: Int, moves: [Mo
 
   now = atlas.arrivals.key_at(at)
   if moves.first() is some(move) {
-    prove atlas.arrivals.has(outcome(level, now, move))
     if atlas.arrivals.position(outcome(level, now, move)) is some(next) {
       if next > 0 and is_allowed(level, now, move) {
-        prove atlas.arrivals.value_at(next).has(Arrival { from: at, move })
         later_is_deeper(atlas, level, atlas.arrivals.value_at(next)[0].from, at)
       }
 
+      // The first way into `next` comes from a situation that's no deeper than this one.
       prove atlas.depth(next) <= atlas.depth(at) + 1
       fewer_moves_end_earlier(atlas, level, next, moves[1..], target)
     }
