@@ -166,9 +166,16 @@ test "a one-way loop sends the player around, and needs no key" (seed: Int) {
   expect result.walkthrough.route.map(place => level.places[place]).join("") == "SbaG"
 }
 
-test "a one-way loop may turn a door so that it only leads out of the goal" (seed: Int) {
+test "a one-way loop never turns a door so that it only leads out of the goal" (seed: Int) {
   result = grown(sketch("S-G S-a a-G", []), seed, Options { tries: 100 })
-  expect result.additions.map(added => added.describe(result.level)) == ["one way loop: G -> S"]
+  expect model.usable_doors(result.level) == [0, 1, 2]
+}
+
+test "a gate never locks a door that its coin can't be brought to" {
+  // A gate could lock S-a and a-c. But its one coin has to be spent on S-a, to get the brass key.
+  level = sketch("S-a a-G:brass a-c S-c:brass brass@a")
+  result = grown(level, each(0..100), Options { additions: 1, motifs: [:gate] })
+  expect result.additions.size == 1 and model.usable_doors(result.level) == [0, 1, 2, 3]
 }
 
 test "an addition that would seal a place off is withdrawn" {

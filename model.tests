@@ -114,6 +114,15 @@ pub fn can_avoid(level: Level, doors: [Int]) -> Bool {
   futures(level, start(level), doors).any((player, _) => player.place == level.goal)
 }
 
+// The doors that some player can go through, in either direction.
+pub fn usable_doors(level: Level) -> List<Int> {
+  players = futures(level, start(level)).keys()
+  List.filled_by(level.doors.size, door => door).filter(door => {
+    ways = List.filled_by(level.keys.size, key => Move.walk_with(door, key)) + [:walk(door)]
+    players.any(player => ways.any(move => step(level, player, move) is not none))
+  })
+}
+
 // The places that could be walked to from this one if nothing were locked, with the fewest doors
 // that it takes. No walk goes through a barred door, or on from the goal.
 pub fn walks(level: Level, from: Int, barred: [Int]) -> Map<Int, Int> {
