@@ -11,7 +11,8 @@ import ./levels
 import ./motifs
 import ./play { is_allowed, opening, outcome }
 import ./promises {
-  has_more_situations_than, is_safe_before, is_safe_within, seals_nothing_off, strands,
+  blocks_no_door, has_more_situations_than, is_safe_before, is_safe_within, seals_nothing_off,
+  strands,
 }
 import ./walkthroughs
 
@@ -56,6 +57,7 @@ pub fn grow(level: Level, edit rng: Rng, options: Options = Options {}) -> Progr
     keeps_map(result.level, level) and seals_nothing_off(result.level, level)
   }
 
+  claim if succeeds { blocks_no_door(result.level, level) }
   claim if succeeds { lists_changes(result.additions, result.level, level) }
   claim if succeeds { result.additions.size <= options.additions }
   claim if succeeds {

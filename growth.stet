@@ -6,8 +6,8 @@ import ./checks { Report, Unverified }
 import ./levels { KeyId, Level, PlaceId }
 import ./motifs { Addition, Motif, Proposal }
 import ./promises {
-  can_get_to, has_more_situations_than, has_situations, is_safe_before, is_safe_within, needs_key,
-  never_strands, seals_nothing_off, strands,
+  blocks_no_door, can_get_to, has_more_situations_than, has_situations, is_safe_before,
+  is_safe_within, needs_key, never_strands, seals_nothing_off, strands,
 }
 import ./walkthroughs { Walkthrough }
 
@@ -98,6 +98,7 @@ pub fn grow(level: Level, edit rng: Rng, options: Options) -> Progression fails 
     keeps_map(result.level, level) and seals_nothing_off(result.level, level)
   }
 
+  claim if succeeds { blocks_no_door(result.level, level) }
   claim if succeeds { lists_changes(result.additions, result.level, level) }
   claim if succeeds { result.additions.size <= options.additions }
   claim if succeeds {

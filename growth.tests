@@ -1,7 +1,7 @@
 import random
 import ./levels { KeyKind }
 import ./model
-import ./samples { brass, coin, maze, sketch, strewn }
+import ./samples { brass, coin, maze, sketch, strewn, tangle }
 
 fn grown(level: Level, seed: Int, options: Options = Options {}) -> Progression {
   var rng = random.new(seed)
@@ -21,6 +21,9 @@ fn expect_sound(given: Level, result: Progression, options: Options) {
   for before, _ in model.futures(given, model.start(given)) {
     expect futures.any((player, _) => player.place == before.place)
   }
+
+  usable = model.usable_doors(level)
+  expect model.usable_doors(given).all(door => usable.has(door))
 
   for added in result.additions {
     if added.motif is :gate | :nested_key {
@@ -80,6 +83,16 @@ test "any level that can be verified can be grown, with the locks and keys that 
       expect_sound(level, grown(level, seed, options), options)
     } else {
       expect grown(level, seed, options) fails :strands(_)
+    }
+  }
+}
+
+test "tangles grow into levels that keep every promise" {
+  options = Options { additions: 4, tries: 5 }
+  for seed in 0..300 {
+    level = tangle(seed)
+    if model.stranded(level).is_empty() {
+      expect_sound(level, grown(level, seed, options), options)
     }
   }
 }

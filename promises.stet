@@ -66,6 +66,25 @@ pub spec fn seals_nothing_off(level: Level, given: Level) -> Bool {
   }
 }
 
+// A player can go through every door in the level that they could go through in the given one,
+// though perhaps in one direction only.
+pub spec fn blocks_no_door(level: Level, given: Level) -> Bool {
+  every door in 0..given.doors.size {
+    if can_go_through(given, door) { can_go_through(level, door) }
+  }
+}
+
+pub spec fn can_go_through(level: Level, door: Int) -> Bool {
+  any plan: Plan {
+    can_play(level, opening(level), plan.moves)
+      and can_go_through_now(level, after(level, opening(level), plan.moves), door)
+  }
+}
+
+pub spec fn can_go_through_now(level: Level, now: Situation, door: Int) -> Bool {
+  any move: Move { move.door_walked() == door and is_allowed(level, now, move) }
+}
+
 pub spec fn can_get_to(level: Level, place: Int) -> Bool {
   any plan: Plan {
     can_play(level, opening(level), plan.moves)
