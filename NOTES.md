@@ -1,7 +1,7 @@
 # Notes
 
 ## Open questions about the spec
-- May a one-way loop turn a door so that it only leads out of the goal? Play ends there, so nobody can use that door again, though it's still on the map. For now it may, and rule 6 is read as being about the map. About one in eleven small drawn levels gets such a door. Forbidding it would change the levels that those seeds give.
+None.
 
 ## Rules that must always hold
 1. I can always still reach the goal, wherever I've wandered and however I've spent my keys.
@@ -9,7 +9,7 @@
 3. The walkthrough can be played as written, from the start to the goal.
 4. The walkthrough never uses a key before collecting it, and never spends one twice.
 5. The backtracking that's reported is what the walkthrough really involves.
-6. My map is still my map: no place, door, lock or key of mine is lost, and no place is sealed off.
+6. My map is still my map: no place, door, lock or key of mine is lost, no place is sealed off, and every door that a player could go through can still be gone through.
 7. The same map, options and random numbers give me the same level.
 8. Nobody can reach the goal without picking up the key of every gate and nested key that was added, however long a way they take.
 
@@ -26,6 +26,6 @@
 - An addition is withdrawn unless the walkthrough gets longer and collects every key added so far.
 - An addition that makes the player walk farther is preferred. One whose key just lies on the way is kept only if no motif found better.
 - A motif's name says what it was when it was added. Later additions may change how the player meets it, but never make the key of a gate or a nested key optional.
-- A withdrawal gives one reason. A level that can't be verified, or that seals a place off, is reported as that even if a key could also be skipped. A key that could be skipped is reported before an addition that adds nothing or makes no detour.
+- A withdrawal gives one reason. A level that can't be verified, or that seals a place off, is reported as that even if a key could also be skipped. A key that could be skipped is reported before a blocked door, and that before an addition that adds nothing or makes no detour.
 - A spent key can be used on a door without going through it. A two-way door can be unlocked from either side, and a one-way door only from its entrance.
 - Two doors may join the same places, a door may lead back to its own place, and the start may be the goal.

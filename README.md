@@ -65,11 +65,13 @@ demo/main.stet does the same for a manor house. Build it with `stet build demo/m
 | `:gate` | Locks every unlocked door into a region around the goal, and hides the key before those doors. |
 | `:nested_key` | Does the same around a key that the walkthrough collects. |
 | `:locked_shortcut` | Locks a door that the walkthrough went through and that has a way around it, with the key nearer its far side. |
-| `:one_way_loop` | Makes such a door one-way, against one of the walkthrough's walks. That may leave a door that only leads out of the goal, which nobody can use. |
+| `:one_way_loop` | Makes such a door one-way, against one of the walkthrough's walks. |
 
 The table says what a motif is when it's added, and "before", "around" and "nearer" take no account of locks. Each addition makes the walkthrough longer, and the walkthrough collects every key that was added.
 
 Every player has to pick up the key of each gate and nested key. An addition that would let one be skipped, whether its own or an earlier one, is withdrawn with the reason `:key_can_be_skipped`. A locked shortcut's key may be optional, and so may keys that you place yourself.
+
+An addition is also withdrawn if it leaves a door that nobody can go through any more, with the reason `:blocks_door`.
 
 **It's the key that's needed, and not always the door.** If an addition's key is a kept one, the walkthrough goes through one of its doors, and for a gate or a nested key, so does every way to the goal. But a spent key fits any lock of its kind, and may be spent on another. So the goal can sometimes be reached without opening a gate's or a nested key's doors, and the walkthrough may never go through a locked shortcut. If the doors matter to you, give `grow` only kept kinds.
 
@@ -104,6 +106,7 @@ For every level that `grow` returns or `verify` accepts:
 For every level that `grow` returns:
 - Your map is still your map. It has the same places, start, goal and kinds, and all your keys where you put them. Each door joins the same places, a door that you locked is unchanged, and one that you made one-way still leads the same way.
 - No place is sealed off. A player can get to every place that they could get to before.
+- No door is blocked. If some player could go through a door before, some player still can, in at least one direction.
 - `additions` lists exactly what changed. Each new key, new lock and newly one-way door belongs to just one addition, and an addition lists nothing that didn't change. A one-way loop has one door and no key, and any other motif has a key that fits each of its doors.
 - There are no more additions than you asked for, and only of the motifs that you allowed.
 - Every way to the goal, however long, picks up the key of each gate and nested key. The walkthrough picks up a locked shortcut's key too.

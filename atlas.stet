@@ -5,8 +5,9 @@ part proofs/atlas
 import ./levels { KeyId, Level, PlaceId }
 import ./play { Move, Situation, fits, is_allowed, opening, outcome }
 import ./promises {
-  Plan, Situations, after, are_more_than, can_get_into, can_get_to, can_play, can_win,
-  has_more_situations_than, has_situations, needs_key, never_strands, wins,
+  Plan, Situations, after, are_more_than, can_get_into, can_get_to, can_go_through,
+  can_go_through_now, can_play, can_win, has_more_situations_than, has_situations, needs_key,
+  never_strands, wins,
 }
 
 // A way into a situation, from the one at position `from`.
@@ -111,6 +112,33 @@ pub fn Atlas.can_visit(self, level: Level) -> List<Bool> {
   }
 
   can_visit
+}
+
+// Returns, for each door, whether a player can go through it in some direction.
+pub fn Atlas.can_use(self, level: Level) -> List<Bool> {
+  proved require @charts(level)
+  claim result.size == level.doors.size
+  claim every door in 0..result.size { result[door] == can_go_through(level, door) }
+
+  var can_use = List.filled(level.doors.size, false)
+  for at in 0..@arrivals.size {
+    invariant every door in 0..can_use.size { can_use[door] == @has_walk(door, at) }
+
+    for done, way in @arrivals.value_at(at) {
+      invariant every door in 0..can_use.size {
+        can_use[door] == (@has_walk(door, at) or any_walks(@arrivals.value_at(at)[..done], door))
+      }
+
+      if way.move.door_walked() is some(door) { can_use[door] = true }
+    }
+  }
+
+  prove every door in 0..can_use.size { can_use[door] == can_go_through(level, door) } by {
+    charted_walks_are_real(self, level, door)
+    real_walks_are_charted(self, level, door)
+  }
+
+  can_use
 }
 
 // Returns, for each key, whether a player can get to the goal and leave it lying.

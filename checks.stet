@@ -4,8 +4,8 @@ import ./atlas { Atlas }
 import ./levels { Level }
 import ./play { Move, opening }
 import ./promises {
-  can_get_to, has_more_situations_than, has_situations, is_safe_before, is_safe_within, needs_key,
-  strands,
+  can_get_to, can_go_through, has_more_situations_than, has_situations, is_safe_before,
+  is_safe_within, needs_key, strands,
 }
 import ./walkthroughs { Walkthrough }
 
@@ -60,11 +60,15 @@ pub fn verify(level: Level, budget: Size = default_budget) -> Report fails Unver
 internal data Survey {
   report: Report,
 
+  // For each door, whether a player can go through it.
+  can_use: List<Bool>,
+
   // For each key, whether some way to the goal never picks it up.
   can_skip: List<Bool>,
 }
 
-// Verifies the level, and learns from the same search which keys can be skipped.
+// Verifies the level, and learns from the same search which doors can be used and which keys can
+// be skipped.
 internal fn survey(level: Level, budget: Size) -> Survey fails Unverified {
   claim succeeds == is_safe_within(level, budget)
   claim if succeeds {
@@ -73,6 +77,11 @@ internal fn survey(level: Level, budget: Size) -> Survey fails Unverified {
 
   claim if fails :strands(moves) { strands(level, moves) and is_safe_before(level, moves.size) }
   claim if fails :over_budget(limit) { limit == budget and has_more_situations_than(level, budget) }
+  claim if succeeds {
+    result.can_use.size == level.doors.size
+      and every door, can_use in result.can_use { can_use == can_go_through(level, door) }
+  }
+
   claim if succeeds {
     result.can_skip.size == level.keys.size
       and every key, can_skip in result.can_skip { can_skip == not needs_key(level, key) }
@@ -88,5 +97,5 @@ internal fn survey(level: Level, budget: Size) -> Survey fails Unverified {
     situation_count: charted.size(),
   }
 
-  Survey { report, can_skip: charted.can_skip(level) }
+  Survey { report, can_use: charted.can_use(level), can_skip: charted.can_skip(level) }
 }

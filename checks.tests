@@ -58,7 +58,11 @@ fn compare_with_model(level: Level) -> Bool {
   }
 
   can_skip = List.filled_by(level.keys.size, key => model.can_skip(level, key))
-  expect survey(level, default_budget).can_skip == can_skip
+  surveyed = survey(level, default_budget)
+  expect surveyed.can_skip == can_skip
+
+  usable = model.usable_doors(level)
+  expect surveyed.can_use == List.filled_by(level.doors.size, door => usable.has(door))
 
   moves = report.walkthrough.moves
   expect model.replay(level, moves)?.place == level.goal

@@ -2,12 +2,12 @@
 
 import random { Rng }
 import ./changes { adds_just, keeps_map, lists_changes }
-import ./checks { Report, Unverified }
-import ./levels { KeyId, Level, PlaceId }
+import ./checks { Survey, Unverified }
+import ./levels { DoorId, KeyId, Level, PlaceId }
 import ./motifs { Addition, Motif, Proposal }
 import ./promises {
-  blocks_no_door, can_get_to, has_more_situations_than, has_situations, is_safe_before,
-  is_safe_within, needs_key, never_strands, seals_nothing_off, strands,
+  blocks_no_door, can_get_to, can_go_through, has_more_situations_than, has_situations,
+  is_safe_before, is_safe_within, needs_key, never_strands, seals_nothing_off, strands,
 }
 import ./walkthroughs { Walkthrough }
 
@@ -34,6 +34,9 @@ pub type Reason =
   // A player could reach the goal without this key, which belongs to a gate or a nested key. That
   // may be the addition itself, or an earlier one.
   | key_can_be_skipped(KeyId)
+
+  // Nobody could go through this door any more, in either direction.
+  | blocks_door(DoorId)
 
   // The walkthrough gets no longer, or skips the key of this or an earlier locked shortcut.
   | adds_nothing
@@ -79,9 +82,23 @@ pub spec fn needs_keys_of(level: Level, additions: [Addition]) -> Bool {
   }
 }
 
-spec fn visits(level: Level, must_visit: [Bool]) -> Bool {
-  every place, must in must_visit {
+// The places that a player can get to in the given level, and the doors that they can go through.
+// Growth has to leave all of them in reach.
+data Reach { places: List<Bool>, doors: List<Bool> }
+
+spec fn Reach.fits(self, level: Level) -> Bool {
+  @places.size == level.places.size and @doors.size == level.doors.size
+}
+
+spec fn Reach.keeps_places_in(self, level: Level) -> Bool {
+  every place, must in @places {
     if must { can_get_to(level, place) }
+  }
+}
+
+spec fn Reach.is_kept_in(self, level: Level) -> Bool {
+  @keeps_places_in(level) and every door, must in @doors {
+    if must { can_go_through(level, door) }
   }
 }
 
@@ -105,8 +122,8 @@ pub fn grow(level: Level, edit rng: Rng, options: Options) -> Progression fails 
     every added in result.additions { options.motifs.has(added.motif) }
   }
 
-  report = checks.verify(level, options.budget)
-  must_visit = take report.can_visit
+  Survey { report, can_use, .. } = checks.survey(level, options.budget)
+  reach = Reach { places: report.can_visit, doors: can_use }
   var progression = Progression {
     level,
     walkthrough: report.walkthrough,
@@ -117,14 +134,14 @@ pub fn grow(level: Level, edit rng: Rng, options: Options) -> Progression fails 
     invariant progression.additions.size == count
 
     // Each addition is compared with the level before it, and these tie it to the given one.
-    invariant keeps_map(progression.level, level) and visits(progression.level, must_visit)
+    invariant keeps_map(progression.level, level) and reach.is_kept_in(progression.level)
 
     // The list so far accounts for every change so far.
     invariant lists_changes(progression.additions, progression.level, level)
 
     spec before = progression
-    is_added = progression.add_one(must_visit, edit rng, options, needs_detour: true)
-      or progression.add_one(must_visit, edit rng, options, needs_detour: false)
+    is_added = progression.add_one(reach, edit rng, options, needs_detour: true)
+      or progression.add_one(reach, edit rng, options, needs_detour: false)
     if not is_added { break }
 
     proof changes.one_more_is_listed(
@@ -142,19 +159,19 @@ pub fn grow(level: Level, edit rng: Rng, options: Options) -> Progression fails 
 // Returns false if no motif could be added.
 fn Progression.add_one(
   edit self,
-  must_visit: [Bool],
+  reach: Reach,
   edit rng: Rng,
   options: Options,
   needs_detour: Bool,
 ) -> Bool {
-  proved require must_visit.size == @level.places.size
+  proved require reach.fits(@level)
   claim if (old self).is_verified_within(options.budget) { @is_verified_within(options.budget) }
   claim if result {
     @additions.last() is some(added)
       and @additions == old @additions + [added]
       and options.motifs.has(added.motif)
       and adds_just(added, @level, old @level)
-      and visits(@level, must_visit)
+      and reach.is_kept_in(@level)
   } else {
     @level == old @level and @additions == old @additions
   }
@@ -163,7 +180,7 @@ fn Progression.add_one(
     for _ in 0..options.tries {
       proof walkthroughs.solution_fits(@walkthrough, @level)
       proposal = motifs.propose(motif, @level, @walkthrough, edit rng) else continue
-      @adopt(proposal, must_visit, options.budget, needs_detour) catch reason {
+      @adopt(proposal, reach, options.budget, needs_detour) catch reason {
         @withdrawals.push(Withdrawal { motif, reason })
         continue
       }
@@ -185,17 +202,12 @@ fn motif_order(allowed: [Motif], additions: [Addition], edit rng: Rng) -> List<M
 }
 
 // Takes the proposed level if it passes every check, and otherwise changes nothing.
-fn Progression.adopt(
-  edit self,
-  proposal: Proposal,
-  must_visit: [Bool],
-  budget: Size,
-  needs_detour: Bool,
-) fails Reason {
-  proved require must_visit.size == @level.places.size
+fn Progression.adopt(edit self, proposal: Proposal, reach: Reach, budget: Size, needs_detour: Bool)
+    fails Reason {
+  proved require reach.fits(@level)
   proved require proposal.follows(@level, proposal.addition.motif)
   claim if succeeds {
-    @is_verified_within(budget) and visits(@level, must_visit)
+    @is_verified_within(budget) and reach.is_kept_in(@level)
   } else {
     self == old self
   }
@@ -209,25 +221,32 @@ fn Progression.adopt(
   // Each reason is true of the proposed level, and is only given if those above it don't apply.
   claim (fails :unverified(_)) == not is_safe_within(proposal.level, budget)
   claim if fails :seals_off(place) {
-    must_visit.get(place) == true and not can_get_to(proposal.level, place)
+    reach.places.get(place) == true and not can_get_to(proposal.level, place)
   }
 
   claim if fails :key_can_be_skipped(key) {
-    visits(proposal.level, must_visit)
+    reach.keeps_places_in(proposal.level)
       and not needs_key(proposal.level, key)
       and (old @additions + [proposal.addition]).any(
         added => added.motif is :gate | :nested_key and added.key == key
       )
   }
 
+  claim if fails :blocks_door(door) {
+    reach.keeps_places_in(proposal.level)
+      and needs_keys_of(proposal.level, old @additions + [proposal.addition])
+      and reach.doors.get(door) == true
+      and not can_go_through(proposal.level, door)
+  }
+
   claim if fails :adds_nothing | :no_detour {
-    visits(proposal.level, must_visit)
+    reach.is_kept_in(proposal.level)
       and needs_keys_of(proposal.level, old @additions + [proposal.addition])
   }
 
   survey = checks.survey(proposal.level, budget) catch e { fail Reason.unverified(e) }
   report = survey.report
-  for place, must in must_visit {
+  for place, must in reach.places {
     if must and not report.can_visit[place] { fail Reason.seals_off(place) }
   }
 
@@ -236,6 +255,10 @@ fn Progression.adopt(
     if added.motif is :gate | :nested_key and added.key is some(key) and survey.can_skip[key] {
       fail Reason.key_can_be_skipped(key)
     }
+  }
+
+  for door, must in reach.doors {
+    if must and not survey.can_use[door] { fail Reason.blocks_door(door) }
   }
 
   moves = report.walkthrough.moves

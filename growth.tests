@@ -182,6 +182,7 @@ test "a one-way loop sends the player around, and needs no key" (seed: Int) {
 test "a one-way loop never turns a door so that it only leads out of the goal" (seed: Int) {
   result = grown(sketch("S-G S-a a-G", []), seed, Options { tries: 100 })
   expect model.usable_doors(result.level) == [0, 1, 2]
+  expect result.withdrawals.any(it => it.reason == :blocks_door(0))
 }
 
 test "a gate never locks a door that its coin can't be brought to" {
@@ -189,6 +190,11 @@ test "a gate never locks a door that its coin can't be brought to" {
   level = sketch("S-a a-G:brass a-c S-c:brass brass@a")
   result = grown(level, each(0..100), Options { additions: 1, motifs: [:gate] })
   expect result.additions.size == 1 and model.usable_doors(result.level) == [0, 1, 2, 3]
+}
+
+test "a door that nobody could use to begin with doesn't stop growth" (seed: Int) {
+  level = sketch(each("S-G S-a G>a", "S-G S-a G-b", "S-G S-a a-b:coin"), [brass, coin])
+  expect grown(level, seed, Options { additions: 1 }).additions.size == 1
 }
 
 test "an addition that would seal a place off is withdrawn" {
@@ -264,7 +270,7 @@ test "a withdrawal names the key that could be skipped, even if the walkthrough 
 test "an addition is withdrawn if an earlier one's key could then be skipped" {
   // The gate's coin is in a. A shortcut's coin in b would open the gate as well.
   level = sketch("S-G:coin S-a S-b b-a coin@a")
-  report = checks.verify(level)
+  Survey { report, can_use, .. } = checks.survey(level, 1000)
   var progression = Progression {
     level,
     walkthrough: report.walkthrough,
@@ -279,7 +285,7 @@ test "an addition is withdrawn if an earlier one's key could then be skipped" {
 
   expect progression.adopt(
     proposal,
-    report.can_visit,
+    Reach { places: report.can_visit, doors: can_use },
     1000,
     needs_detour: false,
   ) fails :key_can_be_skipped(0)

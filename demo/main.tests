@@ -41,8 +41,14 @@ fn manor_with(additions: Size, seed: Int) -> detours.Progression {
   detours.grow(manor(), edit rng, Options { additions })
 }
 
+// With these seeds, an addition is proposed that blocks a door until a later coin frees it.
+test "no door is blocked, whichever addition growth stops at" {
+  level = manor_with(each(1..=6), seed: each(80, 290)).level
+  expect model.usable_doors(level).size == level.doors.size
+}
+
 test "the walkthrough may spend a locked shortcut's coin elsewhere, and never go through it" {
-  seed = each(27, 80, 257, 337)
+  seed = each(27, 257, 337, 453)
   expect List.filled_by(6, count => manor_with(count + 1, seed)).any(progression => {
     progression.additions.last() is some(added)
       and added.motif == :locked_shortcut
@@ -53,7 +59,7 @@ test "the walkthrough may spend a locked shortcut's coin elsewhere, and never go
 }
 
 test "a gate's or a nested key's coin may be needed, though its doors aren't" {
-  progression = manor_with(6, each(16, 147, 290))
+  progression = manor_with(6, each(16, 147, 157))
   expect progression.additions.any(added => {
     added.motif is :gate | :nested_key
       and added.key is some(key)

@@ -226,6 +226,40 @@ proof fn charted_places_are_real(atlas: Atlas, level: Level, place: Int) {
   }
 }
 
+// Some way into one of the first `count` situations goes through this door.
+spec fn Atlas.has_walk(self, door: Int, count: Int) -> Bool {
+  count <= @arrivals.size and any at in 0..count { any_walks(@arrivals.value_at(at), door) }
+}
+
+spec fn any_walks(ways: [Arrival], door: Int) -> Bool {
+  any way in ways { way.move.door_walked() == door }
+}
+
+proof fn charted_walks_are_real(atlas: Atlas, level: Level, door: Int) {
+  require atlas.charts(level)
+  claim if atlas.has_walk(door, atlas.arrivals.size) { can_go_through(level, door) }
+
+  prove every at in 0..atlas.arrivals.size {
+    if can_go_through_now(level, atlas.arrivals.key_at(at), door) { can_go_through(level, door) }
+  } by {
+    way_leads_there(level, atlas.arrivals, at)
+    promises.goes_through_after(level, Plan { moves: way_to(atlas.arrivals, at) }, door)
+  }
+}
+
+proof fn real_walks_are_charted(atlas: Atlas, level: Level, door: Int) {
+  require atlas.charts(level)
+  claim if can_go_through(level, door) { atlas.has_walk(door, atlas.arrivals.size) }
+
+  prove every plan: Plan {
+    if can_go_through_now(level, after(level, opening(level), plan.moves), door) {
+      atlas.has_walk(door, atlas.arrivals.size)
+    }
+  } by {
+    stays_on_chart(atlas, level, opening(level), plan.moves)
+  }
+}
+
 spec fn Atlas.depth(self, at: Int) -> Int { way_to(@arrivals, at).size }
 
 proof fn later_is_deeper(atlas: Atlas, level: Level, earlier: Int, later: Int) {
