@@ -122,6 +122,7 @@ pub fn Atlas.can_use(self, level: Level) -> List<Bool> {
 
   var can_use = List.filled(level.doors.size, false)
   for at in 0..@arrivals.size {
+    // The marked doors are those on the ways into the situations so far.
     invariant every door in 0..can_use.size { can_use[door] == @has_walk(door, at) }
 
     for done, way in @arrivals.value_at(at) {

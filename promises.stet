@@ -209,13 +209,6 @@ pub proof fn gets_there_by(level: Level, plan: Plan) {
   claim can_get_to(level, after(level, opening(level), plan.moves).place)
 }
 
-pub proof fn goes_through_after(level: Level, plan: Plan, door: Int) {
-  require can_play(level, opening(level), plan.moves)
-  claim if can_go_through_now(level, after(level, opening(level), plan.moves), door) {
-    can_go_through(level, door)
-  }
-}
-
 pub proof fn plays_one_more(level: Level, now: Situation, moves: [Move], move: Move) {
   require can_play(level, now, moves) and is_allowed(level, after(level, now, moves), move)
   claim can_play(level, now, moves + [move])

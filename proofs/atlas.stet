@@ -243,7 +243,6 @@ proof fn charted_walks_are_real(atlas: Atlas, level: Level, door: Int) {
     if can_go_through_now(level, atlas.arrivals.key_at(at), door) { can_go_through(level, door) }
   } by {
     way_leads_there(level, atlas.arrivals, at)
-    promises.goes_through_after(level, Plan { moves: way_to(atlas.arrivals, at) }, door)
   }
 }
 
