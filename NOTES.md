@@ -1,7 +1,7 @@
 # Notes
 
 ## Open questions about the spec
-None.
+- Should a second `grow`, on a level that's already grown, keep the first one's gates and nested keys needed? For now it doesn't: a Level doesn't say which keys were added, so rule 8 is about the additions of one call. On a four-by-four grid, three additions and then three more let an earlier key be skipped for 5 of 400 seeds. The alternative is a new call that goes on from a Progression.
 
 ## Rules that must always hold
 1. I can always still reach the goal, wherever I've wandered and however I've spent my keys.

@@ -57,8 +57,8 @@ demo/main.stet does the same for a manor house. Build it with `stet build demo/m
 |-|-|
 | `level` | The placements, as `doors` (each with its `lock` and `is_one_way`) and `keys` (each with its `kind` and `place`). Ids are positions in the level's lists. |
 | `walkthrough` | The `moves`, the `route` of places, and `backtracking`, which counts the walks into a place that was already visited. |
-| `additions` | Each motif that was kept, with its doors and its key. **There may be fewer than you asked for,** if the map, the kinds or the budget ran out. |
-| `withdrawals` | Each one that was tried and withdrawn, and why. |
+| `additions` | Each motif that was kept, with its doors and its key. **There may be fewer than you asked for,** if no try passed its checks. The map, the kinds or the budget may have run out, or more `tries` may find one. |
+| `withdrawals` | Each one that was made and then withdrawn, and why. A try that found no room for its motif isn't listed. |
 
 | Motif | What it does |
 |-|-|
@@ -84,6 +84,8 @@ An addition is also withdrawn if it leaves a door that nobody can go through any
 
 You can also place your own locks and keys, with `add_door(…, lock: "coin")` and `add_key("coin", "Attic")`, and grow from there. `detours.verify(level)` checks a level without changing it, and if a player can be stranded, it fails with the moves that do it. `grow` fails in the same way if the map that you give it isn't safe. To run a level in your game, use `first_situation`, `allowed_moves` and `try_move`.
 
+**A second `grow` doesn't know the first one's additions.** If you pass it a grown level, it treats all the keys as yours, and may make an earlier gate's or nested key's key optional. To keep them needed, start again from your map with the same seed and more `additions`, which gives the same ones and then goes on.
+
 The time depends a great deal on the seed, and grows quickly with the number of keys. These were measured on grids like the one in test/large.stet, which has two spent kinds and six kept ones. A smaller `budget` or fewer `tries` cuts the work.
 
 | Places | Additions asked for | Seeds | Typical | Range |
@@ -91,6 +93,8 @@ The time depends a great deal on the seed, and grows quickly with the number of 
 | 30 | 6 | 200 | 3 ms | 0.5 to 18 ms |
 | 100 | 12 | 10 | 0.5 s | 0.1 to 6 s |
 | 100 | 30 | 10 | 10 s | 2 to 56 s |
+
+It's meant for small maps. Six additions take about 5 s on a corridor of 300 places, and well over a minute on one of 1,000, whatever the budget.
 
 ## The rules of play
 A key opens the locks of its kind. A kept key opens all of them, and a spent key opens one, which stays open. A player may walk past a key, or spend it on any lock that it fits, but can't drop it. Play ends at the goal. The guarantees below are for a game that follows these rules.
@@ -109,7 +113,7 @@ For every level that `grow` returns:
 - No door is blocked. If some player could go through a door before, some player still can, in at least one direction.
 - `additions` lists exactly what changed. Each new key, new lock and newly one-way door belongs to just one addition, and an addition lists nothing that didn't change. A one-way loop has one door and no key, and any other motif has a key that fits each of its doors.
 - There are no more additions than you asked for, and only of the motifs that you allowed.
-- Every way to the goal, however long, picks up the key of each gate and nested key. The walkthrough picks up a locked shortcut's key too.
+- Every way to the goal, however long, picks up the key of each gate and nested key in `additions`. The walkthrough picks up a locked shortcut's key too.
 
 About the calls:
 - `verify` and `grow` accept a level exactly when it strands nobody and has no more situations than the budget. A level that's called over budget really is. The moves that come with a refusal really do strand a player, and no fewer would.
@@ -124,7 +128,7 @@ The rules of play are defined in play.stet, the promises in promises.stet and wa
 - That the rules in play.stet are the ones above. They're compared with a separate plain model on thousands of levels.
 - That growth finds additions at all. The proofs would allow it to add nothing.
 - That each motif has the shape in the table, that a kept kind is used only once, and that a kept key's door is gone through. These are checked after each addition on about a thousand drawn levels.
-- That `withdrawals` records each try, and that an addition is rightly said to add nothing or to make no detour. The check that gives the other reasons is proved to give true ones.
+- That `withdrawals` records each withdrawal, and that an addition is rightly said to add nothing or to make no detour. The check that gives the other reasons is proved to give true ones.
 - That `hiding_place` doesn't panic, that `Level.new` refuses just the names that it should, and the wording of `describe` and of the failures.
 
 ## What's checked at run time
