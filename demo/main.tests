@@ -1,3 +1,5 @@
+import codec
+import sha256
 import system { FakeEnv, FakeLog, FakeStdout }
 import ../model
 
@@ -66,4 +68,19 @@ test "a gate's or a nested key's coin may be needed, though its doors aren't" {
       and not model.can_skip(progression.level, key)
       and model.can_avoid(progression.level, added.doors.map(id => Int(id)))
   })
+}
+
+// A game may store just a seed. The digest was taken before growth had limits.
+test "the manor's seeds keep their levels, walkthroughs and withdrawals" {
+  set_time_limit(120s)
+
+  var record = ""
+  for seed in 0..1000 {
+    grown = manor_with(6, seed)
+    record.add("{grown.level.doors} {grown.level.keys} {grown.additions} ")
+    record.add("{grown.walkthrough} {grown.withdrawals}\n")
+  }
+
+  expect codec.hex(sha256.sha256(record))
+    == "b6a30463ba710764a03300f8b4f80179ba07dd7e85484c9e0f04b3d7cd6b2514"
 }
