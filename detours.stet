@@ -8,6 +8,7 @@ import ./changes { keeps_map, lists_changes }
 import ./checks
 import ./growth
 import ./levels
+import ./limits
 import ./motifs
 import ./play { is_allowed, opening, outcome }
 import ./promises {
@@ -23,6 +24,8 @@ pub type PlacedKey = levels.PlacedKey
 pub type NameError = levels.NameError
 
 pub type Options = growth.Options
+pub type Limits = limits.Limits
+pub type LimitError = limits.LimitError
 pub type Progression = growth.Progression
 pub type Motif = motifs.Motif
 pub type Addition = motifs.Addition
@@ -38,9 +41,9 @@ pub type KeyState = play.KeyState
 pub type Move = play.Move
 
 // Adds motifs to a copy of the level, one at a time, and keeps those that can be verified. It fails
-// only if the level can't be verified as it's given.
+// only if the level can't be verified as it's given, or doesn't agree with the limits.
 pub fn grow(level: Level, edit rng: Rng, options: Options = Options {}) -> Progression
-    fails Unverified uses nothing {
+    fails Unverified | LimitError uses nothing {
   claim terminates
 
   // What's left to tests is that the walkthrough's route has a way to each spot for a key.

@@ -4,6 +4,7 @@ import random { Rng }
 import ./changes { adds_just, keeps_map, lists_changes }
 import ./checks { Survey, Unverified }
 import ./levels { DoorId, KeyId, Level, PlaceId }
+import ./limits { LimitError, Limits }
 import ./motifs { Addition, Motif, Proposal }
 import ./promises {
   blocks_no_door, can_get_to, can_go_through, has_more_situations_than, has_situations,
@@ -24,6 +25,9 @@ pub data Options {
   // For each addition, how many times each motif is tried for a detour. If none makes one, they're
   // all tried as often again without that demand, and if that fails too, growth stops.
   tries: Size = 15,
+
+  // What growth mustn't do.
+  limits: Limits = Limits {},
 }
 
 // Why an addition was withdrawn.
@@ -37,6 +41,9 @@ pub type Reason =
 
   // Nobody could go through this door any more, in either direction.
   | blocks_door(DoorId)
+
+  // The walkthrough would have this much backtracking, which is over the limit.
+  | backtracks_too_much(Size)
 
   // The walkthrough gets no longer, or skips the key of this or an earlier locked shortcut.
   | adds_nothing
@@ -102,8 +109,9 @@ spec fn Reach.is_kept_in(self, level: Level) -> Bool {
   }
 }
 
-// Fails only if the level can't be verified as it's given.
-pub fn grow(level: Level, edit rng: Rng, options: Options) -> Progression fails Unverified {
+// Fails only if the level can't be verified as it's given, or doesn't agree with the limits.
+pub fn grow(level: Level, edit rng: Rng, options: Options) -> Progression
+    fails Unverified | LimitError {
   claim succeeds == is_safe_within(level, options.budget)
   claim if fails :strands(moves) { strands(level, moves) and is_safe_before(level, moves.size) }
   claim if fails :over_budget(limit) {
@@ -123,6 +131,11 @@ pub fn grow(level: Level, edit rng: Rng, options: Options) -> Progression fails 
   }
 
   Survey { report, can_use, .. } = checks.survey(level, options.budget)
+  backtracking = report.walkthrough.backtracking
+  if not options.limits.allows_backtracking(backtracking) {
+    fail LimitError.backtracks_too_much(backtracking)
+  }
+
   reach = Reach { places: report.can_visit, doors: can_use }
   var progression = Progression {
     level,
@@ -180,7 +193,7 @@ fn Progression.add_one(
     for _ in 0..options.tries {
       proof walkthroughs.solution_fits(@walkthrough, @level)
       proposal = motifs.propose(motif, @level, @walkthrough, edit rng) else continue
-      @adopt(proposal, reach, options.budget, needs_detour) catch reason {
+      @adopt(proposal, reach, options, needs_detour) catch reason {
         @withdrawals.push(Withdrawal { motif, reason })
         continue
       }
@@ -202,12 +215,17 @@ fn motif_order(allowed: [Motif], additions: [Addition], edit rng: Rng) -> List<M
 }
 
 // Takes the proposed level if it passes every check, and otherwise changes nothing.
-fn Progression.adopt(edit self, proposal: Proposal, reach: Reach, budget: Size, needs_detour: Bool)
-    fails Reason {
+fn Progression.adopt(
+  edit self,
+  proposal: Proposal,
+  reach: Reach,
+  options: Options,
+  needs_detour: Bool,
+) fails Reason {
   proved require reach.fits(@level)
   proved require proposal.follows(@level, proposal.addition.motif)
   claim if succeeds {
-    @is_verified_within(budget) and reach.is_kept_in(@level)
+    @is_verified_within(options.budget) and reach.is_kept_in(@level)
   } else {
     self == old self
   }
@@ -219,7 +237,7 @@ fn Progression.adopt(edit self, proposal: Proposal, reach: Reach, budget: Size, 
   claim if succeeds { @walkthrough.moves.size > old @walkthrough.moves.size }
 
   // Each reason is true of the proposed level, and is only given if those above it don't apply.
-  claim (fails :unverified(_)) == not is_safe_within(proposal.level, budget)
+  claim (fails :unverified(_)) == not is_safe_within(proposal.level, options.budget)
   claim if fails :seals_off(place) {
     reach.places.get(place) == true and not can_get_to(proposal.level, place)
   }
@@ -244,7 +262,7 @@ fn Progression.adopt(edit self, proposal: Proposal, reach: Reach, budget: Size, 
       and needs_keys_of(proposal.level, old @additions + [proposal.addition])
   }
 
-  survey = checks.survey(proposal.level, budget) catch e { fail Reason.unverified(e) }
+  survey = checks.survey(proposal.level, options.budget) catch e { fail Reason.unverified(e) }
   report = survey.report
   for place, must in reach.places {
     if must and not report.can_visit[place] { fail Reason.seals_off(place) }
@@ -259,6 +277,11 @@ fn Progression.adopt(edit self, proposal: Proposal, reach: Reach, budget: Size, 
 
   for door, must in reach.doors {
     if must and not survey.can_use[door] { fail Reason.blocks_door(door) }
+  }
+
+  backtracking = report.walkthrough.backtracking
+  if not options.limits.allows_backtracking(backtracking) {
+    fail Reason.backtracks_too_much(backtracking)
   }
 
   moves = report.walkthrough.moves

@@ -1,7 +1,7 @@
 import random
 import ./levels { KeyKind }
 import ./model
-import ./samples { brass, coin, maze, sketch, strewn, tangle }
+import ./samples { brass, coin, iron, maze, sketch, strewn, tangle }
 
 fn grown(level: Level, seed: Int, options: Options = Options {}) -> Progression {
   var rng = random.new(seed)
@@ -215,7 +215,6 @@ test "a key goes down a side passage if there is one, and otherwise on the way" 
   expect corridor.additions.size == 1 and corridor.walkthrough.backtracking == 0
 }
 
-const iron = KeyKind { name: "iron" }
 const gold = KeyKind { name: "gold" }
 
 fn expect_added_key_is_needed(level: Level, motif: Motif) {
@@ -286,7 +285,7 @@ test "an addition is withdrawn if an earlier one's key could then be skipped" {
   expect progression.adopt(
     proposal,
     Reach { places: report.can_visit, doors: can_use },
-    1000,
+    Options { budget: 1000 },
     needs_detour: false,
   ) fails :key_can_be_skipped(0)
 }

@@ -5,6 +5,7 @@ import random
 import ./levels { KeyKind, Level }
 
 pub const brass = KeyKind { name: "brass" }
+pub const iron = KeyKind { name: "iron" }
 pub const coin = KeyKind { name: "coin", is_spent: true }
 
 // Builds a level that starts at S and ends at G. "S-a" is a door, "a>G" is a one-way door, and
@@ -80,7 +81,7 @@ pub fn tangle(seed: Int) -> Level {
   var rng = random.new(seed)
   count = rng.between(4, 8)
   places: List<Text> = List.filled_by(count, n => "{n}")
-  kinds = [brass, coin, KeyKind { name: "iron" }, KeyKind { name: "token", is_spent: true }]
+  kinds = [brass, coin, iron, KeyKind { name: "token", is_spent: true }]
   var level = Level.new(places, "0", "{count - 1}", kinds)
   for n in 1..count { level.add_door("{rng.below(n)}", "{n}") }
   for _ in 0..rng.below(5) {
