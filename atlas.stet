@@ -3,6 +3,7 @@
 part proofs/atlas
 
 import ./levels { KeyId, Level, PlaceId }
+import ./orders
 import ./play { Move, Situation, fits, is_allowed, opening, outcome }
 import ./promises {
   Plan, Situations, after, are_more_than, can_get_into, can_get_to, can_go_through,
@@ -167,6 +168,21 @@ pub fn Atlas.can_skip(self, level: Level) -> List<Bool> {
   }
 
   can_skip
+}
+
+// Returns the fewest moves that end by picking up a key too early, or none if no player can.
+pub fn Atlas.find_order_break(self, level: Level, order: [Text]) -> List<Move>? {
+  proved require @charts(level)
+
+  if order.is_empty() { return none }
+
+  for at in 0..@arrivals.size {
+    if orders.find_early_key(level, order, @arrivals.key_at(at)) is some(key) {
+      return @moves_to(at, level) + [:collect(key)]
+    }
+  }
+
+  none
 }
 
 // Returns the position of the nearest situation from which the goal can't be reached.

@@ -65,6 +65,9 @@ internal data Survey {
 
   // For each key, whether some way to the goal never picks it up.
   can_skip: List<Bool>,
+
+  // Every situation that was found.
+  atlas: Atlas,
 }
 
 // Verifies the level, and learns from the same search which doors can be used and which keys can
@@ -97,5 +100,10 @@ internal fn survey(level: Level, budget: Size) -> Survey fails Unverified {
     situation_count: charted.size(),
   }
 
-  Survey { report, can_use: charted.can_use(level), can_skip: charted.can_skip(level) }
+  Survey {
+    report,
+    can_use: charted.can_use(level),
+    can_skip: charted.can_skip(level),
+    atlas: charted,
+  }
 }

@@ -6,6 +6,7 @@ import ./checks { Survey, Unverified }
 import ./levels { DoorId, KeyId, Level, PlaceId }
 import ./limits { LimitError, Limits }
 import ./motifs { Addition, Motif, Proposal }
+import ./play { Move }
 import ./promises {
   blocks_no_door, can_get_to, can_go_through, has_more_situations_than, has_situations,
   is_safe_before, is_safe_within, needs_key, never_strands, seals_nothing_off, strands,
@@ -41,6 +42,9 @@ pub type Reason =
 
   // Nobody could go through this door any more, in either direction.
   | blocks_door(DoorId)
+
+  // A player could pick up a key too early. These are the fewest moves that end by doing so.
+  | breaks_order(List<Move>)
 
   // The walkthrough would have this much backtracking, which is over the limit.
   | backtracks_too_much(Size)
@@ -130,7 +134,12 @@ pub fn grow(level: Level, edit rng: Rng, options: Options) -> Progression
     every added in result.additions { options.motifs.has(added.motif) }
   }
 
-  Survey { report, can_use, .. } = checks.survey(level, options.budget)
+  options.limits.check_against(level)
+  Survey { report, can_use, atlas, .. } = checks.survey(level, options.budget)
+  if atlas.find_order_break(level, options.limits.order) is some(moves) {
+    fail LimitError.breaks_order(moves)
+  }
+
   backtracking = report.walkthrough.backtracking
   if not options.limits.allows_backtracking(backtracking) {
     fail LimitError.backtracks_too_much(backtracking)
@@ -277,6 +286,10 @@ fn Progression.adopt(
 
   for door, must in reach.doors {
     if must and not survey.can_use[door] { fail Reason.blocks_door(door) }
+  }
+
+  if survey.atlas.find_order_break(proposal.level, options.limits.order) is some(early) {
+    fail Reason.breaks_order(early)
   }
 
   backtracking = report.walkthrough.backtracking

@@ -141,3 +141,26 @@ pub fn walks(level: Level, from: Int, barred: [Int]) -> Map<Int, Int> {
 
   found
 }
+
+// Whether the order forbids this player to pick up the key.
+pub fn is_too_early(level: Level, order: [Text], player: Player, key: Int) -> Bool {
+  names = level.keys.map(placed => level.kinds[placed.kind].name)
+  present = order.filter(name => names.has(name))
+  turn = present.find(names[key]) else return false
+  not present[..turn].all(name => player.collected.any(other => names[other] == name))
+}
+
+// The fewest moves that end by picking up a key too early.
+pub fn moves_to_break(level: Level, order: [Text]) -> Int? {
+  var counts = List<Int>()
+  for player, count in futures(level, start(level)) {
+    for key in 0..level.keys.size {
+      if step(level, player, :collect(key)) is not none
+          and is_too_early(level, order, player, key) {
+        counts.push(count + 1)
+      }
+    }
+  }
+
+  counts.min()
+}

@@ -1,7 +1,8 @@
 // Grows levels under limits, through the package's public names.
 import detours { Level, LimitError, Limits, Motif, Options, Progression }
 import random
-import ../samples { brass, iron, sketch }
+import ../model
+import ../samples { brass, coin, iron, sketch, strewn }
 
 fn grown(level: Level, seed: Int, limits: Limits, motifs: [Motif] = Motif.all) -> Progression {
   var rng = random.new(seed)
@@ -35,4 +36,89 @@ test "a map that already backtracks too much is refused, with the amount" {
   }) fails LimitError.backtracks_too_much(2)
 
   expect grown(two_locks(), seed, Limits { max_backtracking: 2 }).walkthrough.backtracking == 2
+}
+
+test "a map that already breaks the order is refused, with the moves that do it" {
+  expect grown(two_locks(), each(0..100), Limits {
+    order: ["brass", "iron"],
+  }) fails LimitError.breaks_order([:walk(2), :walk(3), :collect(1)])
+}
+
+test "an order has to list the map's kinds, once each" {
+  seed = each(0..100)
+  expect grown(two_locks(), seed, Limits {
+    order: ["brass", "brass"],
+  }) fails LimitError.listed_twice("brass")
+
+  expect grown(two_locks(), seed, Limits { order: ["coin"] }) fails LimitError.unknown_kind("coin")
+}
+
+test "an order counts a spent key, and any one key of a kind, and passes over a kind with none" {
+  level = sketch(
+    each("S-a:coin a-G coin@S brass@a", "S-a:coin a-G coin@S coin@a brass@a", "S-G brass@S"),
+    [brass, coin, iron],
+  )
+
+  expect grown(level, 1, Limits { order: ["coin", "iron", "brass"] }, []) succeeds
+}
+
+test "an order waits for every earlier kind, even one whose key nobody can get" {
+  level = sketch(each("S-G coin@G brass@S", "S-G coin@z brass@S"), [brass, coin, iron])
+  expect grown(level, 1, Limits { order: ["coin", "iron", "brass"] }) fails LimitError.breaks_order(
+    [:collect(1)]
+  )
+}
+
+test "a key at the goal is never picked up, so it can't be too early" {
+  expect grown(sketch("S-G coin@S brass@G"), 1, Limits { order: ["coin", "brass"] }, []) succeeds
+}
+
+test "a refusal for the order agrees with the model" {
+  var refused = 0
+  for seed in 0..3000 {
+    level = strewn(seed)
+    if not model.stranded(level).is_empty() { continue }
+
+    var rng = random.new(seed)
+    order = rng.sample(level.kinds.map(kind => kind.name), rng.between(2, 3))
+    _ = grown(level, seed, Limits { order }, []) catch LimitError.breaks_order(moves) {
+      expect model.moves_to_break(level, order) == moves.size
+      expect model.replay(level, moves) is not none
+        and moves.last() is some(:collect(key))
+        and model.replay(level, moves[..moves.size - 1]) is some(player)
+        and model.is_too_early(level, order, player, key)
+      refused += 1
+      continue
+    }
+
+    expect model.moves_to_break(level, order) is none
+  }
+
+  expect refused >= 100
+}
+
+test "an addition that breaks the order is withdrawn, and that's said before backtracking" {
+  level = sketch("S-G:brass S-x S-y brass@x", [brass, iron])
+  result = grown(level, each(0..100), Limits { order: ["brass", "iron"], max_backtracking: 1 })
+  expect result.level == level and not result.withdrawals.is_empty()
+  expect result.withdrawals.all(it => it.reason is :breaks_order(_))
+}
+
+test "a refusal is the first that applies" {
+  strict = Limits { order: ["brass", "iron"], max_backtracking: 0 }
+  unsafe = sketch("S-a:brass a-G:iron S-x x-y brass@x iron@y y>z", [brass, iron])
+  expect grown(unsafe, 1, Limits {
+    ..strict,
+    order: ["brass", "iron", "brass"],
+  }) fails LimitError.listed_twice("brass")
+
+  expect grown(unsafe, 1, strict) fails detours.Unverified.strands(_)
+
+  var rng = random.new(1)
+  expect detours.grow(two_locks(), edit rng, Options {
+    limits: strict,
+    budget: 3,
+  }) fails detours.Unverified.over_budget(3)
+
+  expect grown(two_locks(), 1, strict) fails LimitError.breaks_order(_)
 }
