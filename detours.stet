@@ -22,9 +22,11 @@ pub type KeyKind = levels.KeyKind
 pub type Door = levels.Door
 pub type PlacedKey = levels.PlacedKey
 pub type NameError = levels.NameError
+pub type NoDoor = levels.NoDoor
 
 pub type Options = growth.Options
 pub type Limits = limits.Limits
+pub type OneWay = limits.OneWay
 pub type LimitError = limits.LimitError
 pub type Progression = growth.Progression
 pub type Motif = motifs.Motif

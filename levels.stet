@@ -48,6 +48,13 @@ NameError is Shown {
   }
 }
 
+// No door joins these two places.
+pub data NoDoor { one: Text, other: Text }
+
+NoDoor is Shown {
+  fn text(self) -> Text { "there's no door between {@one} and {@other}" }
+}
+
 // Returns a level that has no doors yet.
 pub fn Level.new(places: [Text], start: Str, goal: Str, kinds: [KeyKind]) -> Level fails NameError {
   claim if succeeds { result.places == places and result.kinds == kinds }
@@ -103,6 +110,20 @@ pub fn Level.add_key(edit self, kind: Str, place: Str) fails NameError {
   }
 
   @keys.push(PlacedKey { kind: find_kind(@kinds, kind), place: find_place(@places, place) })
+}
+
+// Returns the doors that join two places, whichever way they lead, in the order they were added.
+// It fails if there are none, so that a misspelled name can't quietly leave a door without a limit.
+pub fn Level.doors_between(self, one: Str, other: Str) -> List<DoorId> fails NoDoor {
+  var found = List<DoorId>()
+  for id, door in @doors {
+    from = @places[door.from]
+    to = @places[door.to]
+    if (from == one and to == other) or (from == other and to == one) { found.push(id) }
+  }
+
+  if found.is_empty() { fail NoDoor { one, other } }
+  found
 }
 
 pub spec fn Level.has_place(self, name: Str) -> Bool { @places.any(place => place == name) }

@@ -40,3 +40,15 @@ test "a refusal says which name is wrong" {
   expect "{NameError.repeated_place("Hall")}" == "two places are called Hall"
   expect "{NameError.repeated_kind("brass")}" == "two kinds of key are called brass"
 }
+
+test "the doors between two places are found from either end" {
+  var level = Level.new(["Hall", "Study", "Vault"], "Hall", "Vault", [])
+  level.add_door("Hall", "Study")
+  level.add_door("Study", "Vault")
+  level.add_door("Study", "Hall", is_one_way: true)
+
+  expect level.doors_between("Hall", "Study") == [0, 2]
+  expect level.doors_between("Vault", "Study") == [1]
+  expect level.doors_between("Hall", each("Vault", "Hall", "Valut")) fails NoDoor { .. }
+  expect "{NoDoor { one: "Hall", other: "Vault" }}" == "there's no door between Hall and Vault"
+}

@@ -4,6 +4,7 @@
 import random { Rng }
 import ./changes { adds_just, is_plain, is_unlocked }
 import ./levels { Door, DoorId, KeyId, KindId, Level, PlaceId }
+import ./limits { Limits }
 import ./terrain
 import ./walkthroughs { Walkthrough }
 
@@ -39,7 +40,13 @@ pub spec fn Proposal.follows(self, before: Level, motif: Motif) -> Bool {
 }
 
 // Returns none if this try found no room for the motif, though another may.
-pub fn propose(motif: Motif, level: Level, walkthrough: Walkthrough, edit rng: Rng) -> Proposal? {
+pub fn propose(
+  motif: Motif,
+  level: Level,
+  walkthrough: Walkthrough,
+  limits: Limits,
+  edit rng: Rng,
+) -> Proposal? {
   proved require walkthrough.fits(level)
   claim if result is some(proposal) { proposal.follows(level, motif) }
 
@@ -51,7 +58,7 @@ pub fn propose(motif: Motif, level: Level, walkthrough: Walkthrough, edit rng: R
       wall_off(motif, level, walkthrough, level.keys[try rng.choice(needed)].place, edit rng)
     }
     :locked_shortcut => locked_shortcut(level, walkthrough, edit rng)
-    :one_way_loop => one_way_loop(level, walkthrough, edit rng)
+    :one_way_loop => one_way_loop(level, walkthrough, limits, edit rng)
   }
 }
 
@@ -94,13 +101,20 @@ fn locked_shortcut(level: Level, walkthrough: Walkthrough, edit rng: Rng) -> Pro
 
 // The door either blocks the walkthrough's first crossing, or lets it through and blocks its
 // return.
-fn one_way_loop(level: Level, walkthrough: Walkthrough, edit rng: Rng) -> Proposal? {
+fn one_way_loop(
+  level: Level,
+  walkthrough: Walkthrough,
+  limits: Limits,
+  edit rng: Rng,
+) -> Proposal? {
   proved require walkthrough.fits(level)
   claim if result is some(proposal) { proposal.follows(level, :one_way_loop) }
 
-  crossing = try rng.choice(crossings_on_loops(level, walkthrough))
+  turnable =
+    crossings_on_loops(level, walkthrough).filter(it => it.entrances(level, limits).size > 0)
+  crossing = try rng.choice(turnable)
   var changed = copy level
-  changed.make_one_way(crossing.door, if rng.below(2) == 0 { crossing.near } else { crossing.far })
+  changed.make_one_way(crossing.door, try rng.choice(crossing.entrances(level, limits)))
   addition = Addition { motif: :one_way_loop, doors: [crossing.door], key: none }
   Proposal { level: changed, addition }
 }
@@ -110,6 +124,13 @@ data Crossing { door: DoorId, near: PlaceId, far: PlaceId }
 
 spec fn Crossing.is_on(self, level: Level) -> Bool {
   is_plain(level, @door) and @near < level.places.size and @far < level.places.size
+}
+
+// Returns the ends that the limits allow as the door's only entrance.
+fn Crossing.entrances(self, level: Level, limits: Limits) -> List<PlaceId> {
+  proved require @is_on(level)
+
+  [@near, @far].filter(end => limits.allows_entrance(level, @door, end))
 }
 
 // Returns the walkthrough's first crossing of each plain door that has a way around it.

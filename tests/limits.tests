@@ -1,5 +1,5 @@
 // Grows levels under limits, through the package's public names.
-import detours { Level, LimitError, Limits, Motif, Options, Progression }
+import detours { Level, LimitError, Limits, Motif, OneWay, Options, Progression }
 import random
 import ../model
 import ../samples { brass, coin, iron, sketch, strewn }
@@ -11,6 +11,10 @@ fn grown(level: Level, seed: Int, limits: Limits, motifs: [Motif] = Motif.all) -
 
 fn added(result: Progression) -> List<Text> {
   result.additions.map(addition => addition.describe(result.level))
+}
+
+fn route(result: Progression) -> Text {
+  result.walkthrough.route.map(place => result.level.places[place]).join(", ")
 }
 
 test "an addition that backtracks too much is withdrawn" {
@@ -121,4 +125,58 @@ test "a refusal is the first that applies" {
   }) fails detours.Unverified.over_budget(3)
 
   expect grown(two_locks(), 1, strict) fails LimitError.breaks_order(_)
+}
+
+test "a door is made one-way only from the entrance that's allowed" {
+  level = sketch("S-a a-G S-b b-c c-a", [])
+  seed = each(0..100)
+  var limits = Limits { default_one_way: :not_at_all }
+  expect grown(level, seed, limits).level == level
+
+  limits.one_way[0] = each(OneWay.entered_from("a"), OneWay.either_way)
+  result = grown(level, seed, limits)
+  expect added(result) == ["one way loop: a -> S"] and route(result) == "S, b, c, a, G"
+
+  limits.one_way[0] = :entered_from("S")
+  expect grown(level, seed, limits).level == level
+}
+
+test "a one-way limit has to name a door of the map, and one of its ends" {
+  level = sketch("S-a a-G", [])
+  expect grown(level, 1, Limits {
+    one_way: Map.of_pairs([(2, :not_at_all)]),
+  }) fails LimitError.unknown_door(2)
+
+  expect grown(level, 1, Limits {
+    one_way: Map.of_pairs([(1, :entered_from("z"))]),
+  }) fails LimitError.unknown_place("z")
+
+  expect grown(level, 1, Limits {
+    one_way: Map.of_pairs([(1, :entered_from("S"))]),
+  }) fails LimitError.not_an_end(1, "S")
+}
+
+test "an entrance that's given for all doors has to be an end of each that has no limit of its own" {
+  level = sketch("S-a a-G", [])
+  var limits = Limits { default_one_way: :entered_from("S") }
+  expect grown(level, 1, limits) fails LimitError.not_an_end(1, "S")
+
+  limits.one_way[1] = :not_at_all
+  expect grown(level, 1, limits) succeeds
+
+  limits.one_way[0] = :not_at_all
+  limits.default_one_way = :entered_from("z")
+  expect grown(level, 1, limits) fails LimitError.unknown_place("z")
+}
+
+test "a refusal says which limit is wrong" {
+  expect "{LimitError.unknown_place("z")}" == "there's no place called z"
+  expect "{LimitError.unknown_kind("gem")}" == "there's no kind of key called gem"
+  expect "{LimitError.unknown_door(7)}" == "there's no door 7"
+  expect "{LimitError.not_an_end(1, "S")}" == "S isn't an end of door 1"
+  expect "{LimitError.listed_twice("brass")}" == "the order lists brass twice"
+  expect "{LimitError.breaks_order([:collect(0)])}"
+    == "a player can pick up a key too early in 1 move"
+  expect "{LimitError.backtracks_too_much(2)}"
+    == "the level's backtracking is already 2, over the limit"
 }
