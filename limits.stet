@@ -1,6 +1,6 @@
 // The limits that a designer can set on what growth does.
 
-import ./levels { DoorId, Level, PlaceId }
+import ./levels { DoorId, KindId, Level, PlaceId }
 import ./play { Move }
 
 // How growth may make a door one-way. `entered_from` names one of the door's ends.
@@ -9,8 +9,22 @@ pub type OneWay = either_way | entered_from(Text) | not_at_all
 // Each is optional, and `Limits {}` limits nothing. Places and kinds go by name, and doors by id.
 // A `default_` limit is for each door or place that the Map above it leaves out.
 pub data Limits {
+  // The kinds that growth may lock a door with. With an empty list, it can't be locked.
+  lock_kinds: Map<DoorId, List<Text>> = Map(),
+  default_lock_kinds: List<Text>? = none,
+
   one_way: Map<DoorId, OneWay> = Map(),
   default_one_way: OneWay = :either_way,
+
+  // For a kind, the places where growth may put its keys.
+  key_places: Map<Text, List<Text>> = Map(),
+
+  // The most keys that a place may hold. The designer's own count, but are never taken away.
+  max_keys_in: Map<Text, Size> = Map(),
+  default_max_keys_in: Size? = none,
+
+  // The same, for all the keys of a kind.
+  max_keys_of: Map<Text, Size> = Map(),
 
   // No player can pick up a key of a listed kind until they've picked up a key of each kind before
   // it. A kind that has no key in the level is passed over.
@@ -57,6 +71,15 @@ LimitError is Shown {
 
 // Fails if a limit makes no sense for this level.
 internal fn Limits.check_against(self, level: Level) fails LimitError {
+  for door, kinds in @lock_kinds {
+    check_door(level, door)
+    for kind in kinds { check_kind(level, kind) }
+  }
+
+  if @default_lock_kinds is some(kinds) {
+    for kind in kinds { check_kind(level, kind) }
+  }
+
   for door, _ in @one_way { check_door(level, door) }
   if @default_one_way is :entered_from(name) { check_place(level, name) }
   for id, door in level.doors {
@@ -67,6 +90,13 @@ internal fn Limits.check_against(self, level: Level) fails LimitError {
     }
   }
 
+  for kind, places in @key_places {
+    check_kind(level, kind)
+    for place in places { check_place(level, place) }
+  }
+
+  for place, _ in @max_keys_in { check_place(level, place) }
+  for kind, _ in @max_keys_of { check_kind(level, kind) }
   for at, kind in @order {
     check_kind(level, kind)
     if @order[..at].has(kind) { fail :listed_twice(kind) }
@@ -83,6 +113,39 @@ fn check_place(level: Level, name: Str) fails LimitError {
 
 fn check_kind(level: Level, name: Str) fails LimitError {
   if not level.kinds.any(kind => kind.name == name) { fail :unknown_kind(name) }
+}
+
+internal fn Limits.binds_locks_or_keys(self) -> Bool {
+  not @lock_kinds.is_empty()
+    or @default_lock_kinds is not none
+    or not @key_places.is_empty()
+    or not @max_keys_in.is_empty()
+    or @default_max_keys_in is not none
+    or not @max_keys_of.is_empty()
+}
+
+internal fn Limits.allows_lock(self, level: Level, door: DoorId, kind: KindId) -> Bool {
+  proved require kind < level.kinds.size
+
+  name = level.kinds[kind].name
+  if @lock_kinds.get(door) is some(own) { return own.has(name) }
+  @default_lock_kinds is not some(kinds) or kinds.has(name)
+}
+
+// Whether growth may add one more key of this kind, in this place.
+internal fn Limits.allows_key(self, level: Level, kind: KindId, place: PlaceId) -> Bool {
+  proved require kind < level.kinds.size and place < level.places.size
+
+  kind_name = level.kinds[kind].name
+  place_name = level.places[place]
+  if @key_places.get(kind_name) is some(places) and not places.has(place_name) { return false }
+  if @max_keys_of.get(kind_name) is some(most)
+      and level.keys.count(key => key.kind == kind) >= most {
+    return false
+  }
+
+  most = (@max_keys_in.get(place_name) else @default_max_keys_in) else return true
+  level.keys.count(key => key.place == place) < most
 }
 
 fn Limits.one_way_for(self, door: DoorId) -> read OneWay {

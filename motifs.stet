@@ -1,9 +1,10 @@
-// Proposes changes to a level. Each has to keep the map, but needn't be safe to play, since the
-// caller verifies that.
+// Proposes changes to a level. Each has to keep the map and the limits on placement, but needn't be
+// safe to play, since the caller verifies that.
 
 import random { Rng }
 import ./changes { adds_just, is_plain, is_unlocked }
-import ./levels { Door, DoorId, KeyId, KindId, Level, PlaceId }
+import ./leeways { Leeway }
+import ./levels { Door, DoorId, KeyId, Level, PlaceId }
 import ./limits { Limits }
 import ./terrain
 import ./walkthroughs { Walkthrough }
@@ -50,16 +51,47 @@ pub fn propose(
   proved require walkthrough.fits(level)
   claim if result is some(proposal) { proposal.follows(level, motif) }
 
-  match motif {
-    :gate => wall_off(motif, level, walkthrough, level.goal, edit rng)
-    :nested_key => {
-      needed =
-        walkthrough.moves.filter_map(move => if move is :collect(key) { some(key) } else { none })
-      wall_off(motif, level, walkthrough, level.keys[try rng.choice(needed)].place, edit rng)
+  if motif == :one_way_loop { return one_way_loop(level, walkthrough, limits, edit rng) }
+
+  var choices = leeways.find(level, limits)
+  rng.shuffle(edit choices)
+  for leeway in choices {
+    if motif == :locked_shortcut {
+      for crossing in draw(crossings_on_loops(level, walkthrough), leeway, edit rng) {
+        return locked_shortcut(level, crossing, leeway, edit rng) else continue
+      }
+    } else {
+      for target in targets(motif, level, walkthrough, leeway, edit rng) {
+        return wall_off(motif, level, walkthrough, target, leeway, edit rng) else continue
+      }
     }
-    :locked_shortcut => locked_shortcut(level, walkthrough, edit rng)
-    :one_way_loop => one_way_loop(level, walkthrough, limits, edit rng)
   }
+
+  none
+}
+
+// Returns the items that a try looks at. That's one at random, or under limits, which may rule out
+// most of them, all in a random order.
+fn draw<T: Copy>(items: [T], leeway: Leeway, edit rng: Rng) -> List<T> {
+  if leeway.is_limited { return rng.sample(items, items.size) }
+  if rng.choice(items) is some(item) { [item] } else { [] }
+}
+
+// Returns the places that a try at a gate or a nested key may wall off.
+fn targets(
+  motif: Motif,
+  level: Level,
+  walkthrough: Walkthrough,
+  leeway: Leeway,
+  edit rng: Rng,
+) -> List<PlaceId> {
+  proved require walkthrough.fits(level)
+
+  if motif == :gate { return [level.goal] }
+
+  needed =
+    walkthrough.moves.filter_map(move => if move is :collect(key) { some(key) } else { none })
+  draw(needed, leeway, edit rng).map(key => level.keys[key].place)
 }
 
 fn wall_off(
@@ -67,6 +99,7 @@ fn wall_off(
   level: Level,
   walkthrough: Walkthrough,
   target: PlaceId,
+  leeway: Leeway,
   edit rng: Rng,
 ) -> Proposal? {
   proved require walkthrough.fits(level)
@@ -74,29 +107,34 @@ fn wall_off(
   claim if result is some(proposal) { proposal.follows(level, motif) }
 
   // The narrower of two borders favors the map's natural chokepoints.
-  first = terrain.random_border(level, target, edit rng)
-  second = terrain.random_border(level, target, edit rng)
+  first = terrain.random_border(level, target, leeway.may_lock, edit rng)
+  second = terrain.random_border(level, target, leeway.may_lock, edit rng)
   doors = try [first, second].filter(border => not border.is_empty()).min_by(border => border.size)
 
-  spots = terrain.reachable_without(level, doors)
-  lock_and_key(motif, level, doors, try hiding_place(level, walkthrough, spots, edit rng), edit rng)
+  spots = terrain.reachable_without(level, doors).filter(place => leeway.may_hold[place])
+  place = try hiding_place(level, walkthrough, spots, edit rng)
+  lock_and_key(motif, level, doors, place, leeway, edit rng)
 }
 
-fn locked_shortcut(level: Level, walkthrough: Walkthrough, edit rng: Rng) -> Proposal? {
-  proved require walkthrough.fits(level)
+fn locked_shortcut(level: Level, crossing: Crossing, leeway: Leeway, edit rng: Rng) -> Proposal? {
+  proved require crossing.is_on(level)
   claim if result is some(proposal) { proposal.follows(level, :locked_shortcut) }
 
-  crossing = try rng.choice(crossings_on_loops(level, walkthrough))
+  if not leeway.may_lock[crossing.door] { return none }
+
   from_near = terrain.distances(level, [crossing.near], (id, _) => id != crossing.door)
   from_far = terrain.distances(level, [crossing.far], (id, _) => id != crossing.door)
   spots = terrain.reachable_without(level, [crossing.door]).filter(place => {
-    from_far[place] is some(far) and from_near[place] is some(near) and far < near
+    leeway.may_hold[place]
+      and from_far[place] is some(far)
+      and from_near[place] is some(near)
+      and far < near
   })
 
   // The walkthrough has to gain by the shortcut, so the key is kept close to it.
   place = try rng.sample(without_keys(level, spots), 3)
     .min_by(spot => from_far[spot] else panic("it was filtered"))
-  lock_and_key(:locked_shortcut, level, [crossing.door], place, edit rng)
+  lock_and_key(:locked_shortcut, level, [crossing.door], place, leeway, edit rng)
 }
 
 // The door either blocks the walkthrough's first crossing, or lets it through and blocks its
@@ -159,13 +197,14 @@ fn lock_and_key(
   level: Level,
   doors: [DoorId],
   place: PlaceId,
+  leeway: Leeway,
   edit rng: Rng,
 ) -> Proposal? {
   proved require motif != :one_way_loop and doors.size > 0 and place < level.places.size
   proved require every id in doors { is_unlocked(level, id) }
   claim if result is some(proposal) { proposal.follows(level, motif) }
 
-  kind = try rng.choice(free_kinds(level))
+  kind = try rng.choice(leeway.kinds)
   var changed = copy level
   for done, door in doors {
     invariant every id, was in level.doors {
@@ -178,19 +217,6 @@ fn lock_and_key(
 
   key = changed.place_key(kind, place)
   Proposal { level: changed, addition: Addition { motif, doors: copy doors, key } }
-}
-
-// A kept kind is used only once, since its first key would open any later lock too.
-fn free_kinds(level: Level) -> List<KindId> {
-  claim every kind in result { kind < level.kinds.size }
-
-  var free = List<KindId>()
-  for id, kind in level.kinds {
-    is_in_use = level.keys.any(key => key.kind == id) or level.doors.any(door => door.lock == id)
-    if kind.is_spent or not is_in_use { free.push(id) }
-  }
-
-  free
 }
 
 // Picks one of the spots for a key, and favors those far from the walkthrough, which make a detour.

@@ -80,8 +80,13 @@ pub fn reachable_without(level: Level, barred: [DoorId]) -> List<PlaceId> {
 }
 
 // Picks a region around the target, and returns the unlocked doors that lead into it from the
-// start's side. There are none if the target is the start.
-pub fn random_border(level: Level, target: PlaceId, edit rng: Rng) -> List<DoorId> {
+// start's side. There are none if the target is the start, or if one of them may not be locked.
+pub fn random_border(
+  level: Level,
+  target: PlaceId,
+  may_lock: [Bool],
+  edit rng: Rng,
+) -> List<DoorId> {
   proved require target < level.places.size
   claim every id in result { is_unlocked(level, id) }
 
@@ -95,7 +100,10 @@ pub fn random_border(level: Level, target: PlaceId, edit rng: Rng) -> List<DoorI
       outside[end] is not none and door.leads_from(end) is some(next) and region.has(next)
     })
 
-    if leads_in and door.lock is none { border.push(id) }
+    if leads_in and door.lock is none {
+      if not may_lock[id] { return [] }
+      border.push(id)
+    }
   }
 
   border

@@ -20,7 +20,7 @@ test "keys open up more ground, and a barred door closes it" {
 test "a border cuts every way to its target" (seed: Int) {
   level = sketch("S-a S-b a-c b-c c-d a-e e-G d-G c-f")
   var rng = random.new(seed)
-  border = random_border(level, level.goal, edit rng)
+  border = random_border(level, level.goal, level.doors.map(_ => true), edit rng)
   expect distances(level, [level.start], (id, _) => not border.has(id))[level.goal] is none
   expect not border.has(8)  // This door can only be reached through c, and leads nowhere else.
 }

@@ -180,3 +180,89 @@ test "a refusal says which limit is wrong" {
   expect "{LimitError.backtracks_too_much(2)}"
     == "the level's backtracking is already 2, over the limit"
 }
+
+test "a gate needs one kind that all its doors allow" {
+  level = sketch("S-a a-G S-b b-G S-x", [brass, iron])
+  var limits = Limits {}
+  for door in [0, 1] { limits.lock_kinds[door] = ["brass"] }
+  for door in [2, 3] { limits.lock_kinds[door] = ["iron"] }
+
+  seed = each(0..100)
+  result = grown(level, seed, limits, [:gate])
+  expect result.level == level and result.withdrawals.is_empty()
+
+  for door in [2, 3] { limits.lock_kinds[door] = ["iron", "brass"] }
+  expect grown(level, seed, limits, [:gate]).level.keys.map(key => key.kind) == [0]
+}
+
+test "two doors between the same places can have different limits" {
+  level = sketch("S-a S-a a-G S-x", [brass])
+  var limits = Limits { default_lock_kinds: ["brass"] }
+  limits.lock_kinds[level.doors_between("S", "a")[1]] = []
+  expect added(grown(level, each(0..100), limits)) == ["gate: the brass in x opens a - G"]
+}
+
+test "the designer's own keys count toward each most, and stay even if they pass it" {
+  level = sketch("S-a:coin a-b b-G S-x S-y coin@x", [coin])
+  seed = each(0..100)
+  var limits = Limits {}
+  limits.max_keys_of["coin"] = 2
+  limits.max_keys_in["x"] = 1
+  result = grown(level, seed, limits, [:gate])
+  expect result.additions.size == 1 and level.places[result.level.keys[1].place] != "x"
+
+  limits.max_keys_of["coin"] = 0
+  limits.max_keys_in["x"] = 0
+  expect grown(level, seed, limits, [:gate]).level == level
+}
+
+test "a place's own most replaces the one for all places" {
+  level = sketch("S-a a-b b-c c-G S-x S-y", [coin])
+  limits = Limits { default_max_keys_in: 0, max_keys_in: Map.of_pairs([("y", 2)]) }
+  result = grown(level, each(0..100), limits, [:gate])
+  expect result.level.keys.map(key => level.places[key.place]) == ["y", "y"]
+}
+
+test "a nested key is added if the order calls for it, and withdrawn if the order forbids it" {
+  level = sketch("S-G:brass S-x S-y brass@x", [brass, iron])
+  seed = each(0..100)
+  limits = Limits { key_places: Map.of_pairs([("iron", ["y"])]), order: ["iron", "brass"] }
+  result = grown(level, seed, limits)
+  expect added(result) == ["nested key: the iron in y opens S - x"]
+  expect route(result) == "S, y, S, x, S, G"
+
+  reversed = grown(level, seed, Limits { ..limits, order: ["brass", "iron"] })
+  expect reversed.level == level
+  expect reversed.withdrawals.any(it => it.reason == :breaks_order([:walk(2), :collect(1)]))
+}
+
+test "a locked shortcut finds the one door, kind and place that the limits leave" {
+  level = sketch("S-a S-b b-c c-d d-a S-G:brass brass@a", [brass, iron, coin])
+  var limits = Limits { default_lock_kinds: [] }
+  limits.lock_kinds[0] = ["iron"]
+  limits.key_places["iron"] = ["d"]
+  expect added(grown(level, each(0..100), limits, [:locked_shortcut]))
+    == ["locked shortcut: the iron in d opens S - a"]
+}
+
+test "a limit on locks or keys has to name the map's doors, kinds and places" {
+  expect grown(two_locks(), 1, Limits {
+    lock_kinds: Map.of_pairs([(4, [])]),
+  }) fails LimitError.unknown_door(4)
+
+  for limits in [
+    Limits { lock_kinds: Map.of_pairs([(0, ["brass", "gem"])]) },
+    Limits { default_lock_kinds: ["gem"] },
+    Limits { key_places: Map.of_pairs([("gem", [])]) },
+    Limits { max_keys_of: Map.of_pairs([("gem", 1)]) },
+  ] {
+    expect grown(two_locks(), 1, limits) fails LimitError.unknown_kind("gem")
+  }
+
+  for limits in [
+    Limits { key_places: Map.of_pairs([("iron", ["x", "z"])]) },
+    Limits { max_keys_in: Map.of_pairs([("z", 1)]) },
+  ] {
+    expect grown(two_locks(), each(0..100), limits) fails LimitError.unknown_place("z")
+  }
+}

@@ -1,0 +1,50 @@
+// Works out where the limits leave room for one more lock and its key.
+
+import ./levels { KindId, Level }
+import ./limits { Limits }
+
+// Each of the kinds may lock any of the marked doors, and have its key in any of the marked places.
+pub data Leeway {
+  kinds: List<KindId>,
+  may_lock: List<Bool>,
+  may_hold: List<Bool>,
+
+  // If this is false, a try draws no more random numbers than it did before there were limits, so
+  // that each seed keeps its level.
+  is_limited: Bool,
+}
+
+// Returns one for each kind that has any room. If no limit is on locks or keys, there's just one,
+// which all the free kinds share.
+pub fn find(level: Level, limits: Limits) -> List<Leeway> {
+  kinds = free_kinds(level)
+  if not limits.binds_locks_or_keys() {
+    may_lock = List.filled(level.doors.size, true)
+    may_hold = List.filled(level.places.size, true)
+    return [Leeway { kinds, may_lock, may_hold, is_limited: false }]
+  }
+
+  var found = List<Leeway>()
+  for kind in kinds {
+    may_lock = List.filled_by(level.doors.size, door => limits.allows_lock(level, door, kind))
+    may_hold = List.filled_by(level.places.size, place => limits.allows_key(level, kind, place))
+    if may_lock.has(true) and may_hold.has(true) {
+      found.push(Leeway { kinds: [kind], may_lock, may_hold, is_limited: true })
+    }
+  }
+
+  found
+}
+
+// A kept kind is used only once, since its first key would open any later lock too.
+fn free_kinds(level: Level) -> List<KindId> {
+  claim every kind in result { kind < level.kinds.size }
+
+  var free = List<KindId>()
+  for id, kind in level.kinds {
+    is_in_use = level.keys.any(key => key.kind == id) or level.doors.any(door => door.lock == id)
+    if kind.is_spent or not is_in_use { free.push(id) }
+  }
+
+  free
+}
