@@ -1,6 +1,7 @@
 // A slow, plain version of the game, which shares no code with the package's rules or search.
 
 import ./levels { Level }
+import ./limits { Limits }
 import ./play { Move }
 
 // Each list is a sorted set of ids.
@@ -163,4 +164,35 @@ pub fn moves_to_break(level: Level, order: [Text]) -> Int? {
   }
 
   counts.min()
+}
+
+// Whether all that the level adds to the given one is within the limits on placement.
+pub fn keeps_placement(level: Level, given: Level, limits: Limits) -> Bool {
+  for id, door in level.doors {
+    was = given.doors[id]
+    if door.lock is some(kind) and was.lock is none {
+      allowed = if limits.lock_kinds.has(id) {
+        limits.lock_kinds.get(id).map(it => copy it)
+      } else {
+        copy limits.default_lock_kinds
+      }
+
+      if allowed is some(names) and not names.has(level.kinds[kind].name) { return false }
+    }
+
+    if door.is_one_way and not was.is_one_way {
+      way = limits.one_way.get(id) else limits.default_one_way
+      if way != :either_way and way != :entered_from(level.places[door.from]) { return false }
+    }
+  }
+
+  level.keys[given.keys.size..].all(key => {
+    kind = level.kinds[key.kind].name
+    place = level.places[key.place]
+    most_here = limits.max_keys_in.get(place) else limits.default_max_keys_in else level.keys.size
+    (limits.key_places.get(kind) else level.places).has(place)
+      and level.keys.count(it => it.place == key.place) <= most_here
+      and level.keys.count(it => it.kind == key.kind)
+        <= (limits.max_keys_of.get(kind) else level.keys.size)
+  })
 }

@@ -106,14 +106,26 @@ fn wall_off(
   proved require motif != :one_way_loop and target < level.places.size
   claim if result is some(proposal) { proposal.follows(level, motif) }
 
-  // The narrower of two borders favors the map's natural chokepoints.
-  first = terrain.random_border(level, target, leeway.may_lock, edit rng)
-  second = terrain.random_border(level, target, leeway.may_lock, edit rng)
-  doors = try [first, second].filter(border => not border.is_empty()).min_by(border => border.size)
+  // A large region may take in the only doors or places that the limits allow, so then smaller ones
+  // are tried, down to the smallest.
+  var size = level.places.size - 1
+  while size > 0 {
+    // The narrower of two borders favors the map's natural chokepoints.
+    first = terrain.random_border(level, target, size, leeway.may_lock, edit rng)
+    second = terrain.random_border(level, target, size, leeway.may_lock, edit rng)
+    if [first, second].filter(border => not border.is_empty()).min_by(border => border.size)
+        is some(doors) {
+      spots = terrain.reachable_without(level, doors).filter(place => leeway.may_hold[place])
+      if hiding_place(level, walkthrough, spots, edit rng) is some(place) {
+        return lock_and_key(motif, level, doors, place, leeway, edit rng)
+      }
+    }
 
-  spots = terrain.reachable_without(level, doors).filter(place => leeway.may_hold[place])
-  place = try hiding_place(level, walkthrough, spots, edit rng)
-  lock_and_key(motif, level, doors, place, leeway, edit rng)
+    if not leeway.is_limited { break }
+    size /= 2
+  }
+
+  none
 }
 
 fn locked_shortcut(level: Level, crossing: Crossing, leeway: Leeway, edit rng: Rng) -> Proposal? {

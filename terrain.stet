@@ -80,10 +80,12 @@ pub fn reachable_without(level: Level, barred: [DoorId]) -> List<PlaceId> {
 }
 
 // Picks a region around the target, and returns the unlocked doors that lead into it from the
-// start's side. There are none if the target is the start, or if one of them may not be locked.
+// start's side. The region has at most `size` places, unless it takes more to get a border that may
+// be locked. There are no doors if it would have to hold the start.
 pub fn random_border(
   level: Level,
   target: PlaceId,
+  size: Size,
   may_lock: [Bool],
   edit rng: Rng,
 ) -> List<DoorId> {
@@ -92,7 +94,19 @@ pub fn random_border(
 
   if target == level.start { return [] }
 
-  region = random_region(level, target, edit rng)
+  var region = random_region(level, target, size, edit rng)
+  if may_lock.has(false) {
+    // A lock can stay on the border, but the only doors that may be locked could lie beyond it.
+    passes_locks = rng.below(2) == 0
+    widen(level, edit region, id => if level.doors[id].lock is none {
+      not may_lock[id]
+    } else {
+      passes_locks
+    })
+
+    if region.has(level.start) { return [] }
+  }
+
   outside = distances(level, [level.start], (_, next) => not region.has(next))
   var border = List<DoorId>()
   for id, door in level.doors {
@@ -110,11 +124,11 @@ pub fn random_border(
 }
 
 // Spreads from the target to a random number of neighboring places, but never to the start.
-fn random_region(level: Level, target: PlaceId, edit rng: Rng) -> Set<PlaceId> {
-  proved require level.places.size > 1
+fn random_region(level: Level, target: PlaceId, size: Size, edit rng: Rng) -> Set<PlaceId> {
+  proved require size > 0
 
   var region = Set.of([target])
-  for _ in 0..rng.below(level.places.size - 1) {
+  for _ in 0..rng.below(size) {
     neighbors = level.doors
       .filter(door => region.has(door.from) != region.has(door.to))
       .map(door => if region.has(door.from) { door.to } else { door.from })
@@ -124,4 +138,22 @@ fn random_region(level: Level, target: PlaceId, edit rng: Rng) -> Set<PlaceId> {
   }
 
   region
+}
+
+// Spreads the region toward the start, until none of the doors that it has to pass leads into it.
+fn widen(level: Level, edit region: Set<PlaceId>, must_pass: fn(DoorId) -> Bool) {
+  outside = distances(level, [level.start], (_, next) => not region.has(next))
+  for _ in level.places {
+    size = region.size
+    for id, door in level.doors {
+      if not must_pass(id) { continue }
+      for end in [door.from, door.to] {
+        if outside[end] is not none and door.leads_from(end) is some(next) and region.has(next) {
+          region.add(end)
+        }
+      }
+    }
+
+    if region.size == size { return }
+  }
 }

@@ -1,4 +1,5 @@
 import codec
+import detours { Limits }
 import sha256
 import system { FakeEnv, FakeLog, FakeStdout }
 import ../model
@@ -83,4 +84,49 @@ test "the manor's seeds keep their levels, walkthroughs and withdrawals" {
 
   expect codec.hex(sha256.sha256(record))
     == "b6a30463ba710764a03300f8b4f80179ba07dd7e85484c9e0f04b3d7cd6b2514"
+}
+
+fn manor_limits() -> Limits {
+  map = manor()
+  var limits = Limits {
+    default_lock_kinds: ["brass key", "crowbar", "coin"],
+    default_one_way: :not_at_all,
+    default_max_keys_in: 1,
+    order: ["crowbar", "brass key"],
+  }
+
+  for (one, other) in [
+    ("Porch", "Hall"),
+    ("Garden", "Orchard"),
+    ("Orchard", "Stables"),
+    ("Stables", "Porch"),
+  ] {
+    limits.lock_kinds[map.doors_between(one, other)[0]] = []
+  }
+
+  for (one, other) in [("Pantry", "Cellar"), ("Chapel", "Crypt"), ("Tower", "Attic")] {
+    limits.lock_kinds[map.doors_between(one, other)[0]] = map.kinds.map(kind => kind.name)
+  }
+
+  limits.one_way[map.doors_between("Tower", "Ballroom")[0]] = :entered_from("Tower")
+  for place in ["Porch", "Hall"] { limits.max_keys_in[place] = 0 }
+  limits.key_places["crowbar"] = ["Stables", "Greenhouse", "Cellar"]
+  limits.max_keys_of["coin"] = 2
+  limits
+}
+
+test "the manor keeps tight limits, and still has room for three additions or more" {
+  set_time_limit(120s)
+
+  limits = manor_limits()
+  var roomy = 0
+  for seed in 0..400 {
+    var rng = random.new(seed)
+    progression = detours.grow(manor(), edit rng, Options { additions: 4, limits })
+    expect model.keeps_placement(progression.level, manor(), limits)
+    expect model.moves_to_break(progression.level, limits.order) is none
+    roomy += Int(progression.additions.size >= 3)
+  }
+
+  expect roomy >= 320
 }

@@ -1,5 +1,5 @@
 // Grows levels under limits, through the package's public names.
-import detours { Level, LimitError, Limits, Motif, OneWay, Options, Progression }
+import detours { KeyKind, Level, LimitError, Limits, Motif, OneWay, Options, Progression }
 import random
 import ../model
 import ../samples { brass, coin, iron, sketch, strewn }
@@ -265,4 +265,49 @@ test "a limit on locks or keys has to name the map's doors, kinds and places" {
   ] {
     expect grown(two_locks(), each(0..100), limits) fails LimitError.unknown_place("z")
   }
+}
+
+// It runs from p1 to the goal, and has a side room x.
+fn corridor(length: Size, side_room_off: Int, kinds: [KeyKind] = [brass]) -> Level {
+  places = List<Text>.filled_by(length, n => "p{n + 1}") + ["x"]
+  var level = Level.new(places, "p1", "p{length}", kinds)
+  for n in 1..length { level.add_door("p{n}", "p{n + 1}") }
+  level.add_door("p{side_room_off}", "x")
+  level
+}
+
+test "a gate finds the one door and the one place that the limits leave" {
+  level = corridor(30, side_room_off: 5)
+  seed = each(0..100)
+  var limits = Limits { default_lock_kinds: [], max_backtracking: each(none, some(1)) }
+  limits.lock_kinds[level.doors_between("p20", "p21")[0]] = ["brass"]
+  limits.key_places["brass"] = ["x"]
+  result = grown(level, seed, limits, [:gate])
+  expect added(result) == ["gate: the brass in x opens p20 - p21"]
+  expect result.walkthrough.backtracking == 1 and result.withdrawals.is_empty()
+
+  direct = grown(level, seed, Limits { ..limits, max_backtracking: 0 }, [:gate])
+  expect direct.level == level
+    and direct.withdrawals.any(it => it.reason == :backtracks_too_much(1))
+}
+
+test "a gate stays clear of the only place for its key, however near the goal that is" {
+  limits = Limits { key_places: Map.of_pairs([("brass", ["x"])]) }
+  expect added(grown(corridor(60, side_room_off: 59), each(0..100), limits, [:gate]))
+    == ["gate: the brass in x opens p59 - p60"]
+}
+
+test "a gate is found just before an earlier one" {
+  level = corridor(60, side_room_off: 5, [brass, iron])
+  var limits = Limits { default_lock_kinds: [] }
+  for door in [19, 20] { limits.lock_kinds[door] = ["brass", "iron"] }
+  expect grown(level, each(0..100), limits, [:gate]).additions.size == 2
+}
+
+test "a nested key is found though there's a way around through the goal, where play ends" {
+  level = sketch("S-G:brass S-x S-y x-a a-b b-c c-d d-G brass@x", [brass, iron])
+  var limits = Limits { default_lock_kinds: [] }
+  limits.lock_kinds[1] = ["iron"]
+  expect added(grown(level, each(0..100), limits, [:nested_key]))
+    == ["nested key: the iron in y opens S - x"]
 }
