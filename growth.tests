@@ -1,7 +1,7 @@
 import random
 import ./levels { KeyKind }
 import ./model
-import ./samples { brass, coin, iron, maze, sketch, strewn, tangle }
+import ./samples { brass, coin, drawn_limits, iron, maze, sketch, strewn, tangle }
 
 fn grown(level: Level, seed: Int, options: Options = Options {}) -> Progression {
   var rng = random.new(seed)
@@ -30,6 +30,12 @@ fn expect_sound(given: Level, result: Progression, options: Options) {
       expect added.key is some(key) and not model.can_skip(level, key)
     }
   }
+
+  limits = options.limits
+  expect model.keeps_placement(level, given, limits)
+  expect model.moves_to_break(level, limits.order) is none
+  route = result.walkthrough.route
+  if limits.max_backtracking is some(most) { expect route.size - Set.of(route).size <= most }
 
   expect_only_listed_changes(given, result)
 }
@@ -94,6 +100,48 @@ test "tangles grow into levels that keep every promise" {
     if model.stranded(level).is_empty() {
       expect_sound(level, grown(level, seed, options), options)
     }
+  }
+}
+
+// Returns how many additions were made.
+fn check_under_drawn_limits(level: Level, seed: Int) -> Size {
+  if not model.stranded(level).is_empty() { return 0 }
+
+  var rng = random.stream(seed, 1)
+  limits = drawn_limits(level, edit rng)
+  options = Options { additions: 4, tries: 5, limits }
+  result = grown(level, seed, options) catch LimitError(e) {
+    match e {
+      :breaks_order(moves) => expect model.moves_to_break(level, limits.order) == moves.size
+      :backtracks_too_much(amount) => {
+        expect model.moves_to_break(level, limits.order) is none
+        expect amount == checks.verify(level).walkthrough.backtracking
+        expect limits.max_backtracking is some(most) and amount > most
+      }
+      else => panic("the limits fit the level")
+    }
+
+    return 0
+  }
+
+  expect_sound(level, result, options)
+
+  fewer = grown(level, seed, Options { ..options, additions: 2 })
+  expect fewer.additions == result.additions.first_items(2)
+  expect fewer.level.keys == result.level.keys.first_items(fewer.level.keys.size)
+  result.additions.size
+}
+
+test "under any limits, a level keeps them and every other promise" {
+  var additions = 0
+  for seed in 0..600 { additions += check_under_drawn_limits(tangle(seed), seed) }
+  expect additions >= 600
+}
+
+test "a tangle, a strewn level and a maze keep their limits" (seed: Int) {
+  var rng = random.new(seed)
+  for level in [tangle(seed), strewn(seed), maze(3, 3, rng.below(5), edit rng)] {
+    _ = check_under_drawn_limits(level, seed)
   }
 }
 

@@ -3,6 +3,7 @@
 import graph
 import random
 import ./levels { KeyKind, Level }
+import ./limits { Limits, OneWay }
 
 pub const brass = KeyKind { name: "brass" }
 pub const iron = KeyKind { name: "iron" }
@@ -94,4 +95,39 @@ pub fn tangle(seed: Int) -> Level {
   }
 
   level
+}
+
+// Limits of any sort that fit the level, from none at all to very tight ones.
+pub fn drawn_limits(level: Level, edit rng: random.Rng) -> Limits {
+  kinds = level.kinds.map(kind => kind.name)
+  odds = rng.float() * 0.7
+  var limits = Limits {}
+  for id, door in level.doors {
+    if rng.chance(odds) { limits.lock_kinds[id] = some_of(kinds, edit rng) }
+    if rng.chance(odds) {
+      ends = [door.from, door.to].map(end => OneWay.entered_from(level.places[end]))
+      limits.one_way[id] = (ends + [:either_way, :not_at_all])[rng.below(4)]
+    }
+  }
+
+  for place in level.places {
+    if rng.chance(odds) { limits.max_keys_in[place] = rng.below(3) }
+  }
+
+  for kind in kinds {
+    if rng.chance(odds) { limits.key_places[kind] = some_of(level.places, edit rng) }
+    if rng.chance(odds) { limits.max_keys_of[kind] = rng.below(3) }
+  }
+
+  if rng.chance(odds) { limits.default_lock_kinds = some_of(kinds, edit rng) }
+  if rng.chance(odds) { limits.default_one_way = :not_at_all }
+  if rng.chance(odds) { limits.default_max_keys_in = rng.below(3) }
+  if rng.chance(odds) { limits.order = some_of(kinds, edit rng) }
+  if rng.chance(odds) { limits.max_backtracking = rng.below(4) }
+  limits
+}
+
+fn some_of(names: [Text], edit rng: random.Rng) -> List<Text> {
+  count = rng.between(0, names.size)
+  rng.sample(names, count)
 }

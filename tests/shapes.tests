@@ -1,23 +1,23 @@
 // Checks each motif against the level that it was added to, on drawn levels. The shapes are those
 // that README.md gives, and they're judged by the model.
-import detours { Addition, Level, Motif, Options, Progression }
+import detours { Addition, Level, LimitError, Limits, Motif, Options, Progression }
 import random
 import ../model
-import ../samples { maze, strewn, tangle }
+import ../samples { drawn_limits, maze, strewn, tangle }
 
-fn grown(level: Level, seed: Int, additions: Size) -> Progression {
+fn grown(level: Level, seed: Int, additions: Size, limits: Limits) -> Progression {
   var rng = random.new(seed)
-  detours.grow(level, edit rng, Options { additions, tries: 5 })
+  detours.grow(level, edit rng, Options { additions, tries: 5, limits })
 }
 
 // Returns the motifs that were checked. Asking for one more addition goes on from the same level,
 // which is how this sees each level on the way.
-fn check_each_addition(given: Level, seed: Int) -> List<Motif> {
+fn check_each_addition(given: Level, seed: Int, limits: Limits = Limits {}) -> List<Motif> {
   if not model.stranded(given).is_empty() { return [] }
 
-  var before = grown(given, seed, 0)
+  var before = grown(given, seed, 0, limits) catch LimitError(_) { return [] }
   for count in 1..=4 {
-    after = grown(given, seed, count)
+    after = grown(given, seed, count, limits)
     expect after.additions[..count - 1] == before.additions
     added = after.additions.get(count - 1) else break
     expect_shape(added, before, after)
@@ -128,6 +128,17 @@ test "each motif has its shape, and each comes up often enough to tell" {
   var checked = List<Motif>()
   for seed in 0..1000 { checked.append(check_each_addition(tangle(seed), seed)) }
   for motif in Motif.all { expect checked.count(it => it == motif) >= 50 }
+}
+
+test "each motif has its shape under limits too" {
+  var checked = List<Motif>()
+  for seed in 0..1000 {
+    level = tangle(seed)
+    var rng = random.stream(seed, 1)
+    checked.append(check_each_addition(level, seed, drawn_limits(level, edit rng)))
+  }
+
+  for motif in Motif.all { expect checked.count(it => it == motif) >= 20 }
 }
 
 test "each motif has its shape on a tangle, a strewn level and a maze" (seed: Int) {
