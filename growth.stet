@@ -201,7 +201,8 @@ fn Progression.add_one(
   for motif in motif_order(options.motifs, @additions, edit rng) {
     for _ in 0..options.tries {
       proof walkthroughs.solution_fits(@walkthrough, @level)
-      proposal = motifs.propose(motif, @level, @walkthrough, options.limits, edit rng) else continue
+      proposal = motifs.propose(motif, @level, @walkthrough, options.limits, needs_detour, edit rng)
+        else continue
       @adopt(proposal, reach, options, needs_detour) catch reason {
         @withdrawals.push(Withdrawal { motif, reason })
         continue

@@ -46,6 +46,7 @@ pub fn propose(
   level: Level,
   walkthrough: Walkthrough,
   limits: Limits,
+  needs_detour: Bool,
   edit rng: Rng,
 ) -> Proposal? {
   proved require walkthrough.fits(level)
@@ -53,21 +54,37 @@ pub fn propose(
 
   if motif == :one_way_loop { return one_way_loop(level, walkthrough, limits, edit rng) }
 
+  aim = if needs_detour { Aim.best_spot } else { last_resort(limits, walkthrough) }
   var choices = leeways.find(level, limits)
   rng.shuffle(edit choices)
   for leeway in choices {
     if motif == :locked_shortcut {
       for crossing in draw(crossings_on_loops(level, walkthrough), leeway, edit rng) {
-        return locked_shortcut(level, crossing, leeway, edit rng) else continue
+        return locked_shortcut(level, crossing, leeway, aim, edit rng) else continue
       }
     } else {
       for target in targets(motif, level, walkthrough, leeway, edit rng) {
-        return wall_off(motif, level, walkthrough, target, leeway, edit rng) else continue
+        return wall_off(motif, level, walkthrough, target, leeway, aim, edit rng) else continue
       }
     }
   }
 
   none
+}
+
+// Where a try looks to put its key.
+type Aim =
+  | best_spot
+  | any_spot
+
+  // Any spot within this many doors of the walkthrough's route, if there is one.
+  | near_route(Int)
+
+// Under limits, the best few spots may all fail, and would be picked again on every try.
+fn last_resort(limits: Limits, walkthrough: Walkthrough) -> Aim {
+  // A side trip backtracks once for each door that it goes through on its way out.
+  if limits.max_backtracking is some(most) { return :near_route(most - walkthrough.backtracking) }
+  if limits == Limits {} { :best_spot } else { :any_spot }
 }
 
 // Returns the items that a try looks at. That's one at random, or under limits, which may rule out
@@ -100,6 +117,7 @@ fn wall_off(
   walkthrough: Walkthrough,
   target: PlaceId,
   leeway: Leeway,
+  aim: Aim,
   edit rng: Rng,
 ) -> Proposal? {
   proved require walkthrough.fits(level)
@@ -116,7 +134,7 @@ fn wall_off(
     if [first, second].filter(border => not border.is_empty()).min_by(border => border.size)
         is some(doors) {
       spots = terrain.reachable_without(level, doors).filter(place => leeway.may_hold[place])
-      if hiding_place(level, walkthrough, spots, edit rng) is some(place) {
+      if hiding_place(level, walkthrough, spots, aim, edit rng) is some(place) {
         return lock_and_key(motif, level, doors, place, leeway, edit rng)
       }
     }
@@ -128,7 +146,13 @@ fn wall_off(
   none
 }
 
-fn locked_shortcut(level: Level, crossing: Crossing, leeway: Leeway, edit rng: Rng) -> Proposal? {
+fn locked_shortcut(
+  level: Level,
+  crossing: Crossing,
+  leeway: Leeway,
+  aim: Aim,
+  edit rng: Rng,
+) -> Proposal? {
   proved require crossing.is_on(level)
   claim if result is some(proposal) { proposal.follows(level, :locked_shortcut) }
 
@@ -144,7 +168,7 @@ fn locked_shortcut(level: Level, crossing: Crossing, leeway: Leeway, edit rng: R
   })
 
   // The walkthrough has to gain by the shortcut, so the key is kept close to it.
-  place = try rng.sample(without_keys(level, spots), 3)
+  place = try shortlist(level, spots, aim, edit rng)
     .min_by(spot => from_far[spot] else panic("it was filtered"))
   lock_and_key(:locked_shortcut, level, [crossing.door], place, leeway, edit rng)
 }
@@ -236,14 +260,27 @@ fn hiding_place(
   level: Level,
   walkthrough: Walkthrough,
   spots: [PlaceId],
+  aim: Aim,
   edit rng: Rng,
 ) -> PlaceId? {
   proved require walkthrough.fits(level)
   claim if result is some(place) { spots.has(place) }
 
   from_route = terrain.distances(level, walkthrough.route, (_, _) => true)
-  rng.sample(without_keys(level, spots), 3)
+  if aim is :near_route(most) {
+    near = spots.filter(spot => from_route[spot] is some(distance) and distance <= most)
+    if rng.choice(near) is some(spot) { return spot }
+  }
+
+  shortlist(level, spots, aim, edit rng)
     .max_by(spot => from_route[spot] else panic("a spot can be reached"))
+}
+
+// Returns the spots that a try picks the best of.
+fn shortlist(level: Level, spots: [PlaceId], aim: Aim, edit rng: Rng) -> List<PlaceId> {
+  claim every place in result { spots.has(place) }
+
+  if aim == :best_spot { rng.sample(without_keys(level, spots), 3) } else { rng.sample(spots, 1) }
 }
 
 // Returns the spots that have no key yet, or all of them if each has one.

@@ -311,3 +311,21 @@ test "a nested key is found though there's a way around through the goal, where 
   expect added(grown(level, each(0..100), limits, [:nested_key]))
     == ["nested key: the iron in y opens S - x"]
 }
+
+test "a key goes on the way if every side room would be too much backtracking" {
+  level = sketch("S-G S-a S-b S-c S-d S-e S-f S-h S-i S-j S-k", [brass])
+  expect added(grown(level, each(0..100), Limits { max_backtracking: 0 }))
+    == ["gate: the brass in S opens S - G"]
+}
+
+test "a key goes in a near place if the far one would break the order" {
+  level = sketch("S-a:brass a-G a-x S-b b-c c-y brass@S", [brass, iron])
+  limits = Limits { key_places: Map.of_pairs([("iron", ["x", "y"])]), order: ["brass", "iron"] }
+  expect added(grown(level, each(0..100), limits, [:gate])) == ["gate: the iron in x opens a - G"]
+}
+
+test "a key goes off the route at no cost in backtracking, if there's another way as short" {
+  level = sketch("S-a a-c S-b b-c c-G", [brass])
+  limits = Limits { key_places: Map.of_pairs([("brass", ["b"])]), max_backtracking: 0 }
+  expect route(grown(level, each(0..100), limits, [:gate])) == "S, b, c, G"
+}
