@@ -57,12 +57,15 @@ pub fn propose(
   aim = if needs_detour { Aim.best_spot } else { last_resort(limits, walkthrough) }
   var choices = leeways.find(level, limits)
   rng.shuffle(edit choices)
-  for leeway in choices {
-    if motif == :locked_shortcut {
-      for crossing in draw(crossings_on_loops(level, walkthrough), leeway, edit rng) {
+  if motif == :locked_shortcut {
+    crossings = crossings_on_loops(level, walkthrough)
+    for leeway in choices {
+      for crossing in draw(crossings, leeway, edit rng) {
         return locked_shortcut(level, crossing, leeway, aim, edit rng) else continue
       }
-    } else {
+    }
+  } else {
+    for leeway in choices {
       for target in targets(motif, level, walkthrough, leeway, edit rng) {
         return wall_off(motif, level, walkthrough, target, leeway, aim, edit rng) else continue
       }
