@@ -3,12 +3,12 @@
 part proofs/atlas
 
 import ./levels { KeyId, Level, PlaceId }
-import ./orders
+import ./orders { is_in_order }
 import ./play { Move, Situation, fits, is_allowed, opening, outcome }
 import ./promises {
-  Plan, Situations, after, are_more_than, can_get_into, can_get_to, can_go_through,
-  can_go_through_now, can_play, can_win, has_more_situations_than, has_situations, needs_key,
-  never_strands, wins,
+  Plan, Situations, after, are_more_than, breaks_order, is_shortest_break, keeps_order,
+  can_get_into, can_get_to, can_go_through, can_go_through_now, can_play, can_win,
+  has_more_situations_than, has_situations, needs_key, never_strands, wins,
 }
 
 // A way into a situation, from the one at position `from`.
@@ -173,12 +173,38 @@ pub fn Atlas.can_skip(self, level: Level) -> List<Bool> {
 // Returns the fewest moves that end by picking up a key too early, or none if no player can.
 pub fn Atlas.find_order_break(self, level: Level, order: [Text]) -> List<Move>? {
   proved require @charts(level)
+  claim (result is none) == keeps_order(level, order)
+  claim if result is some(moves) { is_shortest_break(level, order, moves) }
 
   if order.is_empty() { return none }
 
   for at in 0..@arrivals.size {
+    invariant @is_in_order_before(level, order, at)
+
     if orders.find_early_key(level, order, @arrivals.key_at(at)) is some(key) {
-      return @moves_to(at, level) + [:collect(key)]
+      made = @moves_to(at, level)
+      proof orders.early_key_breaks_order(level, order, made, key)
+      prove every plan: Plan {
+        if breaks_order(level, order, plan.moves) { plan.moves.size > made.size }
+      } by {
+        if breaks_order(level, order, plan.moves) {
+          break_comes_later(self, level, order, at, plan.moves)
+          shorter = Plan { moves: plan.moves[..plan.moves.size - 1] }
+          prove not @comes_before(after(level, opening(level), shorter.moves), at)
+          prove shorter.moves.size >= made.size
+        }
+      }
+
+      spec found = Plan { moves: made + [:collect(key)] }
+      prove breaks_order(level, order, found.moves)
+      return made + [:collect(key)]
+    }
+  }
+
+  prove every plan: Plan { not breaks_order(level, order, plan.moves) } by {
+    if breaks_order(level, order, plan.moves) {
+      break_comes_later(self, level, order, @arrivals.size, plan.moves)
+      stays_on_chart(self, level, opening(level), plan.moves[..plan.moves.size - 1])
     }
   }
 

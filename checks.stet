@@ -90,6 +90,8 @@ internal fn survey(level: Level, budget: Size) -> Survey fails Unverified {
       and every key, can_skip in result.can_skip { can_skip == not needs_key(level, key) }
   }
 
+  claim if succeeds { result.atlas.charts(level) }
+
   charted = Atlas.chart(level, budget) else fail :over_budget(budget)
   if charted.find_stranded(level) is some(at) { fail :strands(charted.moves_to(at, level)) }
 

@@ -12,8 +12,8 @@ import ./limits
 import ./motifs
 import ./play { is_allowed, opening, outcome }
 import ./promises {
-  blocks_no_door, has_more_situations_than, is_safe_before, is_safe_within, seals_nothing_off,
-  strands,
+  blocks_no_door, has_more_situations_than, is_safe_before, is_safe_within, is_shortest_break,
+  keeps_order, seals_nothing_off, strands,
 }
 import ./walkthroughs
 
@@ -51,13 +51,37 @@ pub fn grow(level: Level, edit rng: Rng, options: Options = Options {}) -> Progr
   // What's left to tests is that the walkthrough's route has a way to each spot for a key.
   claim never panics except [motifs.hiding_place]
 
-  claim succeeds == is_safe_within(level, options.budget)
+  // Each refusal is given exactly when it applies and those before it don't.
+  spec fits = options.limits.fit(level)
+  spec is_safe = is_safe_within(level, options.budget)
+  spec is_ordered = keeps_order(level, options.limits.order)
+  claim (fails :unknown_place(_)
+      | :unknown_kind(_)
+      | :unknown_door(_)
+      | :not_an_end(_, _)
+      | :listed_twice(_))
+    == not fits
+  claim (fails :strands(_) | :over_budget(_)) == (fits and not is_safe)
+  claim (fails :breaks_order(_)) == (fits and is_safe and not is_ordered)
+  claim (fails :backtracks_too_much(_))
+    == (fits
+      and is_safe
+      and is_ordered
+      and options.limits.max_backtracking is some(most)
+      and checks.verify(level, options.budget).walkthrough.backtracking > most)
+
   claim if fails :strands(moves) { strands(level, moves) and is_safe_before(level, moves.size) }
   claim if fails :over_budget(limit) {
     limit == options.budget and has_more_situations_than(level, limit)
   }
 
+  claim if fails :breaks_order(moves) { is_shortest_break(level, options.limits.order, moves) }
+  claim if fails :backtracks_too_much(amount) {
+    amount == checks.verify(level, options.budget).walkthrough.backtracking
+  }
+
   claim if succeeds { result.is_verified_within(options.budget) }
+  claim if succeeds { result.plays_within(options.limits) }
   claim if succeeds {
     keeps_map(result.level, level) and seals_nothing_off(result.level, level)
   }

@@ -9,7 +9,8 @@ import ./motifs { Addition, Motif, Proposal }
 import ./play { Move }
 import ./promises {
   blocks_no_door, can_get_to, can_go_through, has_more_situations_than, has_situations,
-  is_safe_before, is_safe_within, needs_key, never_strands, seals_nothing_off, strands,
+  is_safe_before, is_safe_within, is_shortest_break, keeps_order, needs_key, never_strands,
+  seals_nothing_off, strands,
 }
 import ./walkthroughs { Walkthrough }
 
@@ -86,6 +87,12 @@ pub spec fn Progression.is_verified_within(self, budget: Size) -> Bool {
     and checks.verify(@level, budget) returns _
 }
 
+// It keeps the limits on play.
+pub spec fn Progression.plays_within(self, limits: Limits) -> Bool {
+  keeps_order(@level, limits.order)
+    and if limits.max_backtracking is some(most) { @walkthrough.backtracking <= most }
+}
+
 // Each gate and nested key has a key, which every way to the goal picks up.
 pub spec fn needs_keys_of(level: Level, additions: [Addition]) -> Bool {
   every added in additions {
@@ -116,13 +123,37 @@ spec fn Reach.is_kept_in(self, level: Level) -> Bool {
 // Fails only if the level can't be verified as it's given, or doesn't agree with the limits.
 pub fn grow(level: Level, edit rng: Rng, options: Options) -> Progression
     fails Unverified | LimitError {
-  claim succeeds == is_safe_within(level, options.budget)
+  // Each refusal is given exactly when it applies and those before it don't.
+  spec fits = options.limits.fit(level)
+  spec is_safe = is_safe_within(level, options.budget)
+  spec is_ordered = keeps_order(level, options.limits.order)
+  claim (fails :unknown_place(_)
+      | :unknown_kind(_)
+      | :unknown_door(_)
+      | :not_an_end(_, _)
+      | :listed_twice(_))
+    == not fits
+  claim (fails :strands(_) | :over_budget(_)) == (fits and not is_safe)
+  claim (fails :breaks_order(_)) == (fits and is_safe and not is_ordered)
+  claim (fails :backtracks_too_much(_))
+    == (fits
+      and is_safe
+      and is_ordered
+      and options.limits.max_backtracking is some(most)
+      and checks.verify(level, options.budget).walkthrough.backtracking > most)
+
   claim if fails :strands(moves) { strands(level, moves) and is_safe_before(level, moves.size) }
   claim if fails :over_budget(limit) {
     limit == options.budget and has_more_situations_than(level, limit)
   }
 
+  claim if fails :breaks_order(moves) { is_shortest_break(level, options.limits.order, moves) }
+  claim if fails :backtracks_too_much(amount) {
+    amount == checks.verify(level, options.budget).walkthrough.backtracking
+  }
+
   claim if succeeds { result.is_verified_within(options.budget) }
+  claim if succeeds { result.plays_within(options.limits) }
   claim if succeeds {
     keeps_map(result.level, level) and seals_nothing_off(result.level, level)
   }
@@ -188,6 +219,7 @@ fn Progression.add_one(
 ) -> Bool {
   proved require reach.fits(@level)
   claim if (old self).is_verified_within(options.budget) { @is_verified_within(options.budget) }
+  claim if (old self).plays_within(options.limits) { @plays_within(options.limits) }
   claim if result {
     @additions.last() is some(added)
       and @additions == old @additions + [added]
@@ -235,7 +267,9 @@ fn Progression.adopt(
   proved require reach.fits(@level)
   proved require proposal.follows(@level, proposal.addition.motif)
   claim if succeeds {
-    @is_verified_within(options.budget) and reach.is_kept_in(@level)
+    @is_verified_within(options.budget)
+      and @plays_within(options.limits)
+      and reach.is_kept_in(@level)
   } else {
     self == old self
   }
@@ -267,7 +301,26 @@ fn Progression.adopt(
       and not can_go_through(proposal.level, door)
   }
 
+  claim if fails :breaks_order(moves) {
+    is_shortest_break(proposal.level, options.limits.order, moves)
+  }
+
+  claim if fails :backtracks_too_much(amount) {
+    amount == checks.verify(proposal.level, options.budget).walkthrough.backtracking
+      and options.limits.max_backtracking is some(most)
+      and amount > most
+  }
+
+  claim if fails :backtracks_too_much(_) | :adds_nothing | :no_detour {
+    keeps_order(proposal.level, options.limits.order)
+  }
+
   claim if fails :adds_nothing | :no_detour {
+    options.limits.max_backtracking is not some(most)
+      or checks.verify(proposal.level, options.budget).walkthrough.backtracking <= most
+  }
+
+  claim if fails :breaks_order(_) | :backtracks_too_much(_) | :adds_nothing | :no_detour {
     reach.is_kept_in(proposal.level)
       and needs_keys_of(proposal.level, old @additions + [proposal.addition])
   }

@@ -14,9 +14,17 @@ pub data Leeway {
   is_limited: Bool,
 }
 
+pub spec fn Leeway.fits(self, level: Level) -> Bool {
+  @may_lock.size == level.doors.size
+    and @may_hold.size == level.places.size
+    and every kind in @kinds { kind < level.kinds.size }
+}
+
 // Returns one for each kind that has any room. If no limit is on locks or keys, there's just one,
 // which all the free kinds share.
 pub fn find(level: Level, limits: Limits) -> List<Leeway> {
+  claim every leeway in result { leeway.fits(level) }
+
   kinds = free_kinds(level)
   if not limits.binds_locks_or_keys() {
     may_lock = List.filled(level.doors.size, true)

@@ -69,8 +69,59 @@ LimitError is Shown {
   }
 }
 
+// The limits name only what the level has, each entrance is an end of its door, and the order
+// lists no kind twice.
+pub spec fn Limits.fit(self, level: Level) -> Bool {
+  @locks_fit(level) and @one_way_fits(level) and @keys_fit(level) and @order_fits(level)
+}
+
+spec fn Limits.locks_fit(self, level: Level) -> Bool {
+  (every door, kinds in @lock_kinds { door < level.doors.size and has_kinds(level, kinds) })
+    and if @default_lock_kinds is some(kinds) { has_kinds(level, kinds) }
+}
+
+spec fn Limits.one_way_fits(self, level: Level) -> Bool {
+  (every door, _ in @one_way { door < level.doors.size })
+    and (if @default_one_way is :entered_from(name) { level.has_place(name) })
+    and every id, door in level.doors {
+      if (@one_way.get(id) else @default_one_way) is :entered_from(name) {
+        name == level.places[door.from] or name == level.places[door.to]
+      }
+    }
+}
+
+spec fn Limits.keys_fit(self, level: Level) -> Bool {
+  (every kind, places in @key_places { level.has_kind(kind) and has_places(level, places) })
+    and (every place, _ in @max_keys_in { level.has_place(place) })
+    and every kind, _ in @max_keys_of { level.has_kind(kind) }
+}
+
+spec fn Limits.order_fits(self, level: Level) -> Bool {
+  every at, kind in @order { level.has_kind(kind) and not @order[..at].has(kind) }
+}
+
+spec fn has_kinds(level: Level, names: [Text]) -> Bool {
+  every name in names { level.has_kind(name) }
+}
+
+spec fn has_places(level: Level, names: [Text]) -> Bool {
+  every name in names { level.has_place(name) }
+}
+
 // Fails if a limit makes no sense for this level.
 internal fn Limits.check_against(self, level: Level) fails LimitError {
+  claim succeeds == @fit(level)
+  claim never fails :breaks_order(_) | :backtracks_too_much(_)
+
+  @check_locks(level)
+  @check_one_way(level)
+  @check_keys(level)
+  @check_order(level)
+}
+
+fn Limits.check_locks(self, level: Level) fails LimitError {
+  claim succeeds == @locks_fit(level)
+
   for door, kinds in @lock_kinds {
     check_door(level, door)
     for kind in kinds { check_kind(level, kind) }
@@ -79,6 +130,10 @@ internal fn Limits.check_against(self, level: Level) fails LimitError {
   if @default_lock_kinds is some(kinds) {
     for kind in kinds { check_kind(level, kind) }
   }
+}
+
+fn Limits.check_one_way(self, level: Level) fails LimitError {
+  claim succeeds == @one_way_fits(level)
 
   for door, _ in @one_way { check_door(level, door) }
   if @default_one_way is :entered_from(name) { check_place(level, name) }
@@ -89,6 +144,10 @@ internal fn Limits.check_against(self, level: Level) fails LimitError {
       fail :not_an_end(id, name)
     }
   }
+}
+
+fn Limits.check_keys(self, level: Level) fails LimitError {
+  claim succeeds == @keys_fit(level)
 
   for kind, places in @key_places {
     check_kind(level, kind)
@@ -97,6 +156,11 @@ internal fn Limits.check_against(self, level: Level) fails LimitError {
 
   for place, _ in @max_keys_in { check_place(level, place) }
   for kind, _ in @max_keys_of { check_kind(level, kind) }
+}
+
+fn Limits.check_order(self, level: Level) fails LimitError {
+  claim succeeds == @order_fits(level)
+
   for at, kind in @order {
     check_kind(level, kind)
     if @order[..at].has(kind) { fail :listed_twice(kind) }

@@ -92,7 +92,9 @@ fn last_resort(limits: Limits, walkthrough: Walkthrough) -> Aim {
 
 // Returns the items that a try looks at. That's one at random, or under limits, which may rule out
 // most of them, all in a random order.
-fn draw<T: Copy>(items: [T], leeway: Leeway, edit rng: Rng) -> List<T> {
+fn draw<T: Copy + Equal>(items: [T], leeway: Leeway, edit rng: Rng) -> List<T> {
+  claim every item in result { items.has(item) }
+
   if leeway.is_limited { return rng.sample(items, items.size) }
   if rng.choice(items) is some(item) { [item] } else { [] }
 }
@@ -106,6 +108,7 @@ fn targets(
   edit rng: Rng,
 ) -> List<PlaceId> {
   proved require walkthrough.fits(level)
+  claim every place in result { place < level.places.size }
 
   if motif == :gate { return [level.goal] }
 
@@ -123,7 +126,7 @@ fn wall_off(
   aim: Aim,
   edit rng: Rng,
 ) -> Proposal? {
-  proved require walkthrough.fits(level)
+  proved require walkthrough.fits(level) and leeway.fits(level)
   proved require motif != :one_way_loop and target < level.places.size
   claim if result is some(proposal) { proposal.follows(level, motif) }
 
@@ -156,7 +159,7 @@ fn locked_shortcut(
   aim: Aim,
   edit rng: Rng,
 ) -> Proposal? {
-  proved require crossing.is_on(level)
+  proved require crossing.is_on(level) and leeway.fits(level)
   claim if result is some(proposal) { proposal.follows(level, :locked_shortcut) }
 
   if not leeway.may_lock[crossing.door] { return none }
@@ -187,8 +190,11 @@ fn one_way_loop(
   proved require walkthrough.fits(level)
   claim if result is some(proposal) { proposal.follows(level, :one_way_loop) }
 
-  turnable =
-    crossings_on_loops(level, walkthrough).filter(it => it.entrances(level, limits).size > 0)
+  var turnable = List<Crossing>()
+  for crossing in crossings_on_loops(level, walkthrough) {
+    if not crossing.entrances(level, limits).is_empty() { turnable.push(crossing) }
+  }
+
   crossing = try rng.choice(turnable)
   var changed = copy level
   changed.make_one_way(crossing.door, try rng.choice(crossing.entrances(level, limits)))
@@ -240,7 +246,7 @@ fn lock_and_key(
   edit rng: Rng,
 ) -> Proposal? {
   proved require motif != :one_way_loop and doors.size > 0 and place < level.places.size
-  proved require every id in doors { is_unlocked(level, id) }
+  proved require leeway.fits(level) and every id in doors { is_unlocked(level, id) }
   claim if result is some(proposal) { proposal.follows(level, motif) }
 
   kind = try rng.choice(leeway.kinds)

@@ -1,15 +1,23 @@
 // The order in which a designer wants kinds of key to be picked up.
 
 import ./levels { KeyId, Level }
-import ./play { Situation, fits }
+import ./play { Move, Situation, fits, is_allowed, opening }
+import ./promises { after, breaks_order, can_play, is_of_kind, is_too_early, misses }
 
 // Returns a key that the player could pick up now, though its turn hasn't come.
 pub fn find_early_key(level: Level, order: [Text], now: Situation) -> KeyId? {
   proved require fits(level, now)
+  claim if result is some(key) {
+    can_take_early(level, order, now, key)
+  } else {
+    is_in_order(level, order, now)
+  }
 
   if now.place == level.goal { return none }
 
   for key, placed in level.keys {
+    invariant every other in 0..key { not can_take_early(level, order, now, other) }
+
     if placed.place != now.place or now.keys[key] != :lying { continue }
     for turn, kind in order {
       if kind == level.key_name(key) and order[..turn].any(it => is_awaited(level, it, now)) {
@@ -24,13 +32,75 @@ pub fn find_early_key(level: Level, order: [Text], now: Situation) -> KeyId? {
 // Whether the level has keys of this kind, and they're all still lying where they were put.
 fn is_awaited(level: Level, kind: Str, now: Situation) -> Bool {
   proved require fits(level, now)
+  claim result == awaits(level, now, kind)
 
   var has_key = false
   for key, state in now.keys {
+    invariant has_key == any other in 0..key { is_of_kind(level, other, kind) }
+
     if level.key_name(key) != kind { continue }
     if state != :lying { return false }
     has_key = true
   }
 
   has_key
+}
+
+// The promise is about the moves that a player has made. These say the same of a situation.
+
+pub spec fn is_in_order(level: Level, order: [Text], now: Situation) -> Bool {
+  every key in 0..level.keys.size { not can_take_early(level, order, now, key) }
+}
+
+pub spec fn can_take_early(level: Level, order: [Text], now: Situation, key: KeyId) -> Bool {
+  is_allowed(level, now, :collect(key)) and any turn in 0..order.size {
+    is_of_kind(level, key, order[turn])
+      and any earlier in 0..turn { awaits(level, now, order[earlier]) }
+  }
+}
+
+spec fn awaits(level: Level, now: Situation, kind: Str) -> Bool {
+  (any key in 0..level.keys.size { is_of_kind(level, key, kind) })
+    and every key in 0..level.keys.size {
+      if is_of_kind(level, key, kind) { now.keys.get(key) == :lying }
+    }
+}
+
+proof fn situation_tells_what_was_missed(level: Level, order: [Text], made: [Move], key: KeyId) {
+  require can_play(level, opening(level), made)
+
+  spec now = after(level, opening(level), made)
+  claim can_take_early(level, order, now, key)
+    == (is_allowed(level, now, :collect(key)) and is_too_early(level, order, made, key))
+
+  prove every other in 0..level.keys.size {
+    (now.keys.get(other) == :lying) == not made.has(:collect(other))
+  } by {
+    promises.key_lies_until_collected(level, opening(level), made, other)
+    promises.collected_key_never_lies(level, opening(level), made, other)
+  }
+
+  prove every at in 0..order.size {
+    awaits(level, now, order[at]) == misses(level, made, order[at])
+  }
+}
+
+pub proof fn early_key_breaks_order(level: Level, order: [Text], made: [Move], key: KeyId) {
+  require can_play(level, opening(level), made)
+  require can_take_early(level, order, after(level, opening(level), made), key)
+  claim breaks_order(level, order, made + [:collect(key)])
+
+  situation_tells_what_was_missed(level, order, made, key)
+  promises.plays_one_more(level, opening(level), made, :collect(key))
+  prove (made + [Move.collect(key)])[..made.size] == made
+}
+
+pub proof fn break_takes_early_key(level: Level, order: [Text], moves: [Move]) {
+  require breaks_order(level, order, moves)
+  claim not is_in_order(level, order, after(level, opening(level), moves[..moves.size - 1]))
+
+  promises.plays_one_fewer(level, opening(level), moves)
+  if moves.last() is some(:collect(key)) {
+    situation_tells_what_was_missed(level, order, moves[..moves.size - 1], key)
+  }
 }

@@ -39,6 +39,46 @@ pub spec fn needs_key(level: Level, key: KeyId) -> Bool {
   }
 }
 
+// No player can pick up a key too early, whatever way they take.
+pub spec fn keeps_order(level: Level, order: [Text]) -> Bool {
+  every plan: Plan { not breaks_order(level, order, plan.moves) }
+}
+
+// These moves end by picking up a key too early, and no fewer would.
+pub spec fn is_shortest_break(level: Level, order: [Text], moves: [Move]) -> Bool {
+  breaks_order(level, order, moves) and every plan: Plan {
+    if breaks_order(level, order, plan.moves) { plan.moves.size >= moves.size }
+  }
+}
+
+pub spec fn breaks_order(level: Level, order: [Text], moves: [Move]) -> Bool {
+  can_play(level, opening(level), moves)
+    and moves.last() is some(:collect(key))
+    and is_too_early(level, order, moves[..moves.size - 1], key)
+}
+
+// The key's kind is listed after one that the moves made so far have missed.
+pub spec fn is_too_early(level: Level, order: [Text], made: [Move], key: Int) -> Bool {
+  any turn in 0..order.size {
+    is_of_kind(level, key, order[turn])
+      and any earlier in 0..turn { misses(level, made, order[earlier]) }
+  }
+}
+
+// The level has a key of this kind, and the moves pick up none.
+pub spec fn misses(level: Level, moves: [Move], kind: Str) -> Bool {
+  (any key in 0..level.keys.size { is_of_kind(level, key, kind) })
+    and every key in 0..level.keys.size {
+      if is_of_kind(level, key, kind) { not moves.has(:collect(key)) }
+    }
+}
+
+pub spec fn is_of_kind(level: Level, key: Int, name: Str) -> Bool {
+  level.keys.get(key) is some(placed)
+    and level.kinds.get(placed.kind) is some(kind)
+    and kind.name == name
+}
+
 // The level strands nobody, and has no more situations than the budget.
 pub spec fn is_safe_within(level: Level, budget: Int) -> Bool {
   never_strands(level) and not has_more_situations_than(level, budget)
@@ -216,6 +256,17 @@ pub proof fn plays_one_more(level: Level, now: Situation, moves: [Move], move: M
 
   if moves.first() is some(first) {
     plays_one_more(level, outcome(level, now, first), moves[1..], move)
+  }
+}
+
+pub proof fn plays_one_fewer(level: Level, now: Situation, moves: [Move]) {
+  require can_play(level, now, moves) and moves.size > 0
+
+  spec made = moves[..moves.size - 1]
+  claim can_play(level, now, made) and is_allowed(level, after(level, now, made), moves[made.size])
+
+  if moves.size > 1 {
+    plays_one_fewer(level, outcome(level, now, moves[0]), moves[1..])
   }
 }
 

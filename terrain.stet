@@ -89,8 +89,8 @@ pub fn random_border(
   may_lock: [Bool],
   edit rng: Rng,
 ) -> List<DoorId> {
-  proved require target < level.places.size
-  claim every id in result { is_unlocked(level, id) }
+  proved require target < level.places.size and size > 0 and may_lock.size == level.doors.size
+  claim every id in result { is_unlocked(level, id) and may_lock[id] }
 
   if target == level.start { return [] }
 

@@ -303,3 +303,16 @@ proof fn fewer_moves_end_earlier(atlas: Atlas, level: Level, at: Int, moves: [Mo
     later_is_deeper(atlas, level, target, at)
   }
 }
+
+// In none of the first `count` situations can a key be picked up too early.
+spec fn Atlas.is_in_order_before(self, level: Level, order: [Text], count: Int) -> Bool {
+  count <= @arrivals.size
+    and every at in 0..count { is_in_order(level, order, @arrivals.key_at(at)) }
+}
+
+proof fn break_comes_later(atlas: Atlas, level: Level, order: [Text], count: Int, moves: [Move]) {
+  require atlas.is_in_order_before(level, order, count) and breaks_order(level, order, moves)
+  claim not atlas.comes_before(after(level, opening(level), moves[..moves.size - 1]), count)
+
+  orders.break_takes_early_key(level, order, moves)
+}
