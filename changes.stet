@@ -1,6 +1,7 @@
 // What growth may do to the level that it's given. None of this is compiled.
 
 import ./levels { Door, DoorId, Level }
+import ./limits { Limits }
 import ./motifs { Addition }
 
 // The level has all the places, kinds, doors, locks and keys of the given one, under the same ids.
@@ -94,6 +95,66 @@ pub proof fn one_more_is_listed(
   require adds_just(added, level, before)
   claim keeps_map(level, given)
   claim lists_changes(additions + [added], level, given)
+}
+
+// Each lock, one-way door and key that the level has and the given one lacks is within the limits.
+// A new key's place and kind are within their mosts, counting the given keys too.
+pub spec fn keeps_placement(level: Level, given: Level, limits: Limits) -> Bool {
+  level.doors.size == given.doors.size
+    and (every id, door in level.doors {
+      (if door.lock is some(kind) and given.doors[id].lock is none {
+        may_lock(limits, level, id, kind)
+      })
+        and if door.is_one_way and not given.doors[id].is_one_way {
+          may_enter(limits, level, id, door.from)
+        }
+    })
+    and every id in given.keys.size..level.keys.size {
+      has_room(limits, level, level.keys[id].kind, level.keys[id].place, 0)
+    }
+}
+
+pub spec fn may_lock(limits: Limits, level: Level, door: DoorId, kind: Int) -> Bool {
+  level.kinds.get(kind) is some(it)
+    and if (limits.lock_kinds.get(door) else limits.default_lock_kinds) is some(names) {
+      names.has(it.name)
+    }
+}
+
+pub spec fn may_enter(limits: Limits, level: Level, door: DoorId, entrance: Int) -> Bool {
+  way = limits.one_way.get(door) else limits.default_one_way
+  way is :either_way or (way is :entered_from(name) and level.places.get(entrance) == name)
+}
+
+// Keys of this kind may lie in this place, and neither would be over its most with `more` of them.
+pub spec fn has_room(limits: Limits, level: Level, kind: Int, place: Int, more: Int) -> Bool {
+  level.kinds.get(kind) is some(it)
+    and level.places.get(place) is some(name)
+    and (if limits.key_places.get(it.name) is some(names) { names.has(name) })
+    and (if limits.max_keys_of.get(it.name) is some(most) {
+      level.keys.count(key => key.kind == kind) + more <= most
+    })
+    and if (limits.max_keys_in.get(name) else limits.default_max_keys_in) is some(most) {
+      level.keys.count(key => key.place == place) + more <= most
+    }
+}
+
+pub proof fn one_more_keeps_placement(
+  added: Addition,
+  level: Level,
+  before: Level,
+  given: Level,
+  limits: Limits,
+) {
+  require keeps_map(before, given) and keeps_placement(before, given, limits)
+  require adds_just(added, level, before) and keeps_placement(level, before, limits)
+  claim keeps_placement(level, given, limits)
+
+  if added.key is some(key) {
+    prove level.keys == before.keys + [level.keys[key]]
+  } else {
+    prove level.keys == before.keys
+  }
 }
 
 pub spec fn is_unlocked(level: Level, id: DoorId) -> Bool {

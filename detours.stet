@@ -4,7 +4,7 @@
 pub module
 
 import random { Rng }
-import ./changes { keeps_map, lists_changes }
+import ./changes { keeps_map, keeps_placement, lists_changes }
 import ./checks
 import ./growth
 import ./levels
@@ -81,7 +81,10 @@ pub fn grow(level: Level, edit rng: Rng, options: Options = Options {}) -> Progr
   }
 
   claim if succeeds { result.is_verified_within(options.budget) }
-  claim if succeeds { result.plays_within(options.limits) }
+  claim if succeeds {
+    keeps_placement(result.level, level, options.limits) and result.plays_within(options.limits)
+  }
+
   claim if succeeds {
     keeps_map(result.level, level) and seals_nothing_off(result.level, level)
   }

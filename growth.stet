@@ -1,7 +1,7 @@
 // Grows a level one motif at a time, and withdraws each one that doesn't pass its checks.
 
 import random { Rng }
-import ./changes { adds_just, keeps_map, lists_changes }
+import ./changes { adds_just, keeps_map, keeps_placement, lists_changes }
 import ./checks { Survey, Unverified }
 import ./levels { DoorId, KeyId, Level, PlaceId }
 import ./limits { LimitError, Limits }
@@ -153,7 +153,10 @@ pub fn grow(level: Level, edit rng: Rng, options: Options) -> Progression
   }
 
   claim if succeeds { result.is_verified_within(options.budget) }
-  claim if succeeds { result.plays_within(options.limits) }
+  claim if succeeds {
+    keeps_placement(result.level, level, options.limits) and result.plays_within(options.limits)
+  }
+
   claim if succeeds {
     keeps_map(result.level, level) and seals_nothing_off(result.level, level)
   }
@@ -192,6 +195,8 @@ pub fn grow(level: Level, edit rng: Rng, options: Options) -> Progression
     // The list so far accounts for every change so far.
     invariant lists_changes(progression.additions, progression.level, level)
 
+    invariant keeps_placement(progression.level, level, options.limits)
+
     spec before = progression
     is_added = progression.add_one(reach, edit rng, options, needs_detour: true)
       or progression.add_one(reach, edit rng, options, needs_detour: false)
@@ -203,6 +208,14 @@ pub fn grow(level: Level, edit rng: Rng, options: Options) -> Progression
       progression.level,
       before.level,
       level,
+    )
+
+    proof changes.one_more_keeps_placement(
+      progression.additions[count],
+      progression.level,
+      before.level,
+      level,
+      options.limits,
     )
   }
 
@@ -225,6 +238,7 @@ fn Progression.add_one(
       and @additions == old @additions + [added]
       and options.motifs.has(added.motif)
       and adds_just(added, @level, old @level)
+      and keeps_placement(@level, old @level, options.limits)
       and reach.is_kept_in(@level)
   } else {
     @level == old @level and @additions == old @additions

@@ -1,5 +1,6 @@
 // Works out where the limits leave room for one more lock and its key.
 
+import ./changes
 import ./levels { KindId, Level }
 import ./limits { Limits }
 
@@ -20,10 +21,21 @@ pub spec fn Leeway.fits(self, level: Level) -> Bool {
     and every kind in @kinds { kind < level.kinds.size }
 }
 
+pub spec fn Leeway.is_within(self, level: Level, limits: Limits) -> Bool {
+  @fits(level) and every kind in @kinds {
+    (every door, may in @may_lock {
+      if may { changes.may_lock(limits, level, door, kind) }
+    })
+      and every place, may in @may_hold {
+        if may { changes.has_room(limits, level, kind, place, 1) }
+      }
+  }
+}
+
 // Returns one for each kind that has any room. If no limit is on locks or keys, there's just one,
 // which all the free kinds share.
 pub fn find(level: Level, limits: Limits) -> List<Leeway> {
-  claim every leeway in result { leeway.fits(level) }
+  claim every leeway in result { leeway.is_within(level, limits) }
 
   kinds = free_kinds(level)
   if not limits.binds_locks_or_keys() {

@@ -1,5 +1,6 @@
 // The limits that a designer can set on what growth does.
 
+import ./changes { has_room, may_enter, may_lock }
 import ./levels { DoorId, KindId, Level, PlaceId }
 import ./play { Move }
 
@@ -190,6 +191,7 @@ internal fn Limits.binds_locks_or_keys(self) -> Bool {
 
 internal fn Limits.allows_lock(self, level: Level, door: DoorId, kind: KindId) -> Bool {
   proved require kind < level.kinds.size
+  claim result == may_lock(self, level, door, kind)
 
   name = level.kinds[kind].name
   if @lock_kinds.get(door) is some(own) { return own.has(name) }
@@ -199,6 +201,7 @@ internal fn Limits.allows_lock(self, level: Level, door: DoorId, kind: KindId) -
 // Whether growth may add one more key of this kind, in this place.
 internal fn Limits.allows_key(self, level: Level, kind: KindId, place: PlaceId) -> Bool {
   proved require kind < level.kinds.size and place < level.places.size
+  claim result == has_room(self, level, kind, place, 1)
 
   kind_name = level.kinds[kind].name
   place_name = level.places[place]
@@ -219,6 +222,7 @@ fn Limits.one_way_for(self, door: DoorId) -> read OneWay {
 // Whether growth may leave the door so that it can only be entered from this place.
 internal fn Limits.allows_entrance(self, level: Level, door: DoorId, entrance: PlaceId) -> Bool {
   proved require entrance < level.places.size
+  claim result == may_enter(self, level, door, entrance)
 
   match @one_way_for(door) {
     :either_way => true

@@ -2,7 +2,7 @@
 // safe to play, since the caller verifies that.
 
 import random { Rng }
-import ./changes { adds_just, is_plain, is_unlocked }
+import ./changes { adds_just, is_plain, is_unlocked, keeps_placement, may_enter }
 import ./leeways { Leeway }
 import ./levels { Door, DoorId, KeyId, Level, PlaceId }
 import ./limits { Limits }
@@ -40,6 +40,22 @@ pub spec fn Proposal.follows(self, before: Level, motif: Motif) -> Bool {
   @addition.motif == motif and adds_just(@addition, @level, before)
 }
 
+// It adds a key and its locks, all within the leeway.
+spec fn Proposal.stays_in(self, before: Level, leeway: Leeway) -> Bool {
+  @addition.motif != :one_way_loop
+    and @level.keys.last() is some(key)
+    and @level.keys == before.keys + [key]
+    and leeway.kinds.has(key.kind)
+    and leeway.may_hold.get(key.place) == true
+    and every id in @addition.doors { leeway.may_lock.get(id) == true }
+}
+
+proof fn leeway_keeps_placement(proposal: Proposal, before: Level, leeway: Leeway, limits: Limits) {
+  require leeway.is_within(before, limits) and proposal.stays_in(before, leeway)
+  require adds_just(proposal.addition, proposal.level, before)
+  claim keeps_placement(proposal.level, before, limits)
+}
+
 // Returns none if this try found no room for the motif, though another may.
 pub fn propose(
   motif: Motif,
@@ -50,7 +66,9 @@ pub fn propose(
   edit rng: Rng,
 ) -> Proposal? {
   proved require walkthrough.fits(level)
-  claim if result is some(proposal) { proposal.follows(level, motif) }
+  claim if result is some(proposal) {
+    proposal.follows(level, motif) and keeps_placement(proposal.level, level, limits)
+  }
 
   if motif == :one_way_loop { return one_way_loop(level, walkthrough, limits, edit rng) }
 
@@ -61,13 +79,17 @@ pub fn propose(
     crossings = crossings_on_loops(level, walkthrough)
     for leeway in choices {
       for crossing in draw(crossings, leeway, edit rng) {
-        return locked_shortcut(level, crossing, leeway, aim, edit rng) else continue
+        proposal = locked_shortcut(level, crossing, leeway, aim, edit rng) else continue
+        proof leeway_keeps_placement(proposal, level, leeway, limits)
+        return proposal
       }
     }
   } else {
     for leeway in choices {
       for target in targets(motif, level, walkthrough, leeway, edit rng) {
-        return wall_off(motif, level, walkthrough, target, leeway, aim, edit rng) else continue
+        proposal = wall_off(motif, level, walkthrough, target, leeway, aim, edit rng) else continue
+        proof leeway_keeps_placement(proposal, level, leeway, limits)
+        return proposal
       }
     }
   }
@@ -128,7 +150,9 @@ fn wall_off(
 ) -> Proposal? {
   proved require walkthrough.fits(level) and leeway.fits(level)
   proved require motif != :one_way_loop and target < level.places.size
-  claim if result is some(proposal) { proposal.follows(level, motif) }
+  claim if result is some(proposal) {
+    proposal.follows(level, motif) and proposal.stays_in(level, leeway)
+  }
 
   // A large region may take in the only doors or places that the limits allow, so then smaller ones
   // are tried, down to the smallest.
@@ -160,7 +184,9 @@ fn locked_shortcut(
   edit rng: Rng,
 ) -> Proposal? {
   proved require crossing.is_on(level) and leeway.fits(level)
-  claim if result is some(proposal) { proposal.follows(level, :locked_shortcut) }
+  claim if result is some(proposal) {
+    proposal.follows(level, :locked_shortcut) and proposal.stays_in(level, leeway)
+  }
 
   if not leeway.may_lock[crossing.door] { return none }
 
@@ -188,7 +214,9 @@ fn one_way_loop(
   edit rng: Rng,
 ) -> Proposal? {
   proved require walkthrough.fits(level)
-  claim if result is some(proposal) { proposal.follows(level, :one_way_loop) }
+  claim if result is some(proposal) {
+    proposal.follows(level, :one_way_loop) and keeps_placement(proposal.level, level, limits)
+  }
 
   var turnable = List<Crossing>()
   for crossing in crossings_on_loops(level, walkthrough) {
@@ -209,11 +237,17 @@ spec fn Crossing.is_on(self, level: Level) -> Bool {
   is_plain(level, @door) and @near < level.places.size and @far < level.places.size
 }
 
-// Returns the ends that the limits allow as the door's only entrance.
+// Returns the ends that the limits allow as the door's only entrance, with the near one first.
 fn Crossing.entrances(self, level: Level, limits: Limits) -> List<PlaceId> {
   proved require @is_on(level)
+  claim every end in result {
+    (end == level.doors[@door].from or end == level.doors[@door].to)
+      and may_enter(limits, level, @door, end)
+  }
 
-  [@near, @far].filter(end => limits.allows_entrance(level, @door, end))
+  door = level.doors[@door]
+  ends = if @near == door.from { [door.from, door.to] } else { [door.to, door.from] }
+  ends.filter(end => limits.allows_entrance(level, @door, end))
 }
 
 // Returns the walkthrough's first crossing of each plain door that has a way around it.
@@ -246,8 +280,11 @@ fn lock_and_key(
   edit rng: Rng,
 ) -> Proposal? {
   proved require motif != :one_way_loop and doors.size > 0 and place < level.places.size
-  proved require leeway.fits(level) and every id in doors { is_unlocked(level, id) }
-  claim if result is some(proposal) { proposal.follows(level, motif) }
+  proved require leeway.fits(level) and leeway.may_hold[place]
+  proved require every id in doors { is_unlocked(level, id) and leeway.may_lock[id] }
+  claim if result is some(proposal) {
+    proposal.follows(level, motif) and proposal.stays_in(level, leeway)
+  }
 
   kind = try rng.choice(leeway.kinds)
   var changed = copy level
