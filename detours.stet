@@ -70,6 +70,8 @@ pub fn grow(level: Level, edit rng: Rng, options: Options = Options {}) -> Progr
       and options.limits.max_backtracking is some(most)
       and checks.verify(level, options.budget).walkthrough.backtracking > most)
 
+  claim if options.limits == Limits {} { succeeds == is_safe }
+
   claim if fails :strands(moves) { strands(level, moves) and is_safe_before(level, moves.size) }
   claim if fails :over_budget(limit) {
     limit == options.budget and has_more_situations_than(level, limit)

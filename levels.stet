@@ -115,8 +115,17 @@ pub fn Level.add_key(edit self, kind: Str, place: Str) fails NameError {
 // Returns the doors that join two places, whichever way they lead, in the order they were added.
 // It fails if there are none, so that a misspelled name can't quietly leave a door without a limit.
 pub fn Level.doors_between(self, one: Str, other: Str) -> List<DoorId> fails NoDoor {
+  claim succeeds == any id in 0..@doors.size { @joins(id, one, other) }
+  claim if succeeds {
+    every id: DoorId { result.has(id) == @joins(id, one, other) }
+  }
+
   var found = List<DoorId>()
   for id, door in @doors {
+    invariant every known: DoorId {
+      found.has(known) == (known < id and @joins(known, one, other))
+    }
+
     from = @places[door.from]
     to = @places[door.to]
     if (from == one and to == other) or (from == other and to == one) { found.push(id) }
@@ -124,6 +133,12 @@ pub fn Level.doors_between(self, one: Str, other: Str) -> List<DoorId> fails NoD
 
   if found.is_empty() { fail NoDoor { one, other } }
   found
+}
+
+pub spec fn Level.joins(self, id: Int, one: Str, other: Str) -> Bool {
+  @doors.get(id) is some(door)
+    and ((@places[door.from] == one and @places[door.to] == other)
+      or (@places[door.to] == one and @places[door.from] == other))
 }
 
 pub spec fn Level.has_place(self, name: Str) -> Bool { @places.any(place => place == name) }
