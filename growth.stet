@@ -3,6 +3,7 @@
 import random { Rng }
 import ./changes { adds_just, keeps_map, keeps_placement, lists_changes }
 import ./checks { Survey, Unverified }
+import ./leeways
 import ./levels { DoorId, KeyId, Level, PlaceId }
 import ./limits { LimitError, Limits }
 import ./motifs { Addition, Motif, Proposal }
@@ -244,11 +245,20 @@ fn Progression.add_one(
     @level == old @level and @additions == old @additions
   }
 
+  var choices = leeways.find(@level, options.limits)
   for motif in motif_order(options.motifs, @additions, edit rng) {
     for _ in 0..options.tries {
       proof walkthroughs.solution_fits(@walkthrough, @level)
-      proposal = motifs.propose(motif, @level, @walkthrough, options.limits, needs_detour, edit rng)
-        else continue
+      rng.shuffle(edit choices)
+      proposal = motifs.propose(
+        motif,
+        @level,
+        @walkthrough,
+        options.limits,
+        choices,
+        needs_detour,
+        edit rng,
+      ) else continue
       @adopt(proposal, reach, options, needs_detour) catch reason {
         @withdrawals.push(Withdrawal { motif, reason })
         continue

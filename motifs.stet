@@ -56,16 +56,19 @@ proof fn leeway_keeps_placement(proposal: Proposal, before: Level, leeway: Leewa
   claim keeps_placement(proposal.level, before, limits)
 }
 
-// Returns none if this try found no room for the motif, though another may.
+// Returns none if this try found no room for the motif, though another may. A key is of the first
+// of the choices that has room.
 pub fn propose(
   motif: Motif,
   level: Level,
   walkthrough: Walkthrough,
   limits: Limits,
+  choices: [Leeway],
   needs_detour: Bool,
   edit rng: Rng,
 ) -> Proposal? {
   proved require walkthrough.fits(level)
+  proved require every leeway in choices { leeway.is_within(level, limits) }
   claim if result is some(proposal) {
     proposal.follows(level, motif) and keeps_placement(proposal.level, level, limits)
   }
@@ -73,8 +76,6 @@ pub fn propose(
   if motif == :one_way_loop { return one_way_loop(level, walkthrough, limits, edit rng) }
 
   aim = if needs_detour { Aim.best_spot } else { last_resort(limits, walkthrough) }
-  var choices = leeways.find(level, limits)
-  rng.shuffle(edit choices)
   if motif == :locked_shortcut {
     crossings = crossings_on_loops(level, walkthrough)
     for leeway in choices {
