@@ -1,5 +1,5 @@
 // Runs the package at the far end of "a small map", and on a level that's far over its budget.
-import detours { KeyKind, Level, Options, Unverified }
+import detours { KeyKind, Level, Limits, Options, Unverified }
 import random
 
 const side = 10
@@ -23,6 +23,26 @@ fn grow_grid(seed: Int, additions: Size) {
   Console.print("grid with {additions} additions: {progression.situation_count} situations")
 }
 
+// Growth is asked for more than these limits have room for, so it ends with a search of all there
+// is.
+fn grow_limited_grid(seed: Int) {
+  map = grid()
+  var limits = Limits {
+    default_lock_kinds: [],
+    default_max_keys_in: 1,
+    order: ["key 2", "key 3"],
+    max_backtracking: 60,
+  }
+
+  for door in 0..map.doors.size by 2 { limits.lock_kinds[door] = map.kinds.map(kind => kind.name) }
+  for n, kind in map.kinds { limits.key_places[kind.name] = ["{n * 11}", "{n * 7}"] }
+
+  var rng = random.new(seed)
+  progression = detours.grow(map, edit rng, Options { additions: 30, limits })
+  if progression.level.keys.size < 4 { panic("the limits leave room for four keys") }
+  Console.print("grid under limits: {progression.additions.size} additions")
+}
+
 // Any of the 2^100 sets of keys can be picked up.
 fn hoard() -> Level {
   var level = Level.new(["Hall", "Vault"], "Hall", "Vault", [KeyKind { name: "coin" }])
@@ -34,6 +54,7 @@ fn hoard() -> Level {
 fn main() {
   grow_grid(seed: 1, additions: 12)
   grow_grid(seed: 4, additions: 30)
+  grow_limited_grid(seed: 1)
 
   _ = detours.verify(hoard()) catch Unverified.over_budget(budget) {
     Console.print("hoard: stopped at {budget} situations")
