@@ -37,4 +37,5 @@
 - A door's or a place's own limit replaces the one that's given for all, even if it's looser. Each sort of limit is looked up separately.
 - In an order, a key that's been spent counts as picked up, and a kind with no key in the level is passed over. A key that nobody can get to still counts as being in the level.
 - The limit on backtracking is about the one walkthrough that's returned. Another way that's as short may backtrack more, or less.
+- Under limits, if no try makes a detour, a key may go in any place that's allowed, even one that already has a key. With a limit on backtracking, it goes near enough to the route if it can.
 - With no limits, a seed gives the level that it gave before there were limits. Any limit may change what a seed gives, even one that the level would have kept.

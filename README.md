@@ -57,7 +57,7 @@ demo/main.stet does the same for a manor house. Build it with `stet build demo/m
 |-|-|
 | `level` | The placements, as `doors` (each with its `lock` and `is_one_way`) and `keys` (each with its `kind` and `place`). Ids are positions in the level's lists. |
 | `walkthrough` | The `moves`, the `route` of places, and `backtracking`, which counts the walks into a place that was already visited. |
-| `additions` | Each motif that was kept, with its doors and its key. **There may be fewer than you asked for,** if no try passed its checks. The map, the kinds or the budget may have run out, or more `tries` may find one. |
+| `additions` | Each motif that was kept, with its doors and its key. **There may be fewer than you asked for,** if no try passed its checks. The map, the kinds, the limits or the budget may have run out, or more `tries` may find one. |
 | `withdrawals` | Each one that was made and then withdrawn, and why. A try that found no room for its motif isn't listed. |
 
 | Motif | What it does |
@@ -81,10 +81,11 @@ An addition is also withdrawn if it leaves a door that nobody can go through any
 | `motifs` | all | Which ones may be used. |
 | `budget` | 100,000 | The most situations that one check may visit. A situation is a place, the state of each key, and which locks are open. |
 | `tries` | 15 | How often each motif is tried, in each of two rounds, before growth stops. |
+| `limits` | none | What growth mustn't do. See "Setting limits". |
 
 You can also place your own locks and keys, with `add_door(…, lock: "coin")` and `add_key("coin", "Attic")`, and grow from there. `detours.verify(level)` checks a level without changing it, and if a player can be stranded, it fails with the moves that do it. `grow` fails in the same way if the map that you give it isn't safe. To run a level in your game, use `first_situation`, `allowed_moves` and `try_move`.
 
-**A second `grow` doesn't know the first one's additions.** If you pass it a grown level, it treats all the keys as yours, and may make an earlier gate's or nested key's key optional. To keep them needed, start again from your map with the same seed and more `additions`, which gives the same ones and then goes on.
+**A second `grow` doesn't know the first one's additions.** If you pass it a grown level, it treats all the keys as yours, and may make an earlier gate's or nested key's key optional. To keep them needed, start again from your map with the same seed and limits and more `additions`, which gives the same ones and then goes on.
 
 The time depends a great deal on the seed, and grows quickly with the number of keys. These were measured on grids like the one in test/large.stet, which has two spent kinds and six kept ones. A smaller `budget` or fewer `tries` cuts the work.
 
@@ -95,6 +96,79 @@ The time depends a great deal on the seed, and grows quickly with the number of 
 | 100 | 30 | 10 | 10 s | 2 to 56 s |
 
 It's meant for small maps. Six additions take about 5 s on a corridor of 300 places, and well over a minute on one of 1,000, whatever the budget.
+
+## Setting limits
+```stet
+import random
+import games/detours { KeyKind, Level, Limits, Options }
+
+fn main() {
+  places: List<Text> = ["Hall", "Study", "Attic", "Cellar", "Shed", "Vault", "Street"]
+  kinds = [
+    KeyKind { name: "crowbar" },
+    KeyKind { name: "lantern" },
+    KeyKind { name: "coin", is_spent: true },
+  ]
+
+  var map = Level.new(places, start: "Hall", goal: "Street", kinds)
+  for place in ["Study", "Cellar", "Shed"] { map.add_door("Hall", place) }
+  map.add_door("Study", "Attic")
+  map.add_door("Study", "Vault")
+  map.add_door("Vault", "Street")
+
+  var limits = Limits { order: ["crowbar", "lantern"], max_backtracking: 6 }
+
+  // The exit can't be locked, and the lantern only suits the dark door.
+  limits.default_lock_kinds = ["crowbar", "coin"]
+  for door in map.doors_between("Vault", "Street") { limits.lock_kinds[door] = [] }
+  for door in map.doors_between("Hall", "Cellar") { limits.lock_kinds[door] = ["lantern"] }
+
+  limits.key_places["crowbar"] = ["Shed"]
+  limits.default_max_keys_in = 1
+  limits.max_keys_in["Hall"] = 0
+  limits.max_keys_of["coin"] = 1
+
+  var rng = random.new(3)
+  progression = detours.grow(map, edit rng, Options { limits })
+
+  for addition in progression.additions { Console.print(addition.describe(progression.level)) }
+  Console.print("Backtracking: {progression.walkthrough.backtracking}")
+}
+```
+
+```text
+gate: the coin in Cellar opens Study - Vault
+nested key: the lantern in Attic opens Hall - Cellar
+gate: the crowbar in Shed opens Hall - Study
+Backtracking: 5
+```
+
+Each limit is optional. Places and kinds go by name, and doors by id. `doors_between` returns the ids of the doors between two places, in the order that you added them, and fails if there are none.
+
+| Limit | For | Says | For all that have none of their own |
+|-|-|-|-|
+| `lock_kinds` | a door | The kinds that growth may lock it with, which may be none. | `default_lock_kinds` |
+| `one_way` | a door | How it may be made one-way: `:either_way`, `:entered_from("Tower")` or `:not_at_all`. | `default_one_way` |
+| `key_places` | a kind | The places where growth may put its keys. | |
+| `max_keys_in` | a place | The most keys that it may hold. | `default_max_keys_in` |
+| `max_keys_of` | a kind | The most keys of it that the level may hold. | |
+| `order` | play | No player can pick up a key of a listed kind until they've picked up a key of each kind before it. | |
+| `max_backtracking` | play | The most backtracking that the walkthrough may have. | |
+
+**The limits on placement bind only what growth adds.** Your own locks and keys stay. Your keys count toward each most, and if they reach or pass it, growth adds none there. A gate or a nested key locks all its doors with one kind, so each of them has to allow that kind. Growth looks for the room that these limits leave, and never withdraws a try for one.
+
+In an order, your own keys count like any others, a spent key counts as picked up, and a kind with no key in the level is passed over. So an order doesn't make growth use a kind. An addition that would break a limit on play is withdrawn, with the reason `:breaks_order` or `:backtracks_too_much`.
+
+Limits that leave no room just give fewer additions. Growth never takes one back, so an early addition can use up the room for later ones. The example gets three on only a few seeds, and with tight limits it pays to try several.
+
+`grow` refuses to start with the first of these that applies:
+
+| Failure | When |
+|-|-|
+| `LimitError`: `:unknown_place`, `:unknown_kind`, `:unknown_door`, `:not_an_end` or `:listed_twice` | A limit names something that the map lacks, or an entrance that isn't an end of its door, or the order lists a kind twice. An entrance in `default_one_way` has to be an end of every door that it's for. |
+| `Unverified` | The map is unsafe or over the budget. |
+| `LimitError`: `:breaks_order` | The map already breaks the order. It holds a shortest list of moves that ends by picking up a key too early. |
+| `LimitError`: `:backtracks_too_much` | The map's walkthrough already backtracks too much. It holds the amount. |
 
 ## The rules of play
 A key opens the locks of its kind. A kept key opens all of them, and a spent key opens one, which stays open. A player may walk past a key, or spend it on any lock that it fits, but can't drop it. Play ends at the goal. The guarantees below are for a game that follows these rules.
@@ -107,26 +181,32 @@ For every level that `grow` returns or `verify` accepts:
 - The walkthrough never uses a key before collecting it, or spends one twice.
 - The route is where the walkthrough goes, and the backtracking is the number of its returns to a place.
 
-For every level that `grow` returns:
+For every level that `grow` returns, under any limits:
 - Your map is still your map. It has the same places, start, goal and kinds, and all your keys where you put them. Each door joins the same places, a door that you locked is unchanged, and one that you made one-way still leads the same way.
 - No place is sealed off. A player can get to every place that they could get to before.
 - No door is blocked. If some player could go through a door before, some player still can, in at least one direction.
 - `additions` lists exactly what changed. Each new key, new lock and newly one-way door belongs to just one addition, and an addition lists nothing that didn't change. A one-way loop has one door and no key, and any other motif has a key that fits each of its doors.
 - There are no more additions than you asked for, and only of the motifs that you allowed.
 - Every way to the goal, however long, picks up the key of each gate and nested key in `additions`. The walkthrough picks up a locked shortcut's key too.
+- Each new lock, newly one-way door and new key is within your limits on placement. Wherever a key was added, its place and its kind are within their mosts, counting your own keys.
+- No player can pick up a key out of your order, whatever way they take.
+- The walkthrough backtracks no more than you allowed.
 
 About the calls:
-- `verify` and `grow` accept a level exactly when it strands nobody and has no more situations than the budget. A level that's called over budget really is. The moves that come with a refusal really do strand a player, and no fewer would.
+- `verify`, and `grow` with no limits, accept a level exactly when it strands nobody and has no more situations than the budget. A level that's called over budget really is. The moves that come with a refusal really do strand a player, and no fewer would.
+- With limits, `grow` gives each of its four refusals exactly when that's the first that applies, and otherwise succeeds. The moves that come with a broken order really do break it, and no fewer would. The amount of backtracking is that of `verify`'s walkthrough.
 - `verify`'s `can_visit` marks exactly the places that a player can get to.
 - Both always end. Short of running out of memory, `verify` never panics, and `grow` can't panic outside one helper, `hiding_place`.
-- `Level.new`, `add_door` and `add_key` record just what you gave them. The last two fail only for an unknown name, and then change nothing.
+- `Level.new`, `add_door` and `add_key` record just what you gave them. The last two fail only for an unknown name, and then change nothing. `doors_between` returns just the doors that join its two places, and fails only if there are none.
 - `first_situation`, `allowed_moves` and `try_move` follow the same rules as the proofs.
 
-The rules of play are defined in play.stet, the promises in promises.stet and walkthroughs.stet, and what growth may change in changes.stet. The compiler also checks that `grow` uses no clock, file or other source of chance, so its result depends on its arguments alone.
+The rules of play are defined in play.stet, the promises in promises.stet and walkthroughs.stet, and what growth may change, with the limits on placement, in changes.stet. The compiler also checks that `grow` uses no clock, file or other source of chance, so its result depends on its arguments alone.
 
 ## What's only tested
 - That the rules in play.stet are the ones above. They're compared with a separate plain model on thousands of levels.
-- That growth finds additions at all. The proofs would allow it to add nothing.
+- That growth finds additions at all. The proofs would allow it to add nothing. Under limits it's tested on maps that have room for just one, and on the manor. The search is random, and can miss an addition that exists.
+- That with no limits, the manor's first 1,000 seeds give what they did before there were limits, and that asking for more additions gives the same ones first.
+- Which name or door a refusal blames, when a limit doesn't fit the map.
 - That each motif has the shape in the table, that a kept kind is used only once, and that a kept key's door is gone through. These are checked after each addition on about a thousand drawn levels.
 - That `withdrawals` records each withdrawal, and that an addition is rightly said to add nothing or to make no detour. The check that gives the other reasons is proved to give true ones.
 - That `hiding_place` doesn't panic, that `Level.new` refuses just the names that it should, and the wording of `describe` and of the failures.

@@ -1,5 +1,5 @@
 // Uses the package as a stranger would, through its public names alone.
-import detours { KeyKind, Level, Options, Progression }
+import detours { KeyKind, Level, Limits, Options, Progression }
 import random
 
 fn house() -> Level {
@@ -86,4 +86,42 @@ test "the README's example gives the level that it shows" {
   ]
 
   expect progression.walkthrough.backtracking == 3
+}
+
+test "the README's example of limits gives the level that it shows" {
+  places: List<Text> = ["Hall", "Study", "Attic", "Cellar", "Shed", "Vault", "Street"]
+  kinds = [
+    KeyKind { name: "crowbar" },
+    KeyKind { name: "lantern" },
+    KeyKind { name: "coin", is_spent: true },
+  ]
+
+  var map = Level.new(places, start: "Hall", goal: "Street", kinds)
+  for place in ["Study", "Cellar", "Shed"] { map.add_door("Hall", place) }
+  map.add_door("Study", "Attic")
+  map.add_door("Study", "Vault")
+  map.add_door("Vault", "Street")
+
+  var limits = Limits { order: ["crowbar", "lantern"], max_backtracking: 6 }
+
+  // The exit can't be locked, and the lantern only suits the dark door.
+  limits.default_lock_kinds = ["crowbar", "coin"]
+  for door in map.doors_between("Vault", "Street") { limits.lock_kinds[door] = [] }
+  for door in map.doors_between("Hall", "Cellar") { limits.lock_kinds[door] = ["lantern"] }
+
+  limits.key_places["crowbar"] = ["Shed"]
+  limits.default_max_keys_in = 1
+  limits.max_keys_in["Hall"] = 0
+  limits.max_keys_of["coin"] = 1
+
+  var rng = random.new(3)
+  progression = detours.grow(map, edit rng, Options { limits })
+
+  expect progression.additions.map(added => added.describe(progression.level)) == [
+    "gate: the coin in Cellar opens Study - Vault",
+    "nested key: the lantern in Attic opens Hall - Cellar",
+    "gate: the crowbar in Shed opens Hall - Study",
+  ]
+
+  expect progression.walkthrough.backtracking == 5
 }
