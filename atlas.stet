@@ -179,6 +179,7 @@ pub fn Atlas.find_order_break(self, level: Level, order: [Text]) -> List<Move>? 
   if order.is_empty() { return none }
 
   for at in 0..@arrivals.size {
+    // Nearer situations come first, so the first break that's found is a shortest one.
     invariant @is_in_order_before(level, order, at)
 
     if orders.find_early_key(level, order, @arrivals.key_at(at)) is some(key) {
@@ -190,20 +191,16 @@ pub fn Atlas.find_order_break(self, level: Level, order: [Text]) -> List<Move>? 
         if breaks_order(level, order, plan.moves) {
           break_comes_later(self, level, order, at, plan.moves)
           shorter = Plan { moves: plan.moves[..plan.moves.size - 1] }
-          prove not @comes_before(after(level, opening(level), shorter.moves), at)
           prove shorter.moves.size >= made.size
         }
       }
 
-      spec found = Plan { moves: made + [:collect(key)] }
-      prove breaks_order(level, order, found.moves)
       return made + [:collect(key)]
     }
   }
 
   prove every plan: Plan { not breaks_order(level, order, plan.moves) } by {
     if breaks_order(level, order, plan.moves) {
-      break_comes_later(self, level, order, @arrivals.size, plan.moves)
       stays_on_chart(self, level, opening(level), plan.moves[..plan.moves.size - 1])
     }
   }

@@ -149,12 +149,6 @@ pub proof fn one_more_keeps_placement(
   require keeps_map(before, given) and keeps_placement(before, given, limits)
   require adds_just(added, level, before) and keeps_placement(level, before, limits)
   claim keeps_placement(level, given, limits)
-
-  if added.key is some(key) {
-    prove level.keys == before.keys + [level.keys[key]]
-  } else {
-    prove level.keys == before.keys
-  }
 }
 
 pub spec fn is_unlocked(level: Level, id: DoorId) -> Bool {

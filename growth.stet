@@ -16,7 +16,7 @@ import ./promises {
 import ./walkthroughs { Walkthrough }
 
 pub data Options {
-  // How many motifs to add. There are fewer if the map, the keys or the budget run out.
+  // How many motifs to add. There are fewer if the map, keys, limits or budget run out.
   additions: Size = 6,
 
   // Which motifs may be used.
@@ -196,6 +196,7 @@ pub fn grow(level: Level, edit rng: Rng, options: Options) -> Progression
     // The list so far accounts for every change so far.
     invariant lists_changes(progression.additions, progression.level, level)
 
+    // Each addition is within the limits of the level before it, and this adds them up.
     invariant keeps_placement(progression.level, level, options.limits)
 
     spec before = progression

@@ -122,10 +122,6 @@ pub fn Level.doors_between(self, one: Str, other: Str) -> List<DoorId> fails NoD
 
   var found = List<DoorId>()
   for id, door in @doors {
-    invariant every known: DoorId {
-      found.has(known) == (known < id and @joins(known, one, other))
-    }
-
     from = @places[door.from]
     to = @places[door.to]
     if (from == one and to == other) or (from == other and to == one) { found.push(id) }

@@ -50,6 +50,7 @@ spec fn Proposal.stays_in(self, before: Level, leeway: Leeway) -> Bool {
     and every id in @addition.doors { leeway.may_lock.get(id) == true }
 }
 
+// Both sorts of try below only know their leeway, and this is why they keep the limits.
 proof fn leeway_keeps_placement(proposal: Proposal, before: Level, leeway: Leeway, limits: Limits) {
   require leeway.is_within(before, limits) and proposal.stays_in(before, leeway)
   require adds_just(proposal.addition, proposal.level, before)

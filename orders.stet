@@ -16,8 +16,6 @@ pub fn find_early_key(level: Level, order: [Text], now: Situation) -> KeyId? {
   if now.place == level.goal { return none }
 
   for key, placed in level.keys {
-    invariant every other in 0..key { not can_take_early(level, order, now, other) }
-
     if placed.place != now.place or now.keys[key] != :lying { continue }
     for turn, kind in order {
       if kind == level.key_name(key) and order[..turn].any(it => is_awaited(level, it, now)) {
@@ -36,8 +34,6 @@ fn is_awaited(level: Level, kind: Str, now: Situation) -> Bool {
 
   var has_key = false
   for key, state in now.keys {
-    invariant has_key == any other in 0..key { is_of_kind(level, other, kind) }
-
     if level.key_name(key) != kind { continue }
     if state != :lying { return false }
     has_key = true
@@ -79,10 +75,6 @@ proof fn situation_tells_what_was_missed(level: Level, order: [Text], made: [Mov
     promises.key_lies_until_collected(level, opening(level), made, other)
     promises.collected_key_never_lies(level, opening(level), made, other)
   }
-
-  prove every at in 0..order.size {
-    awaits(level, now, order[at]) == misses(level, made, order[at])
-  }
 }
 
 pub proof fn early_key_breaks_order(level: Level, order: [Text], made: [Move], key: KeyId) {
@@ -92,7 +84,6 @@ pub proof fn early_key_breaks_order(level: Level, order: [Text], made: [Move], k
 
   situation_tells_what_was_missed(level, order, made, key)
   promises.plays_one_more(level, opening(level), made, :collect(key))
-  prove (made + [Move.collect(key)])[..made.size] == made
 }
 
 pub proof fn break_takes_early_key(level: Level, order: [Text], moves: [Move]) {
