@@ -1,7 +1,7 @@
 # Notes
 
 ## Open questions about the spec
-- What does an entrance mean when it's given once, for all doors? For now it's the limit of each door that has none of its own, so growth refuses it unless it's an end of every one of them. The alternative is to accept it, and never make the other doors one-way.
+- Should a nested key stop the designer from taking out the addition whose key it guards? For now it does whenever its own key would become optional, since rule 8 outranks the ticket. They can take the nested key out first. The alternative is to allow it, and promise rule 8 only of what `grow` returns.
 
 ## Rules that must always hold
 1. I can always still reach the goal, wherever I've wandered and however I've spent my keys.
@@ -15,6 +15,8 @@
 9. Nothing that growth adds breaks a limit that I gave, and the walkthrough never backtracks more than I allowed.
 10. No player can pick up keys out of my order, whatever way they take.
 11. Rules 1 to 8 hold under any limits.
+12. Taking an addition out undoes just what it did. Every other addition stays, and so do my own doors, locks and keys.
+13. Rules 1 to 11 still hold of what's left when I take an addition out, by the map, budget and limits that I gave to growth.
 
 ## Other rules that a user would notice
 - A player may walk past a key, so a level is only safe if it survives a missed key. Such a level is also safe in a game that picks keys up automatically.
@@ -35,7 +37,13 @@
 - Limits on placement bind only what growth adds. The designer's keys count toward each most, and if they reach or pass it, growth adds none there, which is no failure.
 - No try is withdrawn for a limit on placement. Growth looks for the room that the limits leave, and if there's none, gives fewer additions.
 - A door's or a place's own limit replaces the one that's given for all, even if it's looser. Each sort of limit is looked up separately.
+- An entrance that's given once has to be an end of every door that it's for, which is each door with no one-way limit of its own.
 - In an order, a key that's been spent counts as picked up, and a kind with no key in the level is passed over. A key that nobody can get to still counts as being in the level.
 - The limit on backtracking is about the one walkthrough that's returned. Another way that's as short may backtrack more, or less.
 - Under limits, if no try makes a detour, a key may go in any place that's allowed, even one that already has a key. With a limit on backtracking, it goes near enough to the route if it can.
 - With no limits, a seed gives the level that it gave before there were limits. Any limit may change what a seed gives, even one that the level would have kept.
+- Taking an addition out fails if what's left would break a rule above. Nothing else is moved or taken out to mend it. The reason is the first that applies, in the same order as a withdrawal's.
+- What's left needn't be a level that growth would have kept. The walkthrough may get longer or stay as long, and may skip a locked shortcut's key.
+- When an addition is taken out, a place or a door only has to stay in reach if it was in reach on the designer's map.
+- Withdrawals aren't renumbered when keys move up, since each is about a level that growth tried.
+- Two progressions are equal only if they also came from the same map, budget, order and limit on backtracking, since those decide what can be taken out.
