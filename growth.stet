@@ -9,10 +9,10 @@ import ./limits { LimitError, Limits }
 import ./motifs { Addition, Motif, Proposal }
 import ./play { Move }
 import ./promises {
-  blocks_no_door, can_get_to, can_go_through, has_more_situations_than, has_situations,
-  is_safe_before, is_safe_within, is_shortest_break, keeps_order, needs_key, never_strands,
-  seals_nothing_off, strands,
+  blocks_no_door, has_more_situations_than, has_situations, is_safe_before, is_safe_within,
+  is_shortest_break, keeps_order, never_strands, seals_nothing_off, strands,
 }
+import ./terms { Reach, Terms, needs_keys_of }
 import ./walkthroughs { Walkthrough }
 
 pub data Options {
@@ -70,7 +70,11 @@ pub type Progression {
   // Both are in the order that they happened.
   pub readonly additions: List<Addition> = [],
   pub readonly withdrawals: List<Withdrawal> = [],
+
+  // What growth was given, which binds every later change to the level.
+  terms: Terms,
 }
+  claim @terms.reach.fits(@level)
   claim never_strands(@level) and has_situations(@level, @situation_count)
   claim @walkthrough.solves(@level) and @walkthrough.is_shortest(@level)
   claim needs_keys_of(@level, @additions)
@@ -94,31 +98,11 @@ pub spec fn Progression.plays_within(self, limits: Limits) -> Bool {
     and if limits.max_backtracking is some(most) { @walkthrough.backtracking <= most }
 }
 
-// Each gate and nested key has a key, which every way to the goal picks up.
-pub spec fn needs_keys_of(level: Level, additions: [Addition]) -> Bool {
-  every added in additions {
-    if added.motif is :gate | :nested_key { added.key is some(key) and needs_key(level, key) }
-  }
-}
-
-// The places that a player can get to in the given level, and the doors that they can go through.
-// Growth has to leave all of them in reach.
-data Reach { places: List<Bool>, doors: List<Bool> }
-
-spec fn Reach.fits(self, level: Level) -> Bool {
-  @places.size == level.places.size and @doors.size == level.doors.size
-}
-
-spec fn Reach.keeps_places_in(self, level: Level) -> Bool {
-  every place, must in @places {
-    if must { can_get_to(level, place) }
-  }
-}
-
-spec fn Reach.is_kept_in(self, level: Level) -> Bool {
-  @keeps_places_in(level) and every door, must in @doors {
-    if must { can_go_through(level, door) }
-  }
+spec fn Progression.meets_terms(self) -> Bool {
+  @terms.are_met_by(@level, @additions)
+    and checks.verify(@level, @terms.budget) returns report
+    and @walkthrough == report.walkthrough
+    and @situation_count == report.situation_count
 }
 
 // Fails only if the level can't be verified as it's given, or doesn't agree with the limits.
@@ -180,18 +164,28 @@ pub fn grow(level: Level, edit rng: Rng, options: Options) -> Progression
     fail LimitError.backtracks_too_much(backtracking)
   }
 
-  reach = Reach { places: report.can_visit, doors: can_use }
+  terms = Terms {
+    map: level,
+    reach: Reach { places: report.can_visit, doors: can_use },
+    budget: options.budget,
+    order: options.limits.order,
+    max_backtracking: options.limits.max_backtracking,
+  }
+
+  spec given_terms = terms
   var progression = Progression {
     level,
     walkthrough: report.walkthrough,
     situation_count: report.situation_count,
+    terms,
   }
 
   for count in 0..options.additions {
-    invariant progression.additions.size == count
+    invariant progression.additions.size == count and progression.terms == given_terms
 
     // Each addition is compared with the level before it, and these tie it to the given one.
-    invariant keeps_map(progression.level, level) and reach.is_kept_in(progression.level)
+    invariant keeps_map(progression.level, level)
+      and given_terms.reach.is_kept_in(progression.level)
 
     // The list so far accounts for every change so far.
     invariant lists_changes(progression.additions, progression.level, level)
@@ -200,8 +194,8 @@ pub fn grow(level: Level, edit rng: Rng, options: Options) -> Progression
     invariant keeps_placement(progression.level, level, options.limits)
 
     spec before = progression
-    is_added = progression.add_one(reach, edit rng, options, needs_detour: true)
-      or progression.add_one(reach, edit rng, options, needs_detour: false)
+    is_added = progression.add_one(edit rng, options, needs_detour: true)
+      or progression.add_one(edit rng, options, needs_detour: false)
     if not is_added { break }
 
     proof changes.one_more_is_listed(
@@ -225,23 +219,16 @@ pub fn grow(level: Level, edit rng: Rng, options: Options) -> Progression
 }
 
 // Returns false if no motif could be added.
-fn Progression.add_one(
-  edit self,
-  reach: Reach,
-  edit rng: Rng,
-  options: Options,
-  needs_detour: Bool,
-) -> Bool {
-  proved require reach.fits(@level)
-  claim if (old self).is_verified_within(options.budget) { @is_verified_within(options.budget) }
-  claim if (old self).plays_within(options.limits) { @plays_within(options.limits) }
+fn Progression.add_one(edit self, edit rng: Rng, options: Options, needs_detour: Bool) -> Bool {
+  claim @terms == old @terms
+  claim if (old self).meets_terms() { @meets_terms() }
   claim if result {
     @additions.last() is some(added)
       and @additions == old @additions + [added]
       and options.motifs.has(added.motif)
       and adds_just(added, @level, old @level)
       and keeps_placement(@level, old @level, options.limits)
-      and reach.is_kept_in(@level)
+      and @meets_terms()
   } else {
     @level == old @level and @additions == old @additions
   }
@@ -260,7 +247,7 @@ fn Progression.add_one(
         needs_detour,
         edit rng,
       ) else continue
-      @adopt(proposal, reach, options, needs_detour) catch reason {
+      @adopt(proposal, needs_detour) catch reason {
         @withdrawals.push(Withdrawal { motif, reason })
         continue
       }
@@ -282,23 +269,9 @@ fn motif_order(allowed: [Motif], additions: [Addition], edit rng: Rng) -> List<M
 }
 
 // Takes the proposed level if it passes every check, and otherwise changes nothing.
-fn Progression.adopt(
-  edit self,
-  proposal: Proposal,
-  reach: Reach,
-  options: Options,
-  needs_detour: Bool,
-) fails Reason {
-  proved require reach.fits(@level)
+fn Progression.adopt(edit self, proposal: Proposal, needs_detour: Bool) fails Reason {
   proved require proposal.follows(@level, proposal.addition.motif)
-  claim if succeeds {
-    @is_verified_within(options.budget)
-      and @plays_within(options.limits)
-      and reach.is_kept_in(@level)
-  } else {
-    self == old self
-  }
-
+  claim if succeeds { @meets_terms() and @terms == old @terms } else { self == old self }
   claim if succeeds {
     @level == proposal.level and @additions == old @additions + [proposal.addition]
   }
@@ -306,75 +279,16 @@ fn Progression.adopt(
   claim if succeeds { @walkthrough.moves.size > old @walkthrough.moves.size }
 
   // Each reason is true of the proposed level, and is only given if those above it don't apply.
-  claim (fails :unverified(_)) == not is_safe_within(proposal.level, options.budget)
-  claim if fails :seals_off(place) {
-    reach.places.get(place) == true and not can_get_to(proposal.level, place)
-  }
-
-  claim if fails :key_can_be_skipped(key) {
-    reach.keeps_places_in(proposal.level)
-      and not needs_key(proposal.level, key)
-      and (old @additions + [proposal.addition]).any(
-        added => added.motif is :gate | :nested_key and added.key == key
-      )
-  }
-
-  claim if fails :blocks_door(door) {
-    reach.keeps_places_in(proposal.level)
-      and needs_keys_of(proposal.level, old @additions + [proposal.addition])
-      and reach.doors.get(door) == true
-      and not can_go_through(proposal.level, door)
-  }
-
-  claim if fails :breaks_order(moves) {
-    is_shortest_break(proposal.level, options.limits.order, moves)
-  }
-
-  claim if fails :backtracks_too_much(amount) {
-    amount == checks.verify(proposal.level, options.budget).walkthrough.backtracking
-      and options.limits.max_backtracking is some(most)
-      and amount > most
-  }
-
-  claim if fails :backtracks_too_much(_) | :adds_nothing | :no_detour {
-    keeps_order(proposal.level, options.limits.order)
-  }
-
-  claim if fails :adds_nothing | :no_detour {
-    options.limits.max_backtracking is not some(most)
-      or checks.verify(proposal.level, options.budget).walkthrough.backtracking <= most
-  }
-
-  claim if fails :breaks_order(_) | :backtracks_too_much(_) | :adds_nothing | :no_detour {
-    reach.is_kept_in(proposal.level)
-      and needs_keys_of(proposal.level, old @additions + [proposal.addition])
-  }
-
-  survey = checks.survey(proposal.level, options.budget) catch e { fail Reason.unverified(e) }
-  report = survey.report
-  for place, must in reach.places {
-    if must and not report.can_visit[place] { fail Reason.seals_off(place) }
-  }
-
-  additions = @additions + [proposal.addition]
-  for added in additions {
-    if added.motif is :gate | :nested_key and added.key is some(key) and survey.can_skip[key] {
-      fail Reason.key_can_be_skipped(key)
+  claim if fails reason {
+    if reason is :adds_nothing | :no_detour {
+      @terms.are_met_by(proposal.level, @additions + [proposal.addition])
+    } else {
+      @terms.refuse(proposal.level, @additions + [proposal.addition], reason)
     }
   }
 
-  for door, must in reach.doors {
-    if must and not survey.can_use[door] { fail Reason.blocks_door(door) }
-  }
-
-  if survey.atlas.find_order_break(proposal.level, options.limits.order) is some(early) {
-    fail Reason.breaks_order(early)
-  }
-
-  backtracking = report.walkthrough.backtracking
-  if not options.limits.allows_backtracking(backtracking) {
-    fail Reason.backtracks_too_much(backtracking)
-  }
+  additions = @additions + [proposal.addition]
+  report = @terms.check(proposal.level, additions)
 
   moves = report.walkthrough.moves
   skips_a_key = additions.any(added => added.key is some(key) and not moves.has(:collect(key)))
@@ -389,5 +303,6 @@ fn Progression.adopt(
     situation_count: report.situation_count,
     additions,
     withdrawals: @withdrawals,
+    terms: @terms,
   }
 }

@@ -323,6 +323,13 @@ test "an addition is withdrawn if an earlier one's key could then be skipped" {
     walkthrough: report.walkthrough,
     situation_count: report.situation_count,
     additions: [Addition { motif: :gate, doors: [0], key: 0 }],
+    terms: Terms {
+      map: sketch("S-G S-a S-b b-a"),
+      reach: Reach { places: report.can_visit, doors: can_use },
+      budget: 1000,
+      order: [],
+      max_backtracking: none,
+    },
   }
 
   proposal = Proposal {
@@ -330,10 +337,5 @@ test "an addition is withdrawn if an earlier one's key could then be skipped" {
     addition: Addition { motif: :locked_shortcut, doors: [1], key: 1 },
   }
 
-  expect progression.adopt(
-    proposal,
-    Reach { places: report.can_visit, doors: can_use },
-    Options { budget: 1000 },
-    needs_detour: false,
-  ) fails :key_can_be_skipped(0)
+  expect progression.adopt(proposal, needs_detour: false) fails :key_can_be_skipped(0)
 }
