@@ -15,6 +15,7 @@ import ./promises {
   blocks_no_door, has_more_situations_than, is_safe_before, is_safe_within, is_shortest_break,
   keeps_order, seals_nothing_off, strands,
 }
+import ./removals
 import ./walkthroughs
 
 pub type Level = levels.Level
@@ -33,6 +34,7 @@ pub type Motif = motifs.Motif
 pub type Addition = motifs.Addition
 pub type Withdrawal = growth.Withdrawal
 pub type Reason = growth.Reason
+pub type RemovalError = removals.RemovalError
 pub type Walkthrough = walkthroughs.Walkthrough
 
 pub type Report = checks.Report
@@ -92,6 +94,7 @@ pub fn grow(level: Level, edit rng: Rng, options: Options = Options {}) -> Progr
   }
 
   claim if succeeds { blocks_no_door(result.level, level) }
+  claim if succeeds { result.collects_added_keys() }
   claim if succeeds { lists_changes(result.additions, result.level, level) }
   claim if succeeds { result.additions.size <= options.additions }
   claim if succeeds {
@@ -99,6 +102,14 @@ pub fn grow(level: Level, edit rng: Rng, options: Options = Options {}) -> Progr
   }
 
   growth.grow(level, edit rng, options)
+}
+
+// Returns the progression without the addition at this position, counting from 0. It fails if
+// there's none, or if what's left would break a rule that growth keeps, by the map, budget and
+// limits that growth was given.
+pub fn take_out(progression: Progression, position: Int) -> Progression fails RemovalError
+    uses nothing {
+  growth.take_out(progression, position)
 }
 
 // Succeeds if the goal can be reached from every situation that a player can get into, and there

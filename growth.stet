@@ -12,6 +12,7 @@ import ./promises {
   blocks_no_door, has_more_situations_than, has_situations, is_safe_before, is_safe_within,
   is_shortest_break, keeps_order, never_strands, seals_nothing_off, strands,
 }
+import ./removals { RemovalError }
 import ./terms { Reach, Terms, needs_keys_of }
 import ./walkthroughs { Walkthrough }
 
@@ -79,9 +80,7 @@ pub type Progression {
   claim @walkthrough.solves(@level) and @walkthrough.is_shortest(@level)
   claim needs_keys_of(@level, @additions)
   claim every added in @additions {
-    if added.key is some(key) {
-      key < @level.keys.size and @walkthrough.moves.has(:collect(key))
-    }
+    if added.key is some(key) { key < @level.keys.size }
   }
 
 Progression is Equal
@@ -96,6 +95,13 @@ pub spec fn Progression.is_verified_within(self, budget: Size) -> Bool {
 pub spec fn Progression.plays_within(self, limits: Limits) -> Bool {
   keeps_order(@level, limits.order)
     and if limits.max_backtracking is some(most) { @walkthrough.backtracking <= most }
+}
+
+// The walkthrough picks up the key of each addition, even a locked shortcut's.
+pub spec fn Progression.collects_added_keys(self) -> Bool {
+  every added in @additions {
+    if added.key is some(key) { @walkthrough.moves.has(:collect(key)) }
+  }
 }
 
 spec fn Progression.meets_terms(self) -> Bool {
@@ -147,6 +153,7 @@ pub fn grow(level: Level, edit rng: Rng, options: Options) -> Progression
   }
 
   claim if succeeds { blocks_no_door(result.level, level) }
+  claim if succeeds { result.collects_added_keys() }
   claim if succeeds { lists_changes(result.additions, result.level, level) }
   claim if succeeds { result.additions.size <= options.additions }
   claim if succeeds {
@@ -229,8 +236,9 @@ fn Progression.add_one(edit self, edit rng: Rng, options: Options, needs_detour:
       and adds_just(added, @level, old @level)
       and keeps_placement(@level, old @level, options.limits)
       and @meets_terms()
+      and @collects_added_keys()
   } else {
-    @level == old @level and @additions == old @additions
+    @level == old @level and @walkthrough == old @walkthrough and @additions == old @additions
   }
 
   var choices = leeways.find(@level, options.limits)
@@ -276,7 +284,9 @@ fn Progression.adopt(edit self, proposal: Proposal, needs_detour: Bool) fails Re
     @level == proposal.level and @additions == old @additions + [proposal.addition]
   }
 
-  claim if succeeds { @walkthrough.moves.size > old @walkthrough.moves.size }
+  claim if succeeds {
+    @walkthrough.moves.size > old @walkthrough.moves.size and @collects_added_keys()
+  }
 
   // Each reason is true of the proposed level, and is only given if those above it don't apply.
   claim if fails reason {
@@ -304,5 +314,22 @@ fn Progression.adopt(edit self, proposal: Proposal, needs_detour: Bool) fails Re
     additions,
     withdrawals: @withdrawals,
     terms: @terms,
+  }
+}
+
+pub fn take_out(progression: Progression, position: Int) -> Progression fails RemovalError {
+  gone = progression.additions.get(position) else fail :no_addition(position)
+  level = removals.level_without(progression.level, gone, progression.terms.map)
+  additions = removals.additions_without(progression.additions, position)
+  report = progression.terms.check(level, additions) catch reason {
+    fail :breaks_rule(reason, level)
+  }
+
+  Progression {
+    ..progression,
+    level,
+    walkthrough: report.walkthrough,
+    situation_count: report.situation_count,
+    additions,
   }
 }

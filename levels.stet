@@ -170,6 +170,18 @@ internal fn Level.place_key(edit self, kind: KindId, place: PlaceId) -> KeyId {
   @keys.size - 1
 }
 
+internal fn Level.unlock_door(edit self, door: DoorId) { @doors[door].lock = none }
+
+// `first` is the end that the door's name starts with, and has to be one of its ends.
+internal fn Level.make_two_way(edit self, door: DoorId, first: PlaceId) {
+  edit changed = @doors[door]
+  if first != changed.from { swap(edit changed.from, edit changed.to) }
+  changed.is_one_way = false
+}
+
+// Later keys move up, so their ids change.
+internal fn Level.remove_key(edit self, key: KeyId) { @keys.remove(key) }
+
 // Returns where the door leads from this place, whatever its lock, or none if it can't be entered
 // from there.
 pub fn Door.leads_from(self, place: PlaceId) -> PlaceId? {

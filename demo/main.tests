@@ -130,3 +130,40 @@ test "the manor keeps tight limits, and still has room for three additions or mo
 
   expect roomy >= 320
 }
+
+test "a door that's one-way and locked only loses the change that's taken out" {
+  progression = manor_with(3, 355)
+  expect progression.additions.map(added => added.describe(progression.level)) == [
+    "gate: the crowbar in Garden opens Hall - Gallery",
+    "one way loop: Kitchen -> Garden",
+    "nested key: the brass key in Cellar opens Kitchen -> Garden, Garden - Orchard",
+  ]
+
+  kitchen = manor().doors_between("Kitchen", "Garden")[0]
+  orchard = manor().doors_between("Garden", "Orchard")[0]
+
+  two_way = detours.take_out(progression, 1)
+  expect two_way.level.door_name(kitchen) == "Kitchen - Garden"
+  expect two_way.level.doors[kitchen].lock is some(kind) and manor().kinds[kind].name == "brass key"
+  expect two_way.walkthrough.backtracking == 4 and two_way.situation_count == 33
+
+  unlocked = detours.take_out(progression, 2)
+  expect unlocked.level.doors[kitchen].lock is none and unlocked.level.doors[orchard].lock is none
+  expect unlocked.level.door_name(kitchen) == "Kitchen -> Garden" and unlocked.situation_count == 26
+}
+
+test "taking out the last addition gives what the seed does with one fewer" {
+  set_time_limit(120s)
+
+  for seed in 0..200 {
+    var left = manor_with(6, seed)
+    while not left.additions.is_empty() {
+      left = detours.take_out(left, left.additions.size - 1)
+      fewer = manor_with(left.additions.size, seed)
+      expect left.level == fewer.level and left.additions == fewer.additions
+      expect left.walkthrough == fewer.walkthrough and left.situation_count == fewer.situation_count
+    }
+
+    expect left.level == manor()
+  }
+}

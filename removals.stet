@@ -1,0 +1,63 @@
+// Undoes one addition. What's left needn't be safe to play, since the caller verifies that.
+
+import ./growth { Reason }
+import ./levels { Level }
+import ./motifs { Addition }
+
+// Why an addition can't be taken out.
+pub type RemovalError =
+  // There's none at this position.
+  | no_addition(Int)
+
+  // Holds the level that would be left, which the reason's ids and moves are about. The reason is
+  // never `adds_nothing` or `no_detour`.
+  | breaks_rule(Reason, Level)
+
+RemovalError is Shown {
+  fn text(self) -> Text {
+    match self {
+      :no_addition(position) => "there's no addition at position {position}"
+      :breaks_rule(reason, left) => "without that addition, {explain(reason, left)}"
+    }
+  }
+}
+
+fn explain(reason: Reason, level: Level) -> Text {
+  match reason {
+    :unverified(why) => "{why}"
+    :seals_off(place) => "nobody could get to {level.places[place]}"
+    :key_can_be_skipped(key) => {
+      "a player could skip the {level.key_name(key)} in {level.places[level.keys[key].place]}"
+    }
+    :blocks_door(door) => "nobody could go through {level.door_name(door)}"
+    :breaks_order(_) => "a player could pick up a key too early"
+    :backtracks_too_much(amount) => "the backtracking would be {amount}, over the limit"
+    :adds_nothing | :no_detour => "the walkthrough would gain nothing"
+  }
+}
+
+// Returns the level without the addition. The map says which way around a door's ends were.
+pub fn level_without(level: Level, gone: Addition, map: Level) -> Level {
+  var left = copy level
+  for door in gone.doors {
+    if gone.motif == :one_way_loop {
+      left.make_two_way(door, map.doors[door].from)
+    } else {
+      left.unlock_door(door)
+    }
+  }
+
+  if gone.key is some(key) { left.remove_key(key) }
+  left
+}
+
+// Returns the other additions, with the ids that their keys have once this one's key is gone.
+pub fn additions_without(additions: [Addition], position: Size) -> List<Addition> {
+  var others = copy additions
+  gone = others.remove(position)
+  for edit added in others {
+    if gone.key is some(gap) and added.key is some(key) and key > gap { added.key = key - 1 }
+  }
+
+  others
+}
