@@ -1,6 +1,7 @@
 // Takes additions back out of grown levels, through the package's public names.
 import detours { KeyKind, Level, Limits, Options, Progression, take_out }
 import random
+import ../model
 import ../samples { brass, coin, iron, sketch }
 
 fn grown(level: Level, seed: Int, options: Options = Options {}) -> Progression {
@@ -79,4 +80,124 @@ test "the designer's own lock and key stay" {
 
   left = take_out(result, 0)
   expect left.level == map and route(left) == "S, x, S, G" and left.walkthrough.backtracking == 1
+}
+
+// Returns the first seed's progression that has just these additions.
+fn grown_with(map: Level, wanted: [Text], options: Options = Options {}) -> Progression {
+  for seed in 0..1000 {
+    result = grown(map, seed, Options { ..options, additions: wanted.size })
+    if added(result) == wanted { return result }
+  }
+
+  panic("some seed gives these additions")
+}
+
+fn refusal(result: Progression, position: Int) -> Text {
+  _ = take_out(result, position) catch e { return "{e}" }
+  "it was taken out"
+}
+
+test "the key that a nested key guards can only go once the nested key has" {
+  expect take_out(house(), 1) fails :breaks_rule(:key_can_be_skipped(1), _)
+  expect refusal(house(), 1) == "without that addition, a player could skip the brass key in Garden"
+  expect refusal(house(), 3) == "there's no addition at position 3"
+  expect added(take_out(take_out(house(), 2), 1)) == ["gate: the coin in Attic opens Study - Vault"]
+}
+
+test "an addition stays if a player could be stranded without it" {
+  // Without the gate, the coin can be spent on the drop into a, whose other door then stays locked.
+  result = grown_with(sketch("S-a S-b b-G b>a:coin"), [
+    "gate: the brass in a opens S - b",
+    "nested key: the coin in S opens S - a",
+  ])
+
+  expect take_out(result, 0) fails :breaks_rule(:unverified(:strands(moves)), left)
+    and model.replay(left, moves) is some(player)
+    and model.stranded(left).has(player)
+  expect refusal(result, 0) == "without that addition, a player can be stranded in 4 moves"
+}
+
+test "an addition stays if the level would be over growth's budget without it" {
+  // Without the gate, a player can wander into b, and spend the coin on either door.
+  map = sketch("S-a S-b a-G b>G:coin")
+  limits = Limits { key_places: Map.of_pairs([("brass", ["a"]), ("coin", ["S"])]) }
+  wanted: List<Text> = [
+    "gate: the brass in a opens S - b, a - G",
+    "nested key: the coin in S opens S - a",
+  ]
+
+  count = take_out(grown_with(map, wanted, Options { limits }), 0).situation_count
+  enough = grown_with(map, wanted, Options { limits, budget: count })
+  expect take_out(enough, 0).situation_count == count
+
+  tight = grown_with(map, wanted, Options { limits, budget: count - 1 })
+  expect take_out(tight, 0) fails :breaks_rule(:unverified(:over_budget(budget)), _)
+    and budget == count - 1
+}
+
+test "an addition stays if a place would be sealed off without it" {
+  // The shortcut's coin lies behind its own door, which takes the nested key's coin to open.
+  map = sketch("S-a S-b b-c S-d c-e S-G e-a:coin")
+  limits = Limits { key_places: Map.of_pairs([("brass", ["e"]), ("coin", ["a", "d"])]) }
+  wanted: List<Text> = [
+    "gate: the brass in e opens S - G",
+    "nested key: the coin in d opens S - b",
+    "locked shortcut: the coin in a opens S - a",
+  ]
+
+  result = grown_with(map, wanted, Options { limits })
+  expect refusal(result, 1) == "without that addition, nobody could get to a"
+}
+
+test "an addition stays if a door would be blocked without it" {
+  // With the second gate there, it takes two coins to get to b-G and open it.
+  map = sketch("S-a a-b a-G b-G:coin S-b:coin coin@a")
+  limits = Limits { key_places: Map.of_pairs([("brass", ["b"]), ("coin", ["S"])]) }
+  wanted: List<Text> = [
+    "gate: the coin in S opens S - a",
+    "gate: the brass in b opens a - b, a - G",
+  ]
+
+  result = grown_with(map, wanted, Options { limits })
+  expect refusal(result, 0) == "without that addition, nobody could go through b - G"
+}
+
+test "an addition stays if the order could be broken without it" {
+  map = sketch("S-a a-G S-b a-c coin@c")
+  wanted: List<Text> = ["gate: the coin in b opens S - a", "gate: the brass in a opens a - G"]
+  var limits = Limits { key_places: Map.of_pairs([("brass", ["a"])]) }
+  expect take_out(grown_with(map, wanted, Options { limits }), 0).additions.size == 1
+
+  limits.order = ["coin", "brass"]
+  ordered = grown_with(map, wanted, Options { limits })
+  expect take_out(ordered, 0) fails :breaks_rule(:breaks_order([:walk(0), :collect(1)]), _)
+  expect refusal(ordered, 0) == "without that addition, a player could pick up a key too early"
+}
+
+test "an addition stays if the walkthrough would backtrack too much without it" {
+  map = sketch("S-a a-G S-b b-c c-d d-a", [brass])
+  wanted: List<Text> = ["one way loop: a -> S", "gate: the brass in b opens a - G"]
+  loose = grown_with(map, wanted, Options { limits: Limits { max_backtracking: 1 } })
+  expect route(take_out(loose, 0)) == "S, b, S, a, G"
+
+  tight = grown_with(map, wanted, Options { limits: Limits { max_backtracking: 0 } })
+  expect take_out(tight, 0) fails :breaks_rule(:backtracks_too_much(1), _)
+  expect refusal(tight, 0) == "without that addition, the backtracking would be 1, over the limit"
+}
+
+test "a locked shortcut stays, even if the walkthrough no longer needs its key" {
+  result = grown_with(sketch("S-G S-a S-b b-c c-d d-a", [brass, iron]), [
+    "gate: the brass in a opens S - G",
+    "locked shortcut: the iron in d opens S - a",
+  ])
+
+  left = take_out(result, 0)
+  expect added(left) == ["locked shortcut: the iron in d opens S - a"] and route(left) == "S, G"
+}
+
+test "a second growth's additions come out, and leave the first one's as the designer's own" {
+  first = grown(sketch("S-a a-G S-b b-c c-a S-d", [brass, iron, coin]), 1, Options { additions: 2 })
+  second = grown(first.level, each(0..20), Options { additions: 1 })
+  expect take_out(second, 0).level == first.level
+  expect take_out(second, 1) fails :no_addition(1)
 }
