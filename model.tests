@@ -1,7 +1,8 @@
 // A slow, plain version of the game, which shares no code with the package's rules or search.
 
-import ./levels { Level }
+import ./levels { Door, Level }
 import ./limits { Limits }
+import ./motifs { Addition }
 import ./play { Move }
 
 // Each list is a sorted set of ids.
@@ -195,4 +196,27 @@ pub fn keeps_placement(level: Level, given: Level, limits: Limits) -> Bool {
       and level.keys.count(it => it.kind == key.kind)
         <= (limits.max_keys_of.get(kind) else level.keys.size)
   })
+}
+
+// Builds the level again from the given one, with just these of the grown level's additions.
+pub fn rebuilt(given: Level, grown: Level, additions: [Addition]) -> Level {
+  var doors = copy given.doors, keys = copy given.keys
+  for added in additions {
+    if added.key is some(key) {
+      keys.push(grown.keys[key])
+      for id in added.doors { doors[id].lock = grown.keys[key].kind }
+    } else {
+      for id in added.doors { doors[id] = Door { ..grown.doors[id], lock: doors[id].lock } }
+    }
+  }
+
+  places = given.places
+  var level = Level.new(places, places[given.start], places[given.goal], given.kinds)
+  for door in doors {
+    lock: Str? = if door.lock is some(kind) { given.kinds[kind].name } else { none }
+    level.add_door(places[door.from], places[door.to], door.is_one_way, lock)
+  }
+
+  for key in keys { level.add_key(given.kinds[key.kind].name, places[key.place]) }
+  level
 }
