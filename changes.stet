@@ -1,6 +1,8 @@
-// What growth may do to the level that it's given. None of this is compiled.
+// What growth may do to the level that it's given, and how that's undone. None of this is compiled.
 
-import ./levels { Door, DoorId, Level }
+part proofs/changes
+
+import ./levels { Door, DoorId, Level, PlacedKey }
 import ./limits { Limits }
 import ./motifs { Addition }
 
@@ -37,14 +39,16 @@ pub spec fn lists_changes(additions: [Addition], level: Level, given: Level) -> 
   level.doors.size == given.doors.size
     and level.keys.size >= given.keys.size
     and (every added in additions { is_in_place(added, level) })
-    and (every key in 0..level.keys.size {
-      additions.count(added => added.key == key) == Int(key >= given.keys.size)
-    })
+    and (every key in 0..level.keys.size { owners(additions, key) == Int(key >= given.keys.size) })
     and every id, door in given.doors {
       additions.count(added => locks(added, id)) == Int(level.doors[id].lock != door.lock)
         and additions.count(added => makes_one_way(added, id))
           == Int(level.doors[id].is_one_way != door.is_one_way)
     }
+}
+
+spec fn owners(additions: [Addition], key: Int) -> Int {
+  additions.count(added => added.key == key)
 }
 
 // A one-way loop has one door and no key. Any other motif has a key, which fits each of its doors.
@@ -149,6 +153,62 @@ pub proof fn one_more_keeps_placement(
   require keeps_map(before, given) and keeps_placement(before, given, limits)
   require adds_just(added, level, before) and keeps_placement(level, before, limits)
   claim keeps_placement(level, given, limits)
+}
+
+// The level is the one before, with just this addition undone. `given` is the designer's map.
+pub spec fn undoes_just(gone: Addition, level: Level, before: Level, given: Level) -> Bool {
+  has_same_frame(level, before)
+    and has_same_frame(before, given)
+    and (if gone.key is some(key) {
+      key < before.keys.size and level.keys == before.keys[..key] + before.keys[key + 1..]
+    } else {
+      level.keys == before.keys
+    })
+    and every id, was in before.doors {
+      level.doors[id]
+        == if locks(gone, id) {
+          Door { ..was, lock: none }
+        } else if makes_one_way(gone, id) {
+          Door { ..given.doors[id], lock: was.lock }
+        } else {
+          was
+        }
+    }
+}
+
+// All the additions but the one at this position, in the same order. Later keys have moved up.
+pub spec fn others_than(additions: [Addition], position: Int) -> [Addition] {
+  gone = additions.get(position) else return additions
+  (additions[..position] + additions[position + 1..]).map(added => moved_up(added, gone))
+}
+
+pub spec fn moved_up(added: Addition, gone: Addition) -> Addition {
+  if gone.key is some(gap) and added.key is some(key) and key > gap {
+    Addition { ..added, key: key - 1 }
+  } else {
+    added
+  }
+}
+
+// Each addition but the one at this position is still listed, with its motif and its doors, and a
+// key of the same kind in the same place.
+pub spec fn keeps_others(
+  additions: [Addition],
+  level: Level,
+  earlier: [Addition],
+  before: Level,
+  position: Int,
+) -> Bool {
+  additions.size == earlier.size - 1 and every at, added in additions {
+    was = earlier[if at < position { at } else { at + 1 }]
+    added.motif == was.motif
+      and added.doors == was.doors
+      and key_of(added, level) == key_of(was, before)
+  }
+}
+
+spec fn key_of(added: Addition, level: Level) -> PlacedKey? {
+  if added.key is some(key) and key < level.keys.size { level.keys[key] } else { none }
 }
 
 pub spec fn is_unlocked(level: Level, id: DoorId) -> Bool {

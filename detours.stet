@@ -4,7 +4,9 @@
 pub module
 
 import random { Rng }
-import ./changes { keeps_map, keeps_placement, lists_changes }
+import ./changes {
+  keeps_map, keeps_others, keeps_placement, lists_changes, others_than, undoes_just,
+}
 import ./checks
 import ./growth
 import ./levels
@@ -94,7 +96,10 @@ pub fn grow(level: Level, edit rng: Rng, options: Options = Options {}) -> Progr
   }
 
   claim if succeeds { blocks_no_door(result.level, level) }
-  claim if succeeds { result.collects_added_keys() }
+  claim if succeeds {
+    result.collects_added_keys() and result.remembers(level, options)
+  }
+
   claim if succeeds { lists_changes(result.additions, result.level, level) }
   claim if succeeds { result.additions.size <= options.additions }
   claim if succeeds {
@@ -109,6 +114,47 @@ pub fn grow(level: Level, edit rng: Rng, options: Options = Options {}) -> Progr
 // limits that growth was given.
 pub fn take_out(progression: Progression, position: Int) -> Progression fails RemovalError
     uses nothing {
+  claim terminates
+  claim never panics
+
+  // It's refused only for a missing position, or a rule that what's left really would break.
+  spec terms = progression.terms
+  spec additions = progression.additions
+  claim (fails :no_addition(_)) == (position < 0 or position >= additions.size)
+  claim if fails :no_addition(given) { given == position }
+  claim if fails :breaks_rule(reason, left) {
+    undoes_just(additions[position], left, progression.level, terms.map)
+      and terms.refuse(left, others_than(additions, position), reason)
+  }
+
+  claim if succeeds {
+    undoes_just(additions[position], result.level, progression.level, terms.map)
+      and result.additions == others_than(additions, position)
+      and result.withdrawals == progression.withdrawals
+      and result.terms == terms
+      and result.meets_terms()
+  }
+
+  // Nothing of the designer's is lost, and nor is any other addition.
+  claim if succeeds {
+    keeps_map(result.level, terms.map)
+      and seals_nothing_off(result.level, terms.map)
+      and blocks_no_door(result.level, terms.map)
+  }
+
+  claim if succeeds {
+    keeps_others(result.additions, result.level, additions, progression.level, position)
+      and lists_changes(result.additions, result.level, terms.map)
+  }
+
+  claim if succeeds {
+    every limits: Limits {
+      if keeps_placement(progression.level, terms.map, limits) {
+        keeps_placement(result.level, terms.map, limits)
+      }
+    }
+  }
+
   growth.take_out(progression, position)
 }
 

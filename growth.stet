@@ -1,7 +1,9 @@
 // Grows a level one motif at a time, and withdraws each one that doesn't pass its checks.
 
 import random { Rng }
-import ./changes { adds_just, keeps_map, keeps_placement, lists_changes }
+import ./changes {
+  adds_just, keeps_map, keeps_others, keeps_placement, lists_changes, others_than, undoes_just,
+}
 import ./checks { Survey, Unverified }
 import ./leeways
 import ./levels { DoorId, KeyId, Level, PlaceId }
@@ -73,15 +75,13 @@ pub type Progression {
   pub readonly withdrawals: List<Withdrawal> = [],
 
   // What growth was given, which binds every later change to the level.
-  terms: Terms,
+  internal readonly terms: Terms,
 }
-  claim @terms.reach.fits(@level)
+  claim @terms.reach.is_true_of(@terms.map)
+  claim keeps_map(@level, @terms.map) and lists_changes(@additions, @level, @terms.map)
   claim never_strands(@level) and has_situations(@level, @situation_count)
   claim @walkthrough.solves(@level) and @walkthrough.is_shortest(@level)
   claim needs_keys_of(@level, @additions)
-  claim every added in @additions {
-    if added.key is some(key) { key < @level.keys.size }
-  }
 
 Progression is Equal
 
@@ -104,8 +104,16 @@ pub spec fn Progression.collects_added_keys(self) -> Bool {
   }
 }
 
-spec fn Progression.meets_terms(self) -> Bool {
-  @terms.are_met_by(@level, @additions)
+pub spec fn Progression.remembers(self, map: Level, options: Options) -> Bool {
+  @terms.map == map
+    and @terms.budget == options.budget
+    and @terms.order == options.limits.order
+    and @terms.max_backtracking == options.limits.max_backtracking
+}
+
+pub spec fn Progression.meets_terms(self) -> Bool {
+  @is_verified_within(@terms.budget)
+    and @terms.are_met_by(@level, @additions)
     and checks.verify(@level, @terms.budget) returns report
     and @walkthrough == report.walkthrough
     and @situation_count == report.situation_count
@@ -153,7 +161,10 @@ pub fn grow(level: Level, edit rng: Rng, options: Options) -> Progression
   }
 
   claim if succeeds { blocks_no_door(result.level, level) }
-  claim if succeeds { result.collects_added_keys() }
+  claim if succeeds {
+    result.collects_added_keys() and result.remembers(level, options)
+  }
+
   claim if succeeds { lists_changes(result.additions, result.level, level) }
   claim if succeeds { result.additions.size <= options.additions }
   claim if succeeds {
@@ -190,12 +201,7 @@ pub fn grow(level: Level, edit rng: Rng, options: Options) -> Progression
   for count in 0..options.additions {
     invariant progression.additions.size == count and progression.terms == given_terms
 
-    // Each addition is compared with the level before it, and these tie it to the given one.
-    invariant keeps_map(progression.level, level)
-      and given_terms.reach.is_kept_in(progression.level)
-
-    // The list so far accounts for every change so far.
-    invariant lists_changes(progression.additions, progression.level, level)
+    invariant progression.meets_terms() and progression.collects_added_keys()
 
     // Each addition is within the limits of the level before it, and this adds them up.
     invariant keeps_placement(progression.level, level, options.limits)
@@ -204,14 +210,6 @@ pub fn grow(level: Level, edit rng: Rng, options: Options) -> Progression
     is_added = progression.add_one(edit rng, options, needs_detour: true)
       or progression.add_one(edit rng, options, needs_detour: false)
     if not is_added { break }
-
-    proof changes.one_more_is_listed(
-      before.additions,
-      progression.additions[count],
-      progression.level,
-      before.level,
-      level,
-    )
 
     proof changes.one_more_keeps_placement(
       progression.additions[count],
@@ -297,6 +295,9 @@ fn Progression.adopt(edit self, proposal: Proposal, needs_detour: Bool) fails Re
     }
   }
 
+  proof changes.one_more_is_listed(
+    @additions, proposal.addition, proposal.level, @level, @terms.map,
+  )
   additions = @additions + [proposal.addition]
   report = @terms.check(proposal.level, additions)
 
@@ -318,18 +319,63 @@ fn Progression.adopt(edit self, proposal: Proposal, needs_detour: Bool) fails Re
 }
 
 pub fn take_out(progression: Progression, position: Int) -> Progression fails RemovalError {
+  // It's refused only for a missing position, or a rule that what's left really would break.
+  spec terms = progression.terms
+  spec additions = progression.additions
+  claim (fails :no_addition(_)) == (position < 0 or position >= additions.size)
+  claim if fails :no_addition(given) { given == position }
+  claim if fails :breaks_rule(reason, left) {
+    undoes_just(additions[position], left, progression.level, terms.map)
+      and terms.refuse(left, others_than(additions, position), reason)
+  }
+
+  claim if succeeds {
+    undoes_just(additions[position], result.level, progression.level, terms.map)
+      and result.additions == others_than(additions, position)
+      and result.withdrawals == progression.withdrawals
+      and result.terms == terms
+      and result.meets_terms()
+  }
+
+  // Nothing of the designer's is lost, and nor is any other addition.
+  claim if succeeds {
+    keeps_map(result.level, terms.map)
+      and seals_nothing_off(result.level, terms.map)
+      and blocks_no_door(result.level, terms.map)
+  }
+
+  claim if succeeds {
+    keeps_others(result.additions, result.level, additions, progression.level, position)
+      and lists_changes(result.additions, result.level, terms.map)
+  }
+
+  claim if succeeds {
+    every limits: Limits {
+      if keeps_placement(progression.level, terms.map, limits) {
+        keeps_placement(result.level, terms.map, limits)
+      }
+    }
+  }
+
   gone = progression.additions.get(position) else fail :no_addition(position)
   level = removals.level_without(progression.level, gone, progression.terms.map)
-  additions = removals.additions_without(progression.additions, position)
-  report = progression.terms.check(level, additions) catch reason {
-    fail :breaks_rule(reason, level)
+  others = removals.additions_without(progression.additions, position)
+  proof changes.one_fewer_is_listed(additions, position, level, progression.level, terms.map)
+  prove every limits: Limits {
+    if keeps_placement(progression.level, terms.map, limits) {
+      keeps_placement(level, terms.map, limits)
+    }
+  } by {
+    changes.one_fewer_keeps_placement(gone, level, progression.level, terms.map, limits)
   }
+
+  report = progression.terms.check(level, others) catch reason { fail :breaks_rule(reason, level) }
 
   Progression {
     ..progression,
     level,
     walkthrough: report.walkthrough,
     situation_count: report.situation_count,
-    additions,
+    additions: others,
   }
 }

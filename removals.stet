@@ -1,5 +1,6 @@
 // Undoes one addition. What's left needn't be safe to play, since the caller verifies that.
 
+import ./changes { is_in_place, keeps_map, others_than, undoes_just }
 import ./growth { Reason }
 import ./levels { Level }
 import ./motifs { Addition }
@@ -38,6 +39,10 @@ fn explain(reason: Reason, level: Level) -> Text {
 
 // Returns the level without the addition. The map says which way around a door's ends were.
 pub fn level_without(level: Level, gone: Addition, map: Level) -> Level {
+  proved require keeps_map(level, map) and is_in_place(gone, level)
+  proved require if gone.motif == :one_way_loop { not map.doors[gone.doors[0]].is_one_way }
+  claim undoes_just(gone, result, level, map)
+
   var left = copy level
   for door in gone.doors {
     if gone.motif == :one_way_loop {
@@ -53,6 +58,9 @@ pub fn level_without(level: Level, gone: Addition, map: Level) -> Level {
 
 // Returns the other additions, with the ids that their keys have once this one's key is gone.
 pub fn additions_without(additions: [Addition], position: Size) -> List<Addition> {
+  proved require position < additions.size
+  claim result == others_than(additions, position)
+
   var others = copy additions
   gone = others.remove(position)
   for edit added in others {

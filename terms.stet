@@ -30,6 +30,12 @@ pub spec fn needs_keys_of(level: Level, additions: [Addition]) -> Bool {
 // Growth has to leave all of them in reach.
 pub data Reach { places: List<Bool>, doors: List<Bool> }
 
+pub spec fn Reach.is_true_of(self, level: Level) -> Bool {
+  @fits(level)
+    and (every place, must in @places { must == can_get_to(level, place) })
+    and every door, must in @doors { must == can_go_through(level, door) }
+}
+
 pub spec fn Reach.fits(self, level: Level) -> Bool {
   @places.size == level.places.size and @doors.size == level.doors.size
 }
