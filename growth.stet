@@ -372,7 +372,7 @@ pub fn take_out(progression: Progression, position: Int) -> Progression fails Re
   report = progression.terms.check(level, others) catch reason { fail :breaks_rule(reason, level) }
 
   Progression {
-    ..progression,
+    ..copy progression,
     level,
     walkthrough: report.walkthrough,
     situation_count: report.situation_count,

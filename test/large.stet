@@ -1,5 +1,5 @@
 // Runs the package at the far end of "a small map", and on a level that's far over its budget.
-import detours { KeyKind, Level, Limits, Options, Unverified }
+import detours { KeyKind, Level, Limits, Options, Progression, Unverified }
 import random
 
 const side = 10
@@ -21,6 +21,21 @@ fn grow_grid(seed: Int, additions: Size) {
   progression = detours.grow(grid(), edit rng, Options { additions })
   if progression.additions.size != additions { panic("the grid has room for all the additions") }
   Console.print("grid with {additions} additions: {progression.situation_count} situations")
+  take_apart(progression)
+}
+
+// Tries each position, and then takes every addition out, from the last to the first.
+fn take_apart(whole: Progression) {
+  var accepted = 0
+  for position in 0..whole.additions.size {
+    _ = detours.take_out(whole, position) catch :breaks_rule(_, _) { continue }
+    accepted += 1
+  }
+
+  var left = copy whole
+  for position in reverse 0..whole.additions.size { left = detours.take_out(left, position) }
+  if left.level != grid() { panic("only the grid is left") }
+  Console.print("  {accepted} could each be taken out")
 }
 
 // Growth is asked for more than these limits have room for, so it ends with a search of all there
@@ -41,6 +56,7 @@ fn grow_limited_grid(seed: Int) {
   progression = detours.grow(map, edit rng, Options { additions: 30, limits })
   if progression.level.keys.size < 4 { panic("the limits leave room for four keys") }
   Console.print("grid under limits: {progression.additions.size} additions")
+  take_apart(progression)
 }
 
 // Any of the 2^100 sets of keys can be picked up.
