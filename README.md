@@ -67,7 +67,7 @@ demo/main.stet does the same for a manor house. Build it with `stet build demo/m
 | `:locked_shortcut` | Locks a door that the walkthrough went through and that has a way around it, with the key nearer its far side. |
 | `:one_way_loop` | Makes such a door one-way, against one of the walkthrough's walks. |
 
-The table says what a motif is when it's added, and "before", "around" and "nearer" take no account of locks. Each addition makes the walkthrough longer, and the walkthrough collects every key that was added.
+The table says what a motif is when it's added, and "before", "around" and "nearer" take no account of locks. As a level grows, each addition makes the walkthrough longer, and the walkthrough collects every key that was added.
 
 Every player has to pick up the key of each gate and nested key. An addition that would let one be skipped, whether its own or an earlier one, is withdrawn with the reason `:key_can_be_skipped`. A locked shortcut's key may be optional, and so may keys that you place yourself.
 
@@ -96,6 +96,35 @@ The time depends a great deal on the seed, and grows quickly with the number of 
 | 100 | 30 | 10 | 10 s | 2 to 56 s |
 
 It's meant for small maps. Six additions take about 5 s on a corridor of 300 places, and well over a minute on one of 1,000, whatever the budget.
+
+## Taking an addition out
+If you like a level but for one obstacle, give `take_out` its position in `additions`, counting from 0. Add this to the end of the first example's `main`:
+
+```stet
+  easier = detours.take_out(progression, 0)
+  for addition in easier.additions { Console.print(addition.describe(easier.level)) }
+  Console.print("Backtracking: {easier.walkthrough.backtracking}")
+
+  _ = detours.take_out(progression, 1) catch e { Console.print("Kept, because {e}") }
+```
+
+```text
+nested key: the coin in Cellar opens Hall - Study
+nested key: the brass key in Garden opens Hall - Cellar
+Backtracking: 2
+Kept, because without that addition, a player could skip the brass key in Garden
+```
+
+The addition's key goes, and later keys move up to close the gap. The doors that it locked are unlocked, and a door that it made one-way is two-way again, with its ends as you gave them. Everything else stays, and no random numbers are used. You get a new Progression, with the walkthrough and the count of situations of the level that's left, and the same withdrawals. You can take another addition out of that. The one that you passed in never changes.
+
+**Some additions can't be taken out, because others rely on them.** What's left is checked against the map, budget and limits that you gave to `grow`. The commonest refusal is the one above: the brass key only guards the coin in Cellar, so without that coin nobody would need it. Take the nested key out first. You can always take additions out from the last to the first, if you haven't taken out any other.
+
+| `RemovalError` | When |
+|-|-|
+| `:no_addition(position)` | There's none at that position. |
+| `:breaks_rule(reason, level)` | What's left would be over the budget or unsafe, seal off a place of your map, let a gate's or a nested key's key be skipped, block a door of your map, break your order or backtrack too much. `reason` is a `Reason`, as in a withdrawal. Its ids and moves are about `level`, which is what would have been left. |
+
+What's left needn't be a level that growth would have made. Its walkthrough may be no shorter, and may skip a locked shortcut's key.
 
 ## Setting limits
 ```stet
@@ -174,20 +203,20 @@ Limits that leave no room just give fewer additions. Growth never takes one back
 A key opens the locks of its kind. A kept key opens all of them, and a spent key opens one, which stays open. A player may walk past a key, or spend it on any lock that it fits, but can't drop it. Play ends at the goal. The guarantees below are for a game that follows these rules.
 
 ## What's proved
-For every level that `grow` returns or `verify` accepts:
+For every level that `grow` or `take_out` returns, or `verify` accepts:
 - The goal can be reached from every situation that a player can get into, however keys are spent.
 - `situation_count` is exactly how many situations a player can get into, and is within the budget. So an addition that goes over the budget is never kept.
 - The walkthrough can be played from the start, and ends at the goal. No way to the goal has fewer moves, where picking up a key and spending one are moves too.
 - The walkthrough never uses a key before collecting it, or spends one twice.
 - The route is where the walkthrough goes, and the backtracking is the number of its returns to a place.
 
-For every level that `grow` returns, under any limits:
+For every level that `grow` returns, under any limits, and all that `take_out` leaves of it:
 - Your map is still your map. It has the same places, start, goal and kinds, and all your keys where you put them. Each door joins the same places, a door that you locked is unchanged, and one that you made one-way still leads the same way.
 - No place is sealed off. A player can get to every place that they could get to before.
 - No door is blocked. If some player could go through a door before, some player still can, in at least one direction.
 - `additions` lists exactly what changed. Each new key, new lock and newly one-way door belongs to just one addition, and an addition lists nothing that didn't change. A one-way loop has one door and no key, and any other motif has a key that fits each of its doors.
 - There are no more additions than you asked for, and only of the motifs that you allowed.
-- Every way to the goal, however long, picks up the key of each gate and nested key in `additions`. The walkthrough picks up a locked shortcut's key too.
+- Every way to the goal, however long, picks up the key of each gate and nested key in `additions`. In what `grow` returns, the walkthrough picks up a locked shortcut's key too.
 - Each new lock, newly one-way door and new key is within your limits on placement. Wherever a key was added, its place and its kind are within their mosts, counting your own keys.
 - No player can pick up a key out of your order, whatever way they take.
 - The walkthrough backtracks no more than you allowed.
@@ -195,17 +224,21 @@ For every level that `grow` returns, under any limits:
 About the calls:
 - `verify`, and `grow` with no limits, accept a level exactly when it strands nobody and has no more situations than the budget. A level that's called over budget really is. The moves that come with a refusal really do strand a player, and no fewer would.
 - With limits, `grow` gives each of its four refusals exactly when that's the first that applies, and otherwise succeeds. The moves that come with a broken order really do break it, and no fewer would. The amount of backtracking is that of `verify`'s walkthrough.
+- `take_out` undoes just the one addition, as described above. Each other one stays in its order, with its motif, its doors and a key of the same kind in the same place. The walkthrough and the count of situations are `verify`'s for what's left, and the withdrawals are unchanged.
+- `take_out` fails only if there's no addition at the position, or if what's left really would break one of the rules in its table. The reason names the first rule that's broken.
 - `verify`'s `can_visit` marks exactly the places that a player can get to.
-- Both always end. Short of running out of memory, `verify` never panics, and `grow` can't panic outside one helper, `hiding_place`.
+- All three always end. Short of running out of memory, `verify` and `take_out` never panic, and `grow` can't panic outside one helper, `hiding_place`.
 - `Level.new`, `add_door` and `add_key` record just what you gave them. The last two fail only for an unknown name, and then change nothing. `doors_between` returns just the doors that join its two places, and fails only if there are none.
 - `first_situation`, `allowed_moves` and `try_move` follow the same rules as the proofs.
 
-The rules of play are defined in play.stet, the promises in promises.stet and walkthroughs.stet, and what growth may change, with the limits on placement, in changes.stet. The compiler also checks that `grow` uses no clock, file or other source of chance, so its result depends on its arguments alone.
+The rules of play are defined in play.stet, the promises in promises.stet and walkthroughs.stet, what growth may change and how that's undone, with the limits on placement, in changes.stet, and the refusals that growth and `take_out` share in terms.stet. The compiler also checks that `grow` and `take_out` use no clock, file or other source of chance, so their results depend on their arguments alone.
 
 ## What's only tested
 - That the rules in play.stet are the ones above. They're compared with a separate plain model on thousands of levels.
 - That growth finds additions at all. The proofs would allow it to add nothing. Under limits it's tested on maps that have room for just one, and on the manor. The search is random, and can miss an addition that exists.
 - That with no limits, the manor's first 1,000 seeds give what they did before there were limits, and that asking for more additions gives the same ones first.
+- That taking out the last addition works, and gives what the seed does with one fewer. This is tested all the way down on 200 of the manor's seeds.
+- That the moves or the budget in an `:unverified` reason from `take_out` are the right ones.
 - Which name or door a refusal blames, when a limit doesn't fit the map.
 - That each motif has the shape in the table, that a kept kind is used only once, and that a kept key's door is gone through. These are checked after each addition on about a thousand drawn levels.
 - That `withdrawals` records each withdrawal, and that an addition is rightly said to add nothing or to make no detour. The check that gives the other reasons is proved to give true ones.
