@@ -25,7 +25,6 @@ pub proof fn one_fewer_is_listed(
   } by {
     other = if at < position { at } else { at + 1 }
     share_nothing(additions, position, other, before, given)
-    stays_in_place(additions[other], gone, level, before, given)
   }
 
   prove every key in 0..level.keys.size { owners(others, key) == Int(key >= given.keys.size) } by {
@@ -64,14 +63,6 @@ proof fn share_nothing(additions: [Addition], one: Int, other: Int, level: Level
   claim are_apart(additions[other], additions[one])
 
   if additions[one].key is some(key) { counts_owners(additions, one, other, key) }
-
-  prove every id in additions[other].doors {
-    not (locks(additions[one], id) and locks(additions[other], id))
-      and not (makes_one_way(additions[one], id) and makes_one_way(additions[other], id))
-  } by {
-    counts_both(additions, one, other, added => locks(added, id))
-    counts_both(additions, one, other, added => makes_one_way(added, id))
-  }
 }
 
 proof fn counts_owners(additions: [Addition], one: Int, other: Int, key: Int) {
@@ -79,34 +70,6 @@ proof fn counts_owners(additions: [Addition], one: Int, other: Int, key: Int) {
   claim if additions[one].key == key and additions[other].key == key {
     owners(additions, key) >= 1 + Int(one != other)
   }
-
-  count_range(additions, added => added.key == key)
-  if one != other {
-    counts_both(additions, one, other, added => added.key == key)
-  }
-}
-
-proof fn counts_both(additions: [Addition], one: Int, other: Int, passes: fn(Addition) -> Bool) {
-  require 0 <= one < additions.size and 0 <= other < additions.size and one != other
-  claim if passes(additions[one]) and passes(additions[other]) { additions.count(passes) >= 2 }
-
-  split = max(one, other)
-  count_join(additions[..split], additions[split..], passes)
-  count_range(additions[..split], passes)
-  count_range(additions[split..], passes)
-}
-
-proof fn stays_in_place(
-  added: Addition,
-  gone: Addition,
-  level: Level,
-  before: Level,
-  given: Level,
-) {
-  require undoes_just(gone, level, before, given)
-  require is_in_place(added, before) and are_apart(added, gone)
-  claim is_in_place(moved_up(added, gone), level)
-  claim key_of(moved_up(added, gone), level) == key_of(added, before)
 }
 
 // `was` is the id that the key had before it moved up.
@@ -143,6 +106,8 @@ proof fn door_is_listed_as_before(additions: [Addition], position: Int, id: Int)
       - Int(makes_one_way(additions[position], id))
 
   counts_others(additions, position, added => locks(added, id), added => locks(added, id))
+
+  // Making a door one-way is counted just as locking it is, since neither looks at a key's id.
   counts_others(
     additions,
     position,
@@ -168,7 +133,6 @@ proof fn counts_others(
   rest = additions[..position] + additions[position + 1..]
   gone = additions[position]
   count_same(rest, added => passes(moved_up(added, gone)), passed)
-  prove rest.count(passed) == additions.count(passed) - Int(passed(additions[position]))
 }
 
 pub proof fn one_fewer_keeps_placement(
