@@ -210,39 +210,42 @@ For every level that `grow` or `take_out` returns, or `verify` accepts:
 - The walkthrough never uses a key before collecting it, or spends one twice.
 - The route is where the walkthrough goes, and the backtracking is the number of its returns to a place.
 
-For every level that `grow` returns, under any limits, and all that `take_out` leaves of it:
+For every level that `grow` or `take_out` returns, by the map, options and limits that you gave to `grow`:
 - Your map is still your map. It has the same places, start, goal and kinds, and all your keys where you put them. Each door joins the same places, a door that you locked is unchanged, and one that you made one-way still leads the same way.
-- No place is sealed off. A player can get to every place that they could get to before.
-- No door is blocked. If some player could go through a door before, some player still can, in at least one direction.
+- No place is sealed off. Every place that could be reached from the start of your map still can be.
+- No door is blocked. If some player could go through a door of your map, some player still can, in at least one direction.
 - `additions` lists exactly what changed. Each new key, new lock and newly one-way door belongs to just one addition, and an addition lists nothing that didn't change. A one-way loop has one door and no key, and any other motif has a key that fits each of its doors.
 - There are no more additions than you asked for, and only of the motifs that you allowed.
-- Every way to the goal, however long, picks up the key of each gate and nested key in `additions`. In what `grow` returns, the walkthrough picks up a locked shortcut's key too.
-- Each new lock, newly one-way door and new key is within your limits on placement. Wherever a key was added, its place and its kind are within their mosts, counting your own keys.
+- Every way to the goal, however long, picks up the key of each gate and nested key in `additions`. It needn't go through their doors. In what `grow` returns, the walkthrough picks up a locked shortcut's key too.
+- Each new lock, newly one-way door and new key is within your limits on placement. No added key puts its place over `max_keys_in` or its kind over `max_keys_of`, counting your own keys.
 - No player can pick up a key out of your order, whatever way they take.
 - The walkthrough backtracks no more than you allowed.
 
 About the calls:
-- `verify`, and `grow` with no limits, accept a level exactly when it strands nobody and has no more situations than the budget. A level that's called over budget really is. The moves that come with a refusal really do strand a player, and no fewer would.
+- `verify`, and `grow` with no limits, accept a level exactly when it strands nobody and has no more situations than the budget. A level that they call over budget really is. The moves that come with their refusal really do strand a player, and no fewer would.
 - With limits, `grow` gives each of its four refusals exactly when that's the first that applies, and otherwise succeeds. The moves that come with a broken order really do break it, and no fewer would. The amount of backtracking is that of `verify`'s walkthrough.
 - `take_out` undoes just the one addition, as described above. Each other one stays in its order, with its motif, its doors and a key of the same kind in the same place. The walkthrough and the count of situations are `verify`'s for what's left, and the withdrawals are unchanged.
-- `take_out` fails only if there's no addition at the position, or if what's left really would break one of the rules in its table. The reason names the first rule that's broken.
+- `take_out` fails only if there's no addition at the position, or if what's left really would break one of the rules in its table. The reason names the first rule that's broken, where being over the budget or unsafe counts as one rule, `:unverified`.
 - `verify`'s `can_visit` marks exactly the places that a player can get to.
-- All three always end. Short of running out of memory, `verify` and `take_out` never panic, and `grow` can't panic outside one helper, `hiding_place`.
+- `verify`, `grow` and `take_out` always end. Short of running out of memory, they never panic, except that one step of `grow` is only tested: `hiding_place`, which picks the place for a gate's or a nested key's key.
 - `Level.new`, `add_door` and `add_key` record just what you gave them. The last two fail only for an unknown name, and then change nothing. `doors_between` returns just the doors that join its two places, and fails only if there are none.
 - `first_situation`, `allowed_moves` and `try_move` follow the same rules as the proofs.
 
-The rules of play are defined in play.stet, the promises in promises.stet and walkthroughs.stet, what growth may change and how that's undone, with the limits on placement, in changes.stet, and the refusals that growth and `take_out` share in terms.stet. The compiler also checks that `grow` and `take_out` use no clock, file or other source of chance, so their results depend on their arguments alone.
+The compiler also checks that `grow` and `take_out` use no clock, file or other source of chance, so their results depend on their arguments alone.
+
+For the exact definitions, play.stet has the rules of play, and promises.stet and walkthroughs.stet have the promises. changes.stet says what growth may change and how that's undone. terms.stet has the refusals that growth and `take_out` share.
 
 ## What's only tested
 - That the rules in play.stet are the ones above. They're compared with a separate plain model on thousands of levels.
-- That growth finds additions at all. The proofs would allow it to add nothing. Under limits it's tested on maps that have room for just one, and on the manor. The search is random, and can miss an addition that exists.
+- That growth finds additions at all. The proofs would allow it to add nothing. Under limits it's tested on maps that have room for just one, and on the manor. The search is random, and can miss an addition that exists, on some maps however many `tries` it has.
 - That with no limits, the manor's first 1,000 seeds give what they did before there were limits, and that asking for more additions gives the same ones first.
 - That taking out the last addition works, and gives what the seed does with one fewer. This is tested all the way down on 200 of the manor's seeds.
-- That the moves or the budget in an `:unverified` reason from `take_out` are the right ones.
-- Which name or door a refusal blames, when a limit doesn't fit the map.
+- What an `:unverified` reason holds, in a withdrawal or from `take_out`: whether the level strands a player or is over the budget, and the moves or the budget that it gives.
+- Which mistake a refusal reports, and which name or door it blames, when a limit doesn't fit the map.
 - That each motif has the shape in the table, that a kept kind is used only once, and that a kept key's door is gone through. These are checked after each addition on about a thousand drawn levels.
-- That `withdrawals` records each withdrawal, and that an addition is rightly said to add nothing or to make no detour. The check that gives the other reasons is proved to give true ones.
-- That `hiding_place` doesn't panic, that `Level.new` refuses just the names that it should, and the wording of `describe` and of the failures.
+- That `withdrawals` records each withdrawal, and that an addition is rightly said to add nothing or to make no detour. The other reasons come from the same proved check as `take_out`'s.
+- That the sentences from `describe`, and the failures' messages, name the right places, keys and doors. The proofs are about the moves and ids.
+- That `hiding_place` doesn't panic, that `Level.new` refuses just the names that it should, and that `doors_between` gives doors in the order that you added them.
 
 ## What's checked at run time
 A Situation, a Walkthrough or an Addition has to be used with its own level. `allowed_moves` and `try_move` panic if a situation has the wrong number of keys or doors, or a place that the level lacks. Any other mix-up may panic or give a wrong answer.
