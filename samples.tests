@@ -10,9 +10,10 @@ pub const iron = KeyKind { name: "iron" }
 pub const coin = KeyKind { name: "coin", is_spent: true }
 
 // Builds a level that starts at S and ends at G. "S-a" is a door, "a>G" is a one-way door, and
-// "a-G:brass" is a locked one. "coin@a" is a key.
-pub fn sketch(items: Str, kinds: [KeyKind] = [brass, coin]) -> Level {
-  var places: List<Text> = ["S", "G"]
+// "a-G:brass" is a locked one. "coin@a" is a key. The places in `first` get the first ids.
+pub fn sketch(items: Str, kinds: [KeyKind] = [brass, coin], first: Str = "S G") -> Level {
+  var places = List<Text>()
+  for name in first.words() { places.push(name) }
   for item in items.words() {
     (kind, place) = item.cut('@')
     for name in if place is some(it) { [it, it] } else { [kind[..1], kind[2..3]] } {

@@ -1,0 +1,34 @@
+// An added coin fits any lock of its kind, but mustn't undo what the designer built.
+import detours { KeyKind, Level, Options, Progression }
+import random
+import ../model
+import ../samples { brass, coin, sketch }
+
+fn with_one_addition(map: Level, seed: Int) -> Progression {
+  var rng = random.new(seed)
+  detours.grow(map, edit rng, Options { additions: 1 })
+}
+
+fn route(result: Progression) -> Text {
+  result.walkthrough.route.map(place => result.level.places[place]).join(", ")
+}
+
+fn locked_exit(kinds: [KeyKind]) -> Level {
+  sketch("S-x S-y y-z S-G:coin coin@x", kinds, first: "S x y z G")
+}
+
+test "a nested coin doesn't stand in for the designer's" {
+  result = with_one_addition(locked_exit([coin]), each(0..100))
+  expect result.additions.is_empty()
+}
+
+test "the designer's coin can still be guarded by a key of another kind" {
+  result = with_one_addition(locked_exit([coin, brass]), each(0..100))
+  expect result.level.keys[1..].all(key => result.level.kinds[key.kind] == brass)
+  expect route(result).contains("x")
+}
+
+test "a locked shortcut's coin doesn't stand in for the designer's" {
+  map = sketch("S-a S-b a-c a-G:coin c-b coin@a", [coin], first: "S a b c G")
+  expect not model.can_skip(with_one_addition(map, each(0..100)).level, 0)
+}
