@@ -1,7 +1,7 @@
 import random
 import ./levels { KeyKind }
 import ./model
-import ./samples { brass, coin, drawn_limits, iron, maze, sketch, strewn, tangle }
+import ./samples { brass, coin, drawn_limits, iron, maze, sketch, strewn, tangle, toll_road }
 
 fn grown(level: Level, seed: Int, options: Options = Options {}) -> Progression {
   var rng = random.new(seed)
@@ -24,6 +24,10 @@ fn expect_sound(given: Level, result: Progression, options: Options) {
 
   usable = model.usable_doors(level)
   expect model.usable_doors(given).all(door => usable.has(door))
+
+  for key in 0..given.keys.size {
+    expect model.can_skip(given, key) or not model.can_skip(level, key)
+  }
 
   for added in result.additions {
     if added.motif is :gate | :nested_key {
@@ -101,6 +105,21 @@ test "tangles grow into levels that keep every promise" {
       expect_sound(level, grown(level, seed, options), options)
     }
   }
+}
+
+test "added coins don't undo the puzzles of a level that has coins of its own" {
+  options = Options { additions: 3, tries: 5 }
+  var additions = 0
+  for seed in 0..1000 {
+    level = toll_road(seed)
+    if not model.stranded(level).is_empty() { continue }
+
+    result = grown(level, seed, options)
+    expect_sound(level, result, options)
+    additions += result.additions.size
+  }
+
+  expect additions >= 500
 }
 
 // Returns how many additions were made.
@@ -409,6 +428,12 @@ test "additions come out in any order, and each answer or refusal agrees with th
   var count = 0
   for seed in 0..600 { count += check_removals(tangle(seed), seed) }
   expect count >= 600
+}
+
+test "additions come out of levels that have coins of their own" {
+  var count = 0
+  for seed in 0..1000 { count += check_removals(toll_road(seed), seed) }
+  expect count >= 300
 }
 
 test "additions come out of a tangle, a strewn level and a maze" (seed: Int) {

@@ -114,6 +114,14 @@ pub spec fn blocks_no_door(level: Level, given: Level) -> Bool {
   }
 }
 
+// Each key that every way to the goal picks up in the given level is picked up by every way in this
+// one.
+pub spec fn keeps_keys_needed(level: Level, given: Level) -> Bool {
+  every key in 0..given.keys.size {
+    if needs_key(given, key) { needs_key(level, key) }
+  }
+}
+
 pub spec fn can_go_through(level: Level, door: Int) -> Bool {
   any plan: Plan {
     can_play(level, opening(level), plan.moves)

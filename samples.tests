@@ -98,6 +98,29 @@ pub fn tangle(seed: Int) -> Level {
   level
 }
 
+// A long, thin level of up to nine places, whose own locks may bar the way to the goal. Most of its
+// locks and keys are coins, which an added coin could stand in for. It may well be unsafe.
+pub fn toll_road(seed: Int) -> Level {
+  var rng = random.new(seed)
+  count = rng.between(4, 9)
+  places: List<Text> = List.filled_by(count, n => "{n}")
+  kinds = [coin, brass, iron, KeyKind { name: "token", is_spent: true }][..rng.between(1, 4)]
+  var level = Level.new(places, "0", "{count - 1}", kinds)
+  for n in 1..count + rng.below(3) {
+    is_extra = n >= count
+    from = if is_extra or rng.chance(0.3) { rng.below(min(n, count)) } else { n - 1 }
+    to = if is_extra { rng.below(count) } else { n }
+    kind = kinds[if rng.chance(0.6) { 0 } else { rng.below(kinds.size) }].name
+    lock: Str? = if rng.chance(if is_extra { 0.5 } else { 0.15 }) { kind } else { none }
+    level.add_door("{from}", "{to}", rng.chance(if is_extra { 0.4 } else { 0.08 }), lock)
+    if rng.chance(if lock is none { 0.05 } else { 0.8 }) {
+      level.add_key(kind, "{rng.below(min(n, count))}")
+    }
+  }
+
+  level
+}
+
 // Limits of any sort that fit the level, from none at all to very tight ones.
 pub fn drawn_limits(level: Level, edit rng: random.Rng) -> Limits {
   kinds = level.kinds.map(kind => kind.name)
