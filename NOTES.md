@@ -1,7 +1,7 @@
 # Notes
 
 ## Open questions about the spec
-- Should a nested key stop the designer from taking out the addition whose key it guards? For now it does whenever its own key would become optional, since rule 8 outranks the ticket. They can take the nested key out first. The alternative is to allow it, and promise rule 8 only of what `grow` returns.
+None.
 
 ## Rules that must always hold
 1. I can always still reach the goal, wherever I've wandered and however I've spent my keys.
@@ -17,6 +17,7 @@
 11. Rules 1 to 8 hold under any limits.
 12. Taking an addition out undoes just what it did. Every other addition stays, and so do my own doors, locks and keys.
 13. Rules 1 to 11 still hold of what's left when I take an addition out, by the map, budget and limits that I gave to growth.
+14. If every way to the goal on my map picks up one of my keys, every way picks up that same key, whatever is added or taken out.
 
 ## Other rules that a user would notice
 - A player may walk past a key, so a level is only safe if it survives a missed key. Such a level is also safe in a game that picks keys up automatically.
@@ -31,7 +32,7 @@
 - An addition is withdrawn unless the walkthrough gets longer and collects every key added so far.
 - An addition that makes the player walk farther is preferred. One whose key just lies on the way is kept only if no motif found better.
 - A motif's name says what it was when it was added. Later additions may change how the player meets it, but never make the key of a gate or a nested key optional.
-- A withdrawal gives one reason. A level that can't be verified, or that seals a place off, is reported as that even if a key could also be skipped. A key that could be skipped is reported next, then a blocked door, then a broken order, then too much backtracking, and last an addition that adds nothing or makes no detour.
+- A withdrawal gives one reason. A level that can't be verified, or that seals a place off, is reported as that even if a key could also be skipped. A key that could be skipped is reported next, then a blocked door, then a broken order, then too much backtracking, then a key that the map needed, and last an addition that adds nothing or makes no detour.
 - A spent key can be used on a door without going through it. A two-way door can be unlocked from either side, and a one-way door only from its entrance.
 - Two doors may join the same places, a door may lead back to its own place, and the start may be the goal.
 - Limits on placement bind only what growth adds. The designer's keys count toward each most, and if they reach or pass it, growth adds none there, which is no failure.
@@ -43,6 +44,7 @@
 - Under limits, if no try makes a detour, a key may go in any place that's allowed, even one that already has a key. With a limit on backtracking, it goes near enough to the route if it can.
 - With no limits, a seed gives the level that it gave before there were limits. Any limit may change what a seed gives, even one that the level would have kept.
 - Taking an addition out fails if what's left would break a rule above. Nothing else is moved or taken out to mend it. The reason is the first that applies, in the same order as a withdrawal's.
+- An addition stays in if taking it out would make a nested key's key optional.
 - What's left needn't be a level that growth would have kept. The walkthrough may get longer or stay as long, and may skip a locked shortcut's key.
 - When an addition is taken out, a place or a door only has to stay in reach if it was in reach on the designer's map.
 - Withdrawals aren't renumbered when keys move up, since each is about a level that growth tried.

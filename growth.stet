@@ -54,6 +54,9 @@ pub type Reason =
   // The walkthrough would have this much backtracking, which is over the limit.
   | backtracks_too_much(Size)
 
+  // A player could reach the goal without this key of the designer's, which their map needed.
+  | map_key_can_be_skipped(KeyId)
+
   // The walkthrough gets no longer, or skips the key of this or an earlier locked shortcut.
   | adds_nothing
 
@@ -173,7 +176,7 @@ pub fn grow(level: Level, edit rng: Rng, options: Options) -> Progression
   }
 
   options.limits.check_against(level)
-  Survey { report, can_use, atlas, .. } = checks.survey(level, options.budget)
+  Survey { report, can_use, can_skip, atlas } = checks.survey(level, options.budget)
   if atlas.find_order_break(level, options.limits.order) is some(moves) {
     fail LimitError.breaks_order(moves)
   }
@@ -185,7 +188,7 @@ pub fn grow(level: Level, edit rng: Rng, options: Options) -> Progression
 
   terms = Terms {
     map: level,
-    reach: Reach { places: report.can_visit, doors: can_use },
+    reach: Reach { places: report.can_visit, doors: can_use, can_skip },
     budget: options.budget,
     order: options.limits.order,
     max_backtracking: options.limits.max_backtracking,

@@ -344,7 +344,7 @@ test "an addition is withdrawn if an earlier one's key could then be skipped" {
     additions: [Addition { motif: :gate, doors: [0], key: 0 }],
     terms: Terms {
       map: sketch("S-G S-a S-b b-a"),
-      reach: Reach { places: report.can_visit, doors: can_use },
+      reach: Reach { places: report.can_visit, doors: can_use, can_skip: [] },
       budget: 1000,
       order: [],
       max_backtracking: none,
@@ -388,6 +388,9 @@ fn expect_true_refusal(
     :backtracks_too_much(amount) => {
       expect amount == checks.verify(left).walkthrough.backtracking
       expect options.limits.max_backtracking is some(most) and amount > most
+    }
+    :map_key_can_be_skipped(key) => {
+      expect key < given.keys.size and not model.can_skip(given, key) and model.can_skip(left, key)
     }
     :adds_nothing | :no_detour => panic("only growth gives these")
   }

@@ -27,7 +27,7 @@ fn explain(reason: Reason, level: Level) -> Text {
   match reason {
     :unverified(why) => "{why}"
     :seals_off(place) => "nobody could get to {level.places[place]}"
-    :key_can_be_skipped(key) => {
+    :key_can_be_skipped(key) | :map_key_can_be_skipped(key) => {
       "a player could skip the {level.key_name(key)} in {level.places[level.keys[key].place]}"
     }
     :blocks_door(door) => "nobody could go through {level.door_name(door)}"

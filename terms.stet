@@ -26,18 +26,22 @@ pub spec fn needs_keys_of(level: Level, additions: [Addition]) -> Bool {
   }
 }
 
-// The places that a player can get to in the given level, and the doors that they can go through.
-// Growth has to leave all of them in reach.
-pub data Reach { places: List<Bool>, doors: List<Bool> }
+// The places that a player can get to in the given level, the doors that they can go through, and
+// the keys that they can finish without.
+pub data Reach { places: List<Bool>, doors: List<Bool>, can_skip: List<Bool> }
 
 pub spec fn Reach.is_true_of(self, level: Level) -> Bool {
   @fits(level)
     and (every place, must in @places { must == can_get_to(level, place) })
-    and every door, must in @doors { must == can_go_through(level, door) }
+    and (every door, must in @doors { must == can_go_through(level, door) })
+    and @can_skip.size == level.keys.size
+    and every key, could in @can_skip { could == not needs_key(level, key) }
 }
 
 pub spec fn Reach.fits(self, level: Level) -> Bool {
-  @places.size == level.places.size and @doors.size == level.doors.size
+  @places.size == level.places.size
+    and @doors.size == level.doors.size
+    and @can_skip.size <= level.keys.size
 }
 
 spec fn Reach.keeps_places_in(self, level: Level) -> Bool {
@@ -52,12 +56,19 @@ pub spec fn Reach.is_kept_in(self, level: Level) -> Bool {
   }
 }
 
+spec fn Reach.keeps_keys_needed_in(self, level: Level) -> Bool {
+  every key, could in @can_skip {
+    if not could { needs_key(level, key) }
+  }
+}
+
 // The level and its additions pass every check.
 pub spec fn Terms.are_met_by(self, level: Level, additions: [Addition]) -> Bool {
   is_safe_within(level, @budget)
     and @reach.is_kept_in(level)
     and needs_keys_of(level, additions)
     and keeps_order(level, @order)
+    and @reach.keeps_keys_needed_in(level)
     and checks.verify(level, @budget) returns report
     and if @max_backtracking is some(most) { report.walkthrough.backtracking <= most }
 }
@@ -88,11 +99,19 @@ pub spec fn Terms.refuse(self, level: Level, additions: [Addition], reason: Reas
     return reason is :breaks_order(moves) and is_shortest_break(level, @order, moves)
   }
 
-  reason is :backtracks_too_much(amount)
-    and checks.verify(level, @budget) returns report
-    and amount == report.walkthrough.backtracking
-    and @max_backtracking is some(most)
-    and amount > most
+  checks.verify(level, @budget) returns report
+    and if @max_backtracking is some(most) and report.walkthrough.backtracking > most {
+      reason == :backtracks_too_much(report.walkthrough.backtracking)
+    } else {
+      @refuse_for_puzzle(level, reason)
+    }
+}
+
+// The same, for the last reasons, which say that a puzzle would be undone.
+spec fn Terms.refuse_for_puzzle(self, level: Level, reason: Reason) -> Bool {
+  reason is :map_key_can_be_skipped(key)
+    and @reach.can_skip.get(key) == false
+    and not needs_key(level, key)
 }
 
 // Verifies a level that has these additions, and fails unless it meets the terms.
@@ -126,6 +145,10 @@ pub fn Terms.check(self, level: Level, additions: [Addition]) -> Report fails Re
   backtracking = survey.report.walkthrough.backtracking
   if @max_backtracking is some(most) and backtracking > most {
     fail Reason.backtracks_too_much(backtracking)
+  }
+
+  for key, could in @reach.can_skip {
+    if not could and survey.can_skip[key] { fail Reason.map_key_can_be_skipped(key) }
   }
 
   survey.report

@@ -20,6 +20,7 @@ fn locked_exit(kinds: [KeyKind]) -> Level {
 test "a nested coin doesn't stand in for the designer's" {
   result = with_one_addition(locked_exit([coin]), each(0..100))
   expect result.additions.is_empty()
+  expect result.withdrawals.any(it => it.reason == :map_key_can_be_skipped(0))
 }
 
 test "the designer's coin can still be guarded by a key of another kind" {
