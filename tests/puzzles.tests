@@ -9,6 +9,10 @@ fn with_one_addition(map: Level, seed: Int) -> Progression {
   detours.grow(map, edit rng, Options { additions: 1 })
 }
 
+fn added(result: Progression) -> List<Text> {
+  result.additions.map(addition => addition.describe(result.level))
+}
+
 fn route(result: Progression) -> Text {
   result.walkthrough.route.map(place => result.level.places[place]).join(", ")
 }
@@ -32,4 +36,11 @@ test "the designer's coin can still be guarded by a key of another kind" {
 test "a locked shortcut's coin doesn't stand in for the designer's" {
   map = sketch("S-a S-b a-c a-G:coin c-b coin@a", [coin], first: "S a b c G")
   expect not model.can_skip(with_one_addition(map, each(0..100)).level, 0)
+}
+
+test "an added coin doesn't open a door that the designer left shut" {
+  map = sketch("S-a a-b b-G a-G:coin", [coin], first: "S a b G")
+  result = with_one_addition(map, each(0..100))
+  expect route(result) == "S, a, b, G"
+  expect added(result) == ["gate: the coin in S opens S - a"]
 }
