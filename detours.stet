@@ -15,7 +15,7 @@ import ./motifs
 import ./play { is_allowed, opening, outcome }
 import ./promises {
   blocks_no_door, has_more_situations_than, is_safe_before, is_safe_within, is_shortest_break,
-  keeps_keys_needed, keeps_order, seals_nothing_off, strands,
+  keeps_doors_shut, keeps_keys_needed, keeps_order, seals_nothing_off, strands,
 }
 import ./removals
 import ./walkthroughs
@@ -97,6 +97,7 @@ pub fn grow(level: Level, edit rng: Rng, options: Options = Options {}) -> Progr
 
   claim if succeeds { blocks_no_door(result.level, level) }
   claim if succeeds { keeps_keys_needed(result.level, level) }
+  claim if succeeds { keeps_doors_shut(result.level, level) }
   claim if succeeds {
     result.collects_added_keys() and result.remembers(level, options)
   }
@@ -142,6 +143,7 @@ pub fn take_out(progression: Progression, position: Int) -> Progression fails Re
       and seals_nothing_off(result.level, terms.map)
       and blocks_no_door(result.level, terms.map)
       and keeps_keys_needed(result.level, terms.map)
+      and keeps_doors_shut(result.level, terms.map)
   }
 
   claim if succeeds {

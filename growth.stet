@@ -12,7 +12,8 @@ import ./motifs { Addition, Motif, Proposal }
 import ./play { Move }
 import ./promises {
   blocks_no_door, has_more_situations_than, has_situations, is_safe_before, is_safe_within,
-  is_shortest_break, keeps_keys_needed, keeps_order, never_strands, seals_nothing_off, strands,
+  is_shortest_break, keeps_doors_shut, keeps_keys_needed, keeps_order, never_strands,
+  seals_nothing_off, strands,
 }
 import ./removals { RemovalError }
 import ./terms { Reach, Terms, needs_keys_of }
@@ -85,7 +86,7 @@ pub type Progression {
   claim never_strands(@level) and has_situations(@level, @situation_count)
   claim @walkthrough.solves(@level) and @walkthrough.is_shortest(@level)
   claim needs_keys_of(@level, @additions)
-  claim keeps_keys_needed(@level, @terms.map)
+  claim keeps_keys_needed(@level, @terms.map) and keeps_doors_shut(@level, @terms.map)
 
 Progression is Equal
 

@@ -22,9 +22,7 @@ fn expect_sound(given: Level, result: Progression, options: Options) {
     expect futures.any((player, _) => player.place == before.place)
   }
 
-  usable = model.usable_doors(level)
-  expect model.usable_doors(given).all(door => usable.has(door))
-
+  expect model.usable_doors(level) == model.usable_doors(given)
   for key in 0..given.keys.size {
     expect model.can_skip(given, key) or not model.can_skip(level, key)
   }

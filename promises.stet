@@ -114,6 +114,13 @@ pub spec fn blocks_no_door(level: Level, given: Level) -> Bool {
   }
 }
 
+// Nobody can go through a door in the level that nobody could go through in the given one.
+pub spec fn keeps_doors_shut(level: Level, given: Level) -> Bool {
+  every door in 0..given.doors.size {
+    if not can_go_through(given, door) { not can_go_through(level, door) }
+  }
+}
+
 // Each key that every way to the goal picks up in the given level is picked up by every way in this
 // one.
 pub spec fn keeps_keys_needed(level: Level, given: Level) -> Bool {
