@@ -58,6 +58,9 @@ pub type Reason =
   // A player could reach the goal without this key of the designer's, which their map needed.
   | map_key_can_be_skipped(KeyId)
 
+  // A player could go through this door, which nobody could on the designer's map.
+  | opens_shut_door(DoorId)
+
   // The walkthrough gets no longer, or skips the key of this or an earlier locked shortcut.
   | adds_nothing
 

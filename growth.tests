@@ -390,6 +390,9 @@ fn expect_true_refusal(
     :map_key_can_be_skipped(key) => {
       expect key < given.keys.size and not model.can_skip(given, key) and model.can_skip(left, key)
     }
+    :opens_shut_door(door) => {
+      expect not model.usable_doors(given).has(door) and model.usable_doors(left).has(door)
+    }
     :adds_nothing | :no_detour => panic("only growth gives these")
   }
 }

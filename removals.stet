@@ -33,6 +33,7 @@ fn explain(reason: Reason, level: Level) -> Text {
     :blocks_door(door) => "nobody could go through {level.door_name(door)}"
     :breaks_order(_) => "a player could pick up a key too early"
     :backtracks_too_much(amount) => "the backtracking would be {amount}, over the limit"
+    :opens_shut_door(door) => "a player could go through {level.door_name(door)}"
     :adds_nothing | :no_detour => "the walkthrough would gain nothing"
   }
 }

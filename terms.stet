@@ -62,6 +62,12 @@ spec fn Reach.keeps_keys_needed_in(self, level: Level) -> Bool {
   }
 }
 
+spec fn Reach.keeps_doors_shut_in(self, level: Level) -> Bool {
+  every door, could in @doors {
+    if not could { not can_go_through(level, door) }
+  }
+}
+
 // The level and its additions pass every check.
 pub spec fn Terms.are_met_by(self, level: Level, additions: [Addition]) -> Bool {
   is_safe_within(level, @budget)
@@ -69,6 +75,7 @@ pub spec fn Terms.are_met_by(self, level: Level, additions: [Addition]) -> Bool 
     and needs_keys_of(level, additions)
     and keeps_order(level, @order)
     and @reach.keeps_keys_needed_in(level)
+    and @reach.keeps_doors_shut_in(level)
     and checks.verify(level, @budget) returns report
     and if @max_backtracking is some(most) { report.walkthrough.backtracking <= most }
 }
@@ -109,9 +116,15 @@ pub spec fn Terms.refuse(self, level: Level, additions: [Addition], reason: Reas
 
 // The same, for the last reasons, which say that a puzzle would be undone.
 spec fn Terms.refuse_for_puzzle(self, level: Level, reason: Reason) -> Bool {
-  reason is :map_key_can_be_skipped(key)
-    and @reach.can_skip.get(key) == false
-    and not needs_key(level, key)
+  if not @reach.keeps_keys_needed_in(level) {
+    return reason is :map_key_can_be_skipped(key)
+      and @reach.can_skip.get(key) == false
+      and not needs_key(level, key)
+  }
+
+  reason is :opens_shut_door(door)
+    and @reach.doors.get(door) == false
+    and can_go_through(level, door)
 }
 
 // Verifies a level that has these additions, and fails unless it meets the terms.
@@ -149,6 +162,10 @@ pub fn Terms.check(self, level: Level, additions: [Addition]) -> Report fails Re
 
   for key, could in @reach.can_skip {
     if not could and survey.can_skip[key] { fail Reason.map_key_can_be_skipped(key) }
+  }
+
+  for door, could in @reach.doors {
+    if not could and survey.can_use[door] { fail Reason.opens_shut_door(door) }
   }
 
   survey.report

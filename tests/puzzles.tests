@@ -44,3 +44,9 @@ test "an added coin doesn't open a door that the designer left shut" {
   expect route(result) == "S, a, b, G"
   expect added(result) == ["gate: the coin in S opens S - a"]
 }
+
+test "a withdrawal names the shut door that could be opened" {
+  result = with_one_addition(sketch("S-G S-G:coin", [coin]), each(0..100))
+  expect result.additions.is_empty()
+  expect result.withdrawals.any(it => it.reason == :opens_shut_door(1))
+}

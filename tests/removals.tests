@@ -118,13 +118,10 @@ test "an addition stays if a player could be stranded without it" {
 }
 
 test "an addition stays if the level would be over growth's budget without it" {
-  // Without the gate, a player can wander into b, and spend the coin on either door.
-  map = sketch("S-a S-b a-G b>G:coin")
-  limits = Limits { key_places: Map.of_pairs([("brass", ["a"]), ("coin", ["S"])]) }
-  wanted: List<Text> = [
-    "gate: the brass in a opens S - b, a - G",
-    "nested key: the coin in S opens S - a",
-  ]
+  // Without the first gate, a player can go on to b whatever they've done with the coin.
+  map = sketch("S-a:coin S-b b-G coin@S", [coin, brass, iron])
+  limits = Limits { key_places: Map.of_pairs([("brass", ["a"]), ("iron", ["b"])]) }
+  wanted: List<Text> = ["gate: the brass in a opens S - b", "gate: the iron in b opens b - G"]
 
   count = take_out(grown_with(map, wanted, Options { limits }), 0).situation_count
   enough = grown_with(map, wanted, Options { limits, budget: count })
@@ -136,13 +133,13 @@ test "an addition stays if the level would be over growth's budget without it" {
 }
 
 test "an addition stays if a place would be sealed off without it" {
-  // The shortcut's coin lies behind its own door, which takes the nested key's coin to open.
-  map = sketch("S-a S-b b-c S-d c-e S-G e-a:coin")
-  limits = Limits { key_places: Map.of_pairs([("brass", ["e"]), ("coin", ["a", "d"])]) }
+  // The coin in b has to go on S-d, so it takes the gate's coin to open the door to a.
+  map = sketch("a-c:coin c-d S-b d-G S-d:coin b-c coin@a coin@b")
+  limits = Limits { key_places: Map.of_pairs([("brass", ["c"]), ("coin", ["c"])]) }
   wanted: List<Text> = [
-    "gate: the brass in e opens S - G",
-    "nested key: the coin in d opens S - b",
-    "locked shortcut: the coin in a opens S - a",
+    "one way loop: d -> c",
+    "gate: the coin in c opens d - G",
+    "locked shortcut: the brass in c opens b - c",
   ]
 
   result = grown_with(map, wanted, Options { limits })
@@ -183,6 +180,31 @@ test "an addition stays if the walkthrough would backtrack too much without it" 
   tight = grown_with(map, wanted, Options { limits: Limits { max_backtracking: 0 } })
   expect take_out(tight, 0) fails :breaks_rule(:backtracks_too_much(1), _)
   expect refusal(tight, 0) == "without that addition, the backtracking would be 1, over the limit"
+}
+
+test "an addition stays if the designer's needed key could be skipped without it" {
+  // Without the gate, the nested key's coin can be taken straight to the exit.
+  result = grown_with(sketch("S-a a-b b>c c-d a-G:coin S-c coin@c", [coin]), [
+    "gate: the coin in d opens S - a",
+    "nested key: the coin in S opens S - c",
+  ])
+
+  expect take_out(result, 0) fails :breaks_rule(:map_key_can_be_skipped(0), _)
+  expect refusal(result, 0) == "without that addition, a player could skip the coin in c"
+}
+
+test "an addition stays if a shut door could be opened without it" {
+  // Without the gate, a player can take the coin to b.
+  map = sketch("S-a S-b a-G b>G:coin")
+  limits = Limits { key_places: Map.of_pairs([("brass", ["a"]), ("coin", ["S"])]) }
+  wanted: List<Text> = [
+    "gate: the brass in a opens S - b, a - G",
+    "nested key: the coin in S opens S - a",
+  ]
+
+  result = grown_with(map, wanted, Options { limits })
+  expect take_out(result, 0) fails :breaks_rule(:opens_shut_door(3), _)
+  expect refusal(result, 0) == "without that addition, a player could go through b -> G"
 }
 
 test "a locked shortcut stays, even if the walkthrough no longer needs its key" {
