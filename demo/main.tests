@@ -61,14 +61,26 @@ test "the walkthrough may spend a locked shortcut's coin elsewhere, and never go
   })
 }
 
-test "a gate's or a nested key's coin may be needed, though its doors aren't" {
-  progression = manor_with(6, each(16, 147, 157))
-  expect progression.additions.any(added => {
-    added.motif is :gate | :nested_key
-      and added.key is some(key)
-      and not model.can_skip(progression.level, key)
-      and model.can_avoid(progression.level, added.doors.map(id => Int(id)))
-  })
+test "nobody reaches the crypt without going through a door of every gate and nested key" {
+  progression = manor_with(6, each(0..1000))
+  for added in progression.additions {
+    if added.motif is :gate | :nested_key {
+      expect not model.can_avoid(progression.level, added.doors.map(id => Int(id)))
+    }
+  }
+}
+
+test "an addition stays if a gate's door could be avoided without it" {
+  progression = manor_with(6, 52)
+  expect progression.additions[4].describe(progression.level)
+    == "nested key: the lantern in Cellar opens Stables - Porch"
+
+  _ = detours.take_out(progression, 4) catch e {
+    expect "{e}" == "without that addition, a player could avoid Porch - Hall"
+    return
+  }
+
+  panic("it was taken out")
 }
 
 // A game may store just a seed. The digest was taken before growth had limits.
