@@ -16,7 +16,7 @@ import ./promises {
   seals_nothing_off, strands,
 }
 import ./removals { RemovalError }
-import ./terms { Reach, Terms, needs_keys_of }
+import ./terms { Reach, Terms, needs_doors_of, needs_keys_of }
 import ./walkthroughs { Walkthrough }
 
 pub data Options {
@@ -88,7 +88,7 @@ pub type Progression {
   claim keeps_map(@level, @terms.map) and lists_changes(@additions, @level, @terms.map)
   claim never_strands(@level) and has_situations(@level, @situation_count)
   claim @walkthrough.solves(@level) and @walkthrough.is_shortest(@level)
-  claim needs_keys_of(@level, @additions)
+  claim needs_keys_of(@level, @additions) and needs_doors_of(@level, @additions)
   claim keeps_keys_needed(@level, @terms.map) and keeps_doors_shut(@level, @terms.map)
 
 Progression is Equal

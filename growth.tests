@@ -30,6 +30,7 @@ fn expect_sound(given: Level, result: Progression, options: Options) {
   for added in result.additions {
     if added.motif is :gate | :nested_key {
       expect added.key is some(key) and not model.can_skip(level, key)
+      expect not model.can_avoid(level, added.doors.map(id => Int(id)))
     }
   }
 

@@ -1,6 +1,6 @@
 // What the package promises, defined by the rules of play alone. None of this is compiled.
 
-import ./levels { KeyId, Level }
+import ./levels { DoorId, KeyId, Level }
 import ./play { Move, Situation, is_allowed, is_spent_by_use, opening, outcome }
 
 // Some moves, however many.
@@ -37,6 +37,18 @@ pub spec fn needs_key(level: Level, key: KeyId) -> Bool {
   every plan: Plan {
     if wins(level, opening(level), plan.moves) { plan.moves.has(:collect(key)) }
   }
+}
+
+// Every way from the start to the goal, however long, goes through at least one of these doors.
+pub spec fn needs_a_door(level: Level, doors: [DoorId]) -> Bool {
+  every plan: Plan {
+    if wins(level, opening(level), plan.moves) { goes_through(plan.moves, doors) }
+  }
+}
+
+// Unlocking a door doesn't count.
+pub spec fn goes_through(moves: [Move], doors: [DoorId]) -> Bool {
+  any move in moves { move.door_walked() is some(door) and doors.has(door) }
 }
 
 // No player can pick up a key too early, whatever way they take.

@@ -5,7 +5,7 @@ import ./growth { Reason }
 import ./levels { Level }
 import ./motifs { Addition }
 import ./promises {
-  can_get_to, can_go_through, is_safe_within, is_shortest_break, keeps_order, needs_key,
+  can_get_to, can_go_through, is_safe_within, is_shortest_break, keeps_order, needs_a_door, needs_key,
 }
 
 pub data Terms {
@@ -23,6 +23,13 @@ pub data Terms {
 pub spec fn needs_keys_of(level: Level, additions: [Addition]) -> Bool {
   every added in additions {
     if added.motif is :gate | :nested_key { added.key is some(key) and needs_key(level, key) }
+  }
+}
+
+// Every way to the goal goes through one of the doors of each gate and nested key.
+pub spec fn needs_doors_of(level: Level, additions: [Addition]) -> Bool {
+  every added in additions {
+    if added.motif is :gate | :nested_key { needs_a_door(level, added.doors) }
   }
 }
 
