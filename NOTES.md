@@ -19,6 +19,7 @@ None.
 13. Rules 1 to 11 still hold of what's left when I take an addition out, by the map, budget and limits that I gave to growth.
 14. If every way to the goal on my map picks up one of my keys, every way picks up that same key, whatever is added or taken out.
 15. A door that nobody could go through on my map, in either direction, stays so, whatever is added or taken out.
+16. Nobody can reach the goal without going through a door of every gate and nested key, whatever is added or taken out. Like rule 8, this is about one growth.
 
 ## Other rules that a user would notice
 - A player may walk past a key, so a level is only safe if it survives a missed key. Such a level is also safe in a game that picks keys up automatically.
@@ -33,7 +34,7 @@ None.
 - An addition is withdrawn unless the walkthrough gets longer and collects every key added so far.
 - An addition that makes the player walk farther is preferred. One whose key just lies on the way is kept only if no motif found better.
 - A motif's name says what it was when it was added. Later additions may change how the player meets it, but never make the key of a gate or a nested key optional.
-- A withdrawal gives one reason. A level that can't be verified, or that seals a place off, is reported as that even if a key could also be skipped. A key that could be skipped is reported next, then a blocked door, then a broken order, then too much backtracking, then a key that the map needed, then a shut door that could be opened, and last an addition that adds nothing or makes no detour.
+- A withdrawal gives one reason. A level that can't be verified, or that seals a place off, is reported as that even if a key could also be skipped. A key that could be skipped is reported next, then a blocked door, then a broken order, then too much backtracking, then a key that the map needed, then a shut door that could be opened, then doors that could be avoided, and last an addition that adds nothing or makes no detour.
 - A spent key can be used on a door without going through it. A two-way door can be unlocked from either side, and a one-way door only from its entrance.
 - Two doors may join the same places, a door may lead back to its own place, and the start may be the goal.
 - Limits on placement bind only what growth adds. The designer's keys count toward each most, and if they reach or pass it, growth adds none there, which is no failure.

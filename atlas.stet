@@ -2,13 +2,14 @@
 
 part proofs/atlas
 
-import ./levels { KeyId, Level, PlaceId }
+import ./levels { DoorId, KeyId, Level, PlaceId }
 import ./orders { is_in_order }
 import ./play { Move, Situation, fits, is_allowed, opening, outcome }
 import ./promises {
   Plan, Situations, after, are_more_than, breaks_order, is_shortest_break, keeps_order,
-  can_get_into, can_get_to, can_go_through, can_go_through_now, can_play, can_win,
-  has_more_situations_than, has_situations, needs_key, never_strands, wins,
+  can_get_into, can_get_to, can_go_through, can_go_through_now, can_play, can_win, can_win_without,
+  has_more_situations_than, has_situations, needs_a_door, needs_key, never_strands, wins,
+  wins_without,
 }
 
 // A way into a situation, from the one at position `from`.
@@ -219,6 +220,28 @@ pub fn Atlas.find_stranded(self, level: Level) -> Size? {
     never_strands(level) and any at in 0..@size() { @situation(at).place == level.goal }
   }
 
+  is_safe = @mark_winners(level, barred: [])
+  proof all_safe_never_strands(self, level)
+  proof charted_places_are_real(self, level, level.goal)
+  proof promises.safe_level_has_goal(level)
+  is_safe.find(false)
+}
+
+// Whether some way to the goal goes through none of these doors.
+pub fn Atlas.can_avoid(self, level: Level, doors: [DoorId]) -> Bool {
+  proved require @charts(level)
+  claim result == not needs_a_door(level, doors)
+
+  @mark_winners(level, barred: doors)[0]
+}
+
+// Returns, for each situation, whether the goal can be reached from it without going through a
+// barred door.
+fn Atlas.mark_winners(self, level: Level, barred: [DoorId]) -> List<Bool> {
+  proved require @charts(level)
+  claim result.size == @size()
+  claim every at in 0..result.size { result[at] == can_win_without(level, @situation(at), barred) }
+
   // Marks the situations at the goal, and then works backward along the ways into marked ones.
   var is_safe = List.filled(@arrivals.size, false), pending = List<Size>()
   for at in 0..@arrivals.size {
@@ -227,41 +250,51 @@ pub fn Atlas.find_stranded(self, level: Level) -> Size? {
     }
 
     if @arrivals.key_at(at).place == level.goal {
-      proof promises.wins_at_goal(level, @arrivals.key_at(at))
+      proof promises.wins_at_goal(level, @arrivals.key_at(at), barred)
       is_safe[at] = true
       pending.push(at)
     }
   }
 
   while pending.pop() is some(at) {
-    invariant @marks_only_safe(level, is_safe, pending)
-    invariant @misses_none(level, is_safe, pending, -1)
+    invariant @marks_only_safe(level, barred, is_safe, pending)
+    invariant @misses_none(level, barred, is_safe, pending, -1)
     decreases is_safe.count(marked => not marked) + pending.size
 
     spec left = is_safe.count(marked => not marked) + pending.size
     for done, arrival in @arrivals.value_at(at) {
-      invariant @marks_only_safe(level, is_safe, pending)
-      invariant @misses_none(level, is_safe, pending, at)
-      invariant every way in @arrivals.value_at(at)[..done] { is_safe.get(way.from) == true }
+      invariant @marks_only_safe(level, barred, is_safe, pending)
+      invariant @misses_none(level, barred, is_safe, pending, at)
+      invariant every way in @arrivals.value_at(at)[..done] {
+        way.move.goes_through(barred) or is_safe.get(way.from) == true
+      }
+
       invariant is_safe.count(marked => not marked) + pending.size == left
 
-      if not is_safe[arrival.from] {
-        proof promises.wins_a_move_earlier(level, @arrivals.key_at(arrival.from), arrival.move)
+      if not is_safe[arrival.from] and not arrival.move.goes_through(barred) {
+        proof promises.wins_a_move_earlier(
+          level,
+          @arrivals.key_at(arrival.from),
+          arrival.move,
+          barred,
+        )
         is_safe[arrival.from] = true
         pending.push(arrival.from)
       }
     }
   }
 
-  proof all_safe_never_strands(self, level)
-  proof charted_places_are_real(self, level, level.goal)
-  proof promises.safe_level_has_goal(level)
-  stranded = try is_safe.find(false)
-  prove every plan: Plan { not wins(level, @situation(stranded), plan.moves) } by {
-    winners_are_marked(self, level, is_safe, stranded, plan.moves)
+  prove every at in 0..is_safe.size {
+    if can_win_without(level, @situation(at), barred) { is_safe[at] }
+  } by {
+    prove every plan: Plan {
+      if wins_without(level, @situation(at), plan.moves, barred) { is_safe[at] }
+    } by {
+      winners_are_marked(self, level, barred, is_safe, at, plan.moves)
+    }
   }
 
-  stranded
+  is_safe
 }
 
 // Returns the fewest moves that lead from the start to the situation at this position.

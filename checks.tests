@@ -64,6 +64,12 @@ fn compare_with_model(level: Level) -> Bool {
   usable = model.usable_doors(level)
   expect surveyed.can_use == List.filled_by(level.doors.size, door => usable.has(door))
 
+  for one in 0..level.doors.size {
+    for other in 0..=one {
+      expect surveyed.atlas.can_avoid(level, [one, other]) == model.can_avoid(level, [one, other])
+    }
+  }
+
   moves = report.walkthrough.moves
   expect model.replay(level, moves)?.place == level.goal
   expect futures.filter((player, _) => player.place == level.goal).values().min() == moves.size

@@ -61,6 +61,10 @@ pub type Reason =
   // A player could go through this door, which nobody could on the designer's map.
   | opens_shut_door(DoorId)
 
+  // A player could reach the goal without going through any of these, which are all the doors of a
+  // gate or a nested key. That may be the addition itself, or an earlier one.
+  | doors_can_be_avoided(List<DoorId>)
+
   // The walkthrough gets no longer, or skips the key of this or an earlier locked shortcut.
   | adds_nothing
 

@@ -394,6 +394,10 @@ fn expect_true_refusal(
     :opens_shut_door(door) => {
       expect not model.usable_doors(given).has(door) and model.usable_doors(left).has(door)
     }
+    :doors_can_be_avoided(doors) => {
+      expect others.any(added => added.motif is :gate | :nested_key and added.doors == doors)
+      expect model.can_avoid(left, doors.map(id => Int(id)))
+    }
     :adds_nothing | :no_detour => panic("only growth gives these")
   }
 }

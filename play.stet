@@ -12,6 +12,11 @@ pub fn Move.door_walked(self) -> DoorId? {
   if self is :walk(door) | :walk_with(door, _) { door } else { none }
 }
 
+// Whether the move goes through one of these doors. Unlocking one doesn't count.
+internal fn Move.goes_through(self, doors: [DoorId]) -> Bool {
+  @door_walked() is some(door) and doors.has(door)
+}
+
 pub type KeyState = lying | held | spent
 
 // Everything that decides what a player can do next. The lists line up with the level's keys and

@@ -42,13 +42,10 @@ pub spec fn needs_key(level: Level, key: KeyId) -> Bool {
 // Every way from the start to the goal, however long, goes through at least one of these doors.
 pub spec fn needs_a_door(level: Level, doors: [DoorId]) -> Bool {
   every plan: Plan {
-    if wins(level, opening(level), plan.moves) { goes_through(plan.moves, doors) }
+    if wins(level, opening(level), plan.moves) {
+      any move in plan.moves { move.goes_through(doors) }
+    }
   }
-}
-
-// Unlocking a door doesn't count.
-pub spec fn goes_through(moves: [Move], doors: [DoorId]) -> Bool {
-  any move in moves { move.door_walked() is some(door) and doors.has(door) }
 }
 
 // No player can pick up a key too early, whatever way they take.
@@ -174,6 +171,14 @@ pub spec fn wins(level: Level, now: Situation, moves: [Move]) -> Bool {
   can_play(level, now, moves) and after(level, now, moves).place == level.goal
 }
 
+pub spec fn can_win_without(level: Level, now: Situation, barred: [DoorId]) -> Bool {
+  any plan: Plan { wins_without(level, now, plan.moves, barred) }
+}
+
+pub spec fn wins_without(level: Level, now: Situation, moves: [Move], barred: [DoorId]) -> Bool {
+  wins(level, now, moves) and every move in moves { not move.goes_through(barred) }
+}
+
 // Each move is allowed when its turn comes.
 pub spec fn can_play(level: Level, now: Situation, moves: [Move]) -> Bool {
   move = moves.first() else return true
@@ -248,26 +253,29 @@ pub proof fn collected_key_never_lies(level: Level, now: Situation, moves: [Move
   }
 }
 
-pub proof fn wins_at_goal(level: Level, now: Situation) {
-  claim if now.place == level.goal { can_win(level, now) }
+pub proof fn wins_at_goal(level: Level, now: Situation, barred: [DoorId]) {
+  claim if now.place == level.goal { can_win_without(level, now, barred) }
 
-  wins_by(level, now, Plan { moves: [] })
+  wins_by(level, now, Plan { moves: [] }, barred)
 }
 
-pub proof fn wins_a_move_earlier(level: Level, now: Situation, move: Move) {
-  require is_allowed(level, now, move) and can_win(level, outcome(level, now, move))
-  claim can_win(level, now)
+pub proof fn wins_a_move_earlier(level: Level, now: Situation, move: Move, barred: [DoorId]) {
+  require is_allowed(level, now, move) and not move.goes_through(barred)
+  require can_win_without(level, outcome(level, now, move), barred)
+  claim can_win_without(level, now, barred)
 
   prove every plan: Plan {
-    if wins(level, outcome(level, now, move), plan.moves) { can_win(level, now) }
+    if wins_without(level, outcome(level, now, move), plan.moves, barred) {
+      can_win_without(level, now, barred)
+    }
   } by {
     prove ([move] + plan.moves)[1..] == plan.moves
-    wins_by(level, now, Plan { moves: [move] + plan.moves })
+    wins_by(level, now, Plan { moves: [move] + plan.moves }, barred)
   }
 }
 
-proof fn wins_by(level: Level, now: Situation, plan: Plan) {
-  claim if wins(level, now, plan.moves) { can_win(level, now) }
+proof fn wins_by(level: Level, now: Situation, plan: Plan, barred: [DoorId]) {
+  claim if wins_without(level, now, plan.moves, barred) { can_win_without(level, now, barred) }
 }
 
 pub proof fn gets_there_by(level: Level, plan: Plan) {

@@ -34,6 +34,9 @@ fn explain(reason: Reason, level: Level) -> Text {
     :breaks_order(_) => "a player could pick up a key too early"
     :backtracks_too_much(amount) => "the backtracking would be {amount}, over the limit"
     :opens_shut_door(door) => "a player could go through {level.door_name(door)}"
+    :doors_can_be_avoided(doors) => {
+      "a player could avoid {doors.map(door => level.door_name(door)).join(", ")}"
+    }
     :adds_nothing | :no_detour => "the walkthrough would gain nothing"
   }
 }

@@ -5,7 +5,8 @@ import ./growth { Reason }
 import ./levels { Level }
 import ./motifs { Addition }
 import ./promises {
-  can_get_to, can_go_through, is_safe_within, is_shortest_break, keeps_order, needs_a_door, needs_key,
+  can_get_to, can_go_through, is_safe_within, is_shortest_break, keeps_order, needs_a_door,
+  needs_key,
 }
 
 pub data Terms {
@@ -83,6 +84,7 @@ pub spec fn Terms.are_met_by(self, level: Level, additions: [Addition]) -> Bool 
     and keeps_order(level, @order)
     and @reach.keeps_keys_needed_in(level)
     and @reach.keeps_doors_shut_in(level)
+    and needs_doors_of(level, additions)
     and checks.verify(level, @budget) returns report
     and if @max_backtracking is some(most) { report.walkthrough.backtracking <= most }
 }
@@ -117,21 +119,27 @@ pub spec fn Terms.refuse(self, level: Level, additions: [Addition], reason: Reas
     and if @max_backtracking is some(most) and report.walkthrough.backtracking > most {
       reason == :backtracks_too_much(report.walkthrough.backtracking)
     } else {
-      @refuse_for_puzzle(level, reason)
+      @refuse_for_puzzle(level, additions, reason)
     }
 }
 
 // The same, for the last reasons, which say that a puzzle would be undone.
-spec fn Terms.refuse_for_puzzle(self, level: Level, reason: Reason) -> Bool {
+spec fn Terms.refuse_for_puzzle(self, level: Level, additions: [Addition], reason: Reason) -> Bool {
   if not @reach.keeps_keys_needed_in(level) {
     return reason is :map_key_can_be_skipped(key)
       and @reach.can_skip.get(key) == false
       and not needs_key(level, key)
   }
 
-  reason is :opens_shut_door(door)
-    and @reach.doors.get(door) == false
-    and can_go_through(level, door)
+  if not @reach.keeps_doors_shut_in(level) {
+    return reason is :opens_shut_door(door)
+      and @reach.doors.get(door) == false
+      and can_go_through(level, door)
+  }
+
+  reason is :doors_can_be_avoided(doors)
+    and not needs_a_door(level, doors)
+    and additions.any(added => added.motif is :gate | :nested_key and added.doors == doors)
 }
 
 // Verifies a level that has these additions, and fails unless it meets the terms.
@@ -173,6 +181,12 @@ pub fn Terms.check(self, level: Level, additions: [Addition]) -> Report fails Re
 
   for door, could in @reach.doors {
     if not could and survey.can_use[door] { fail Reason.opens_shut_door(door) }
+  }
+
+  for added in additions {
+    if added.motif is :gate | :nested_key and survey.atlas.can_avoid(level, added.doors) {
+      fail Reason.doors_can_be_avoided(added.doors)
+    }
   }
 
   survey.report

@@ -51,7 +51,7 @@ test "no door is blocked, whichever addition growth stops at" {
 }
 
 test "the walkthrough may spend a locked shortcut's coin elsewhere, and never go through it" {
-  seed = each(27, 257, 337, 453)
+  seed = each(27, 337, 362, 453)
   expect List.filled_by(6, count => manor_with(count + 1, seed)).any(progression => {
     progression.additions.last() is some(added)
       and added.motif == :locked_shortcut
@@ -83,19 +83,31 @@ test "an addition stays if a gate's door could be avoided without it" {
   panic("it was taken out")
 }
 
-// A game may store just a seed. The digest was taken before growth had limits.
+// These gave a level with a gate or a nested key whose doors could be avoided.
+const changed_seeds = [
+  2, 16, 114, 147, 157, 197, 205, 257, 277, 307, 315, 362, 377, 408, 411, 426, 428, 490, 531, 677,
+  682, 734, 783, 787, 856, 858, 917, 938, 955, 962, 989,
+]
+
+// A game may store just a seed. The digest was taken before a gate's doors had to be needed, so it
+// doesn't tell that reason from the two that come after it.
 test "the manor's seeds keep their levels, walkthroughs and withdrawals" {
   set_time_limit(120s)
 
   var record = ""
   for seed in 0..1000 {
+    if changed_seeds.has(seed) { continue }
+
     grown = manor_with(6, seed)
-    record.add("{grown.level.doors} {grown.level.keys} {grown.additions} ")
-    record.add("{grown.walkthrough} {grown.withdrawals}\n")
+    record.add("{grown.level.doors} {grown.level.keys} {grown.additions} {grown.walkthrough}\n")
+    for it in grown.withdrawals {
+      is_late = it.reason is :doors_can_be_avoided(_) | :adds_nothing | :no_detour
+      record.add(if is_late { "{it.motif}\n" } else { "{it}\n" })
+    }
   }
 
   expect codec.hex(sha256.sha256(record))
-    == "b6a30463ba710764a03300f8b4f80179ba07dd7e85484c9e0f04b3d7cd6b2514"
+    == "faaa50fa17e1e57d35e0628e8a8870a5891c9f93155eb9e61a9f127c3a67eb85"
 }
 
 fn manor_limits() -> Limits {

@@ -53,19 +53,27 @@ spec fn leads_to(
   arrivals.get(situation) is some(ways) and ways.has(way)
 }
 
-// The goal can be reached from every situation that's marked.
-spec fn Atlas.marks_only_safe(self, level: Level, is_safe: [Bool], pending: [Size]) -> Bool {
+// The goal can be reached from every situation that's marked, by no barred door.
+spec fn Atlas.marks_only_safe(
+  self,
+  level: Level,
+  barred: [DoorId],
+  is_safe: [Bool],
+  pending: [Size],
+) -> Bool {
   is_safe.size == @arrivals.size
     and (every at in pending { at < is_safe.size and is_safe[at] })
     and every at in 0..is_safe.size {
-      if is_safe[at] { can_win(level, @arrivals.key_at(at)) }
+      if is_safe[at] { can_win_without(level, @arrivals.key_at(at), barred) }
     }
 }
 
-// Every situation at the goal is marked, and so is every way into one that's marked and dealt with.
+// Every situation at the goal is marked, and so is every way into one that's marked and dealt with,
+// unless it's through a barred door.
 spec fn Atlas.misses_none(
   self,
   level: Level,
+  barred: [DoorId],
   is_safe: [Bool],
   pending: [Size],
   current: Int,
@@ -73,21 +81,30 @@ spec fn Atlas.misses_none(
   is_safe.size == @arrivals.size and every at in 0..is_safe.size {
     (if @arrivals.key_at(at).place == level.goal { is_safe[at] })
       and if is_safe[at] and at != current and not pending.has(at) {
-        every way in @arrivals.value_at(at) { is_safe.get(way.from) == true }
+        every way in @arrivals.value_at(at) {
+          way.move.goes_through(barred) or is_safe.get(way.from) == true
+        }
       }
   }
 }
 
-proof fn winners_are_marked(atlas: Atlas, level: Level, is_safe: [Bool], at: Int, moves: [Move]) {
+proof fn winners_are_marked(
+  atlas: Atlas,
+  level: Level,
+  barred: [DoorId],
+  is_safe: [Bool],
+  at: Int,
+  moves: [Move],
+) {
   require atlas.charts(level)
-    and atlas.misses_none(level, is_safe, [], -1)
+    and atlas.misses_none(level, barred, is_safe, [], -1)
     and 0 <= at < is_safe.size
-  claim if wins(level, atlas.arrivals.key_at(at), moves) { is_safe[at] }
+  claim if wins_without(level, atlas.arrivals.key_at(at), moves, barred) { is_safe[at] }
 
   now = atlas.arrivals.key_at(at)
   if moves.first() is some(move) and is_allowed(level, now, move) {
     if atlas.arrivals.position(outcome(level, now, move)) is some(next) {
-      winners_are_marked(atlas, level, is_safe, next, moves[1..])
+      winners_are_marked(atlas, level, barred, is_safe, next, moves[1..])
     }
   }
 }

@@ -1,5 +1,5 @@
-// An added coin fits any lock of its kind, but mustn't undo what the designer built.
-import detours { KeyKind, Level, Options, Progression }
+// An added coin fits any lock of its kind, but mustn't undo a puzzle.
+import detours { KeyKind, Level, Limits, Options, Progression, Reason }
 import random
 import ../model
 import ../samples { brass, coin, sketch }
@@ -49,4 +49,23 @@ test "a withdrawal names the shut door that could be opened" {
   result = with_one_addition(sketch("S-G S-G:coin", [coin]), each(0..100))
   expect result.additions.is_empty()
   expect result.withdrawals.any(it => it.reason == :opens_shut_door(1))
+}
+
+// Returns the reasons for withdrawing a coin in S that opens door 0, which is all that's allowed.
+fn reasons_against_first_door(items: Str) -> List<Reason> {
+  var limits = Limits { default_lock_kinds: [], default_one_way: :not_at_all }
+  limits.lock_kinds[0] = ["coin"]
+  limits.key_places["coin"] = ["S"]
+
+  var rng = random.new(1), reasons = List<Reason>()
+  result = detours.grow(sketch(items, [coin]), edit rng, Options { limits })
+  for it in result.withdrawals { reasons.push_unique(it.reason) }
+  reasons
+}
+
+test "a withdrawal gives the designer's key first, then a shut door, then doors to be avoided" {
+  // Each map has the faults of those below it too.
+  expect reasons_against_first_door("S>a S-G:coin a-G:coin coin@a") == [:map_key_can_be_skipped(0)]
+  expect reasons_against_first_door("S-G S-G:coin") == [:opens_shut_door(1)]
+  expect reasons_against_first_door("S-a a-G S-G:coin coin@a") == [:doors_can_be_avoided([0])]
 }

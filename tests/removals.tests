@@ -147,12 +147,17 @@ test "an addition stays if a place would be sealed off without it" {
 }
 
 test "an addition stays if a door would be blocked without it" {
-  // With the second gate there, it takes two coins to get to b-G and open it.
-  map = sketch("S-a a-b a-G b-G:coin S-b:coin coin@a")
-  limits = Limits { key_places: Map.of_pairs([("brass", ["b"]), ("coin", ["S"])]) }
+  // With the gate there, it takes two coins to get to the locked b-G and open it.
+  map = sketch("S-a S-c c-d d-e e-a S-f:brass f-x:coin f-b b-G b-G:coin brass@a coin@f", [
+    brass,
+    coin,
+    iron,
+  ])
+
+  limits = Limits { key_places: Map.of_pairs([("iron", ["x"]), ("coin", ["e"])]) }
   wanted: List<Text> = [
-    "gate: the coin in S opens S - a",
-    "gate: the brass in b opens a - b, a - G",
+    "locked shortcut: the coin in e opens S - a",
+    "gate: the iron in x opens f - b",
   ]
 
   result = grown_with(map, wanted, Options { limits })
