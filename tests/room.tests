@@ -1,0 +1,56 @@
+// Growth adds something wherever a gate on a single door would fit.
+import detours { KeyKind, Level, Limits, Options, Progression }
+import random
+import ../samples { brass, iron, sketch }
+
+fn grown(map: Level, seed: Int, options: Options) -> Progression {
+  var rng = random.new(seed)
+  detours.grow(map, edit rng, options)
+}
+
+// Asks for one addition, with each of 100 seeds, and with both one try and the default.
+fn grown_each_way(map: Level, limits: Limits) -> Progression {
+  grown(map, each(0..100), Options { additions: 1, tries: each(1, 15), limits })
+}
+
+fn added(result: Progression) -> List<Text> {
+  result.additions.map(addition => addition.describe(result.level))
+}
+
+// It has the places p1 to the goal, and then any others, but no doors.
+fn numbered(length: Size, kinds: [KeyKind], others: [Text] = []) -> Level {
+  Level.new(List<Text>.filled_by(length, n => "p{n + 1}") + others, "p1", "p{length}", kinds)
+}
+
+test "a key goes in the one place that's past a one-way door" {
+  var map = numbered(30, [brass], ["x"])
+  for n in 1..30 { map.add_door("p{n}", "p{n + 1}", is_one_way: n == 19) }
+  map.add_door("p5", "x")
+
+  var limits = Limits { default_lock_kinds: [] }
+  limits.lock_kinds[map.doors_between("p20", "p21")[0]] = ["brass"]
+  expect added(grown_each_way(map, limits)) == ["gate: the brass in p20 opens p20 - p21"]
+}
+
+test "a key goes in the one place that the order leaves" {
+  var map = numbered(10, [brass, iron])
+  for n in 1..10 {
+    map.add_door("p{n}", "p{n + 1}", lock: if n == 8 { "brass" } else { none })
+  }
+
+  map.add_key("brass", "p1")
+
+  expect added(grown_each_way(map, Limits { order: ["brass", "iron"] }))
+    == ["gate: the iron in p9 opens p9 - p10"]
+}
+
+test "a key goes off the route if the only place on it would strand a player" {
+  map = sketch("S>a a-b b-c c-G a-x x-c", [brass], first: "S a b c G x")
+  var limits = Limits { max_backtracking: 0 }
+  limits.lock_kinds[0] = []
+  limits.key_places["brass"] = ["S", "x"]
+
+  result = grown_each_way(map, limits)
+  expect added(result) is [gate] and gate.starts_with("gate: the brass in x opens ")
+  expect result.walkthrough.route.map(place => map.places[place]).join(", ") == "S, a, x, c, G"
+}
