@@ -1,5 +1,5 @@
 import random
-import ./levels { KeyKind }
+import ./levels { KeyKind, PlacedKey }
 import ./model
 import ./samples { brass, coin, drawn_limits, iron, maze, sketch, strewn, tangle, toll_road }
 
@@ -449,5 +449,74 @@ test "additions come out of a tangle, a strewn level and a maze" (seed: Int) {
   var rng = random.new(seed)
   for level in [tangle(seed), strewn(seed), maze(3, 3, rng.below(5), edit rng)] {
     _ = check_removals(level, seed)
+  }
+}
+
+// Whether a gate on one door would pass every check. It tries every door, kind and place.
+fn has_room_for_gate(given: Level, options: Options) -> Bool {
+  for id, door in given.doors {
+    before = model.walks(given, given.start, [id])
+    if door.lock is not none or before.has(given.goal) { continue }
+
+    for kind, it in given.kinds {
+      is_used = given.keys.any(key => key.kind == kind) or given.doors.any(own => own.lock == kind)
+      if is_used and not it.is_spent { continue }
+
+      for place, _ in before {
+        level = model.gated(given, id, PlacedKey { kind, place })
+        if is_good_gate(level, id, given, options) { return true }
+      }
+    }
+  }
+
+  false
+}
+
+fn is_good_gate(level: Level, door: Int, given: Level, options: Options) -> Bool {
+  limits = options.limits
+  if not model.keeps_placement(level, given, limits) { return false }
+
+  walkthrough = checks.verify(level, options.budget).walkthrough catch _ { return false }
+  for key in 0..level.keys.size {
+    must = key == given.keys.size or not model.can_skip(given, key)
+    if must and model.can_skip(level, key) { return false }
+  }
+
+  // With the same doors in use, so are the same places.
+  walkthrough.moves.size > checks.verify(given).walkthrough.moves.size
+    and (limits.max_backtracking is not some(most) or walkthrough.backtracking <= most)
+    and model.usable_doors(level) == model.usable_doors(given)
+    and model.moves_to_break(level, limits.order) is none
+    and not model.can_avoid(level, [door])
+}
+
+// Returns whether there's room for a gate, under drawn limits and a drawn budget.
+fn check_room(given: Level, seed: Int) -> Bool {
+  var rng = random.stream(seed, 1)
+  limits = if rng.chance(0.7) { drawn_limits(given, edit rng) } else { Limits {} }
+  options = Options { additions: 1, motifs: [:gate], tries: 1, limits, budget: rng.between(5, 100) }
+  result = grown(given, seed, options) catch _ { return false }
+  expect_sound(given, result, options)
+
+  has_room = has_room_for_gate(given, options)
+  if has_room { expect result.additions.size == 1 }
+  has_room
+}
+
+test "growth is never empty-handed where a gate on one door would fit" {
+  set_time_limit(120s)
+
+  var roomy = 0
+  for seed in 0..3000 {
+    for level in [tangle(seed), toll_road(seed)] { roomy += Int(check_room(level, seed)) }
+  }
+
+  expect roomy >= 2000
+}
+
+test "a gate that fits is found on a toll road, a strewn level and a maze" (seed: Int) {
+  var rng = random.new(seed)
+  for level in [toll_road(seed), strewn(seed), maze(3, 3, rng.below(5), edit rng)] {
+    _ = check_room(level, seed)
   }
 }

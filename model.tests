@@ -1,6 +1,6 @@
 // A slow, plain version of the game, which shares no code with the package's rules or search.
 
-import ./levels { Door, Level }
+import ./levels { Door, Level, PlacedKey }
 import ./limits { Limits }
 import ./motifs { Addition }
 import ./play { Move }
@@ -210,6 +210,17 @@ pub fn rebuilt(given: Level, grown: Level, additions: [Addition]) -> Level {
     }
   }
 
+  built(given, doors, keys)
+}
+
+// Builds the level again, with one more lock and its key.
+pub fn gated(given: Level, door: Int, key: PlacedKey) -> Level {
+  var doors = copy given.doors
+  doors[door].lock = key.kind
+  built(given, doors, given.keys + [key])
+}
+
+fn built(given: Level, doors: [Door], keys: [PlacedKey]) -> Level {
   places = given.places
   var level = Level.new(places, places[given.start], places[given.goal], given.kinds)
   for door in doors {
