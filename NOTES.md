@@ -1,7 +1,7 @@
 # Notes
 
 ## Open questions about the spec
-None.
+- Does "some allowed kind", for the gate that growth has to find, include a kept kind that the map already uses? For now it doesn't, since growth never adds a key or a lock of such a kind. So a map whose only kind is one of those gets no gate.
 
 ## Rules that must always hold
 1. I can always still reach the goal, wherever I've wandered and however I've spent my keys.
@@ -20,6 +20,7 @@ None.
 14. If every way to the goal on my map picks up one of my keys, every way picks up that same key, whatever is added or taken out.
 15. A door that nobody could go through on my map, in either direction, stays so, whatever is added or taken out.
 16. Nobody can reach the goal without going through a door of every gate and nested key, whatever is added or taken out. Like rule 8, this is about one growth.
+17. Growth never comes back empty-handed where a gate on a single door would fit, so long as I allow gates and ask for an addition and a try. README.md says just which gates count.
 
 ## Other rules that a user would notice
 - A player may walk past a key, so a level is only safe if it survives a missed key. Such a level is also safe in a game that picks keys up automatically.
@@ -33,7 +34,8 @@ None.
 - With no kind left to use, only one-way loops are added.
 - An addition is withdrawn unless the walkthrough gets longer and collects every key added so far.
 - An addition that makes the player walk farther is preferred. One whose key just lies on the way is kept only if no motif found better.
-- A motif's name says what it was when it was added. Later additions may change how the player meets it, but never make the key of a gate or a nested key optional.
+- The search for a gate on a single door only runs if every try at the first addition failed. It takes the first door from the start that fits, and uses no random numbers. What it turns down isn't listed in the withdrawals.
+- A motif's name says what it was when it was added. Later additions may change how the player meets it, but never make the key or the doors of a gate or a nested key optional.
 - A withdrawal gives one reason. A level that can't be verified, or that seals a place off, is reported as that even if a key could also be skipped. A key that could be skipped is reported next, then a blocked door, then a broken order, then too much backtracking, then a key that the map needed, then a shut door that could be opened, then doors that could be avoided, and last an addition that adds nothing or makes no detour.
 - A spent key can be used on a door without going through it. A two-way door can be unlocked from either side, and a one-way door only from its entrance.
 - Two doors may join the same places, a door may lead back to its own place, and the start may be the goal.
@@ -44,7 +46,7 @@ None.
 - In an order, a key that's been spent counts as picked up, and a kind with no key in the level is passed over. A key that nobody can get to still counts as being in the level.
 - The limit on backtracking is about the one walkthrough that's returned. Another way that's as short may backtrack more, or less.
 - Under limits, if no try makes a detour, a key may go in any place that's allowed, even one that already has a key. With a limit on backtracking, it goes near enough to the route if it can.
-- With no limits, a seed gives the level that it gave before there were limits. Any limit may change what a seed gives, even one that the level would have kept.
+- With no limits, a seed gives the level that it gave before there were limits, unless that broke one of rules 14 to 17 at some addition. Any limit may change what a seed gives, even one that the level would have kept.
 - Taking an addition out fails if what's left would break a rule above. Nothing else is moved or taken out to mend it. The reason is the first that applies, in the same order as a withdrawal's.
 - An addition stays in if taking it out would make a nested key's key optional.
 - What's left needn't be a level that growth would have kept. The walkthrough may get longer or stay as long, and may skip a locked shortcut's key.

@@ -5,6 +5,7 @@ import ./changes {
   adds_just, keeps_map, keeps_others, keeps_placement, lists_changes, others_than, undoes_just,
 }
 import ./checks { Survey, Unverified }
+import ./chokepoints
 import ./leeways
 import ./levels { DoorId, KeyId, Level, PlaceId }
 import ./limits { LimitError, Limits }
@@ -30,7 +31,8 @@ pub data Options {
   budget: Size = checks.default_budget,
 
   // For each addition, how many times each motif is tried for a detour. If none makes one, they're
-  // all tried as often again without that demand, and if that fails too, growth stops.
+  // all tried as often again without that demand, and if that fails too, growth stops. If it
+  // would stop with nothing, it first searches for a gate on a single door.
   tries: Size = 15,
 
   // What growth mustn't do.
@@ -270,6 +272,16 @@ fn Progression.add_one(edit self, edit rng: Rng, options: Options, needs_detour:
         continue
       }
 
+      return true
+    }
+  }
+
+  // The tries may all miss a gate that fits, and that mustn't leave growth with nothing.
+  is_last_chance = not needs_detour and @additions.is_empty()
+  if is_last_chance and options.motifs.has(:gate) and options.tries > 0 {
+    proof walkthroughs.solution_fits(@walkthrough, @level)
+    for gate in chokepoints.gates(@level, @walkthrough, choices, options.limits) {
+      @adopt(motifs.propose_gate(@level, gate), needs_detour) catch _ { continue }
       return true
     }
   }

@@ -1,5 +1,6 @@
 import random
-import ./levels { KeyKind, PlacedKey }
+import ./chokepoints { Gate }
+import ./levels { KeyKind }
 import ./model
 import ./samples { brass, coin, drawn_limits, iron, maze, sketch, strewn, tangle, toll_road }
 
@@ -452,8 +453,9 @@ test "additions come out of a tangle, a strewn level and a maze" (seed: Int) {
   }
 }
 
-// Whether a gate on one door would pass every check. It tries every door, kind and place.
-fn has_room_for_gate(given: Level, options: Options) -> Bool {
+// Returns each gate on one door that would pass every check. It tries every door, kind and place.
+fn good_gates(given: Level, options: Options) -> List<Gate> {
+  var good = List<Gate>()
   for id, door in given.doors {
     before = model.walks(given, given.start, [id])
     if door.lock is not none or before.has(given.goal) { continue }
@@ -463,16 +465,17 @@ fn has_room_for_gate(given: Level, options: Options) -> Bool {
       if is_used and not it.is_spent { continue }
 
       for place, _ in before {
-        level = model.gated(given, id, PlacedKey { kind, place })
-        if is_good_gate(level, id, given, options) { return true }
+        gate = Gate { door: id, kind, place }
+        if is_good_gate(gate, given, options) { good.push(gate) }
       }
     }
   }
 
-  false
+  good
 }
 
-fn is_good_gate(level: Level, door: Int, given: Level, options: Options) -> Bool {
+fn is_good_gate(gate: Gate, given: Level, options: Options) -> Bool {
+  level = model.gated(given, gate)
   limits = options.limits
   if not model.keeps_placement(level, given, limits) { return false }
 
@@ -487,7 +490,7 @@ fn is_good_gate(level: Level, door: Int, given: Level, options: Options) -> Bool
     and (limits.max_backtracking is not some(most) or walkthrough.backtracking <= most)
     and model.usable_doors(level) == model.usable_doors(given)
     and model.moves_to_break(level, limits.order) is none
-    and not model.can_avoid(level, [door])
+    and not model.can_avoid(level, [gate.door])
 }
 
 // Returns whether there's room for a gate, under drawn limits and a drawn budget.
@@ -498,7 +501,7 @@ fn check_room(given: Level, seed: Int) -> Bool {
   result = grown(given, seed, options) catch _ { return false }
   expect_sound(given, result, options)
 
-  has_room = has_room_for_gate(given, options)
+  has_room = not good_gates(given, options).is_empty()
   if has_room { expect result.additions.size == 1 }
   has_room
 }
@@ -519,4 +522,32 @@ test "a gate that fits is found on a toll road, a strewn level and a maze" (seed
   for level in [toll_road(seed), strewn(seed), maze(3, 3, rng.below(5), edit rng)] {
     _ = check_room(level, seed)
   }
+}
+
+// Returns how many of the level's gates it checked.
+fn check_shortened_search(given: Level, seed: Int) -> Size {
+  walkthrough = checks.verify(given).walkthrough catch _ { return 0 }
+  var rng = random.stream(seed, 1)
+  order = if rng.chance(0.3) { rng.sample(given.kinds.map(kind => kind.name), 2) } else { [] }
+  good = good_gates(given, Options { limits: Limits { order } })
+  for gate in good {
+    report = checks.verify(model.gated(given, gate))
+    var limits = Limits { order, default_max_keys_in: 0 }
+    limits.max_keys_in[given.places[gate.place]] = given.keys.size + 1
+    if rng.chance(0.5) { limits.max_backtracking = report.walkthrough.backtracking }
+
+    options = Options { limits, budget: report.situation_count }
+    expect chokepoints.gates(given, walkthrough, leeways.find(given, limits), limits)
+      .any(listed => is_good_gate(listed, given, options))
+  }
+
+  good.size
+}
+
+test "the search finds a gate under a budget and limits that one only just passes" {
+  set_time_limit(120s)
+
+  var count = 0
+  for seed in 0..700 { count += check_shortened_search(toll_road(seed), seed) }
+  expect count >= 3000
 }

@@ -62,8 +62,7 @@ fn free_kinds(level: Level) -> List<KindId> {
 
   var free = List<KindId>()
   for id, kind in level.kinds {
-    is_in_use = level.keys.any(key => key.kind == id) or level.doors.any(door => door.lock == id)
-    if kind.is_spent or not is_in_use { free.push(id) }
+    if kind.is_spent or not level.uses_kind(id) { free.push(id) }
   }
 
   free

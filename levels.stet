@@ -150,6 +150,11 @@ pub fn Level.door_name(self, id: DoorId) -> Text {
   "{@places[door.from]} {if door.is_one_way { "->" } else { "-" }} {@places[door.to]}"
 }
 
+// Whether the level has a key or a lock of this kind.
+internal fn Level.uses_kind(self, kind: KindId) -> Bool {
+  @keys.any(key => key.kind == kind) or @doors.any(door => door.lock == kind)
+}
+
 internal fn Level.lock_door(edit self, door: DoorId, kind: KindId) {
   require door < @doors.size and kind < @kinds.size
 

@@ -1,5 +1,6 @@
 // A slow, plain version of the game, which shares no code with the package's rules or search.
 
+import ./chokepoints { Gate }
 import ./levels { Door, Level, PlacedKey }
 import ./limits { Limits }
 import ./motifs { Addition }
@@ -214,10 +215,10 @@ pub fn rebuilt(given: Level, grown: Level, additions: [Addition]) -> Level {
 }
 
 // Builds the level again, with one more lock and its key.
-pub fn gated(given: Level, door: Int, key: PlacedKey) -> Level {
+pub fn gated(given: Level, gate: Gate) -> Level {
   var doors = copy given.doors
-  doors[door].lock = key.kind
-  built(given, doors, given.keys + [key])
+  doors[gate.door].lock = gate.kind
+  built(given, doors, given.keys + [PlacedKey { kind: gate.kind, place: gate.place }])
 }
 
 fn built(given: Level, doors: [Door], keys: [PlacedKey]) -> Level {

@@ -3,6 +3,7 @@
 
 import random { Rng }
 import ./changes { adds_just, is_plain, is_unlocked, keeps_placement, may_enter }
+import ./chokepoints { Gate }
 import ./leeways { Leeway }
 import ./levels { Door, DoorId, KeyId, Level, PlaceId }
 import ./limits { Limits }
@@ -97,6 +98,20 @@ pub fn propose(
   }
 
   none
+}
+
+pub fn propose_gate(level: Level, gate: Gate) -> Proposal {
+  proved require is_unlocked(level, gate.door)
+  proved require gate.kind < level.kinds.size and gate.place < level.places.size
+  claim result.follows(level, :gate)
+  claim every limits: Limits {
+    if gate.is_within(level, limits) { keeps_placement(result.level, level, limits) }
+  }
+
+  var changed = copy level
+  changed.lock_door(gate.door, gate.kind)
+  key = changed.place_key(gate.kind, gate.place)
+  Proposal { level: changed, addition: Addition { motif: :gate, doors: [gate.door], key } }
 }
 
 // Where a try looks to put its key.

@@ -59,6 +59,22 @@ fn grow_limited_grid(seed: Int) {
   take_apart(progression)
 }
 
+// The designer's coin would open any gate but one on the first door, so growth has to look at them
+// all if it may not lock that one.
+fn grow_long_corridor() {
+  places = List<Text>.filled_by(300, n => "{n}")
+  var map = Level.new(places, "0", "299", [KeyKind { name: "coin", is_spent: true }])
+  for n in 1..300 { map.add_door("{n - 1}", "{n}") }
+  map.add_key("coin", "1")
+
+  var rng = random.new(1), options = Options { additions: 1 }
+  if detours.grow(map, edit rng, options).additions.size != 1 { panic("the first door has room") }
+
+  options.limits.lock_kinds[0] = []
+  if detours.grow(map, edit rng, options).level != map { panic("no other door has room") }
+  Console.print("corridor: found the one gate that fits")
+}
+
 // Any of the 2^100 sets of keys can be picked up.
 fn hoard() -> Level {
   var level = Level.new(["Hall", "Vault"], "Hall", "Vault", [KeyKind { name: "coin" }])
@@ -71,6 +87,7 @@ fn main() {
   grow_grid(seed: 1, additions: 12)
   grow_grid(seed: 4, additions: 30)
   grow_limited_grid(seed: 1)
+  grow_long_corridor()
 
   _ = detours.verify(hoard()) catch Unverified.over_budget(budget) {
     Console.print("hoard: stopped at {budget} situations")

@@ -1,7 +1,7 @@
 // Growth adds something wherever a gate on a single door would fit.
 import detours { KeyKind, Level, Limits, Options, Progression }
 import random
-import ../samples { brass, iron, sketch }
+import ../samples { brass, coin, iron, sketch }
 
 fn grown(map: Level, seed: Int, options: Options) -> Progression {
   var rng = random.new(seed)
@@ -53,4 +53,27 @@ test "a key goes off the route if the only place on it would strand a player" {
   result = grown_each_way(map, limits)
   expect added(result) is [gate] and gate.starts_with("gate: the brass in x opens ")
   expect result.walkthrough.route.map(place => map.places[place]).join(", ") == "S, a, x, c, G"
+}
+
+test "a gate goes a door farther on if its coin would be spent too soon" {
+  // The way to x by r is as short as the long one, but the walkthrough would unlock S-a first.
+  map = sketch("S-a a-b b-G:coin S-q S-r:coin r>x S-u u-v v-w w-x coin@r coin@x", [coin])
+  var limits = Limits { default_lock_kinds: [], default_one_way: :not_at_all, max_backtracking: 4 }
+  for door in [0, 1] { limits.lock_kinds[door] = ["coin"] }
+  limits.key_places["coin"] = ["q"]
+  expect added(grown_each_way(map, limits)) == ["gate: the coin in q opens a - b"]
+}
+
+test "a place is before a gate even if its own key lies beyond it" {
+  // The designer's coin opens the gate, and the new one opens the exit.
+  map = sketch("S-a a-b:brass b-G:coin S-x:brass coin@S brass@a")
+  var limits = Limits {}
+  limits.key_places["coin"] = ["x"]
+  expect added(grown_each_way(map, limits)) == ["gate: the coin in x opens S - a"]
+}
+
+test "there's no search unless gates are allowed, and an addition and a try are asked for" {
+  map = sketch("S-a a-G")
+  options = each(Options { additions: 0 }, Options { tries: 0 }, Options { motifs: [:nested_key] })
+  expect grown(map, 1, options).level == map
 }
