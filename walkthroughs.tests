@@ -36,6 +36,18 @@ test "each move is described in a sentence" {
   ]
 }
 
+test "a sentence says which of two doors between the same places it means" {
+  level = sketch("S>a:coin S-a:coin a-b b>S S-G:brass coin@S brass@a")
+  expect verify(level).walkthrough.describe(level) == [
+    "Pick up the coin.",
+    "Spend the coin on the door to a (door 1).",
+    "Go to a (door 1).",
+    "Pick up the brass.",
+    "Go back to S (door 1).",
+    "Use the brass to go to G.",
+  ]
+}
+
 test "the sentences follow the route, and go back as often as the backtracking says" {
   var returns = 0
   for seed in 0..3000 {
