@@ -1,5 +1,6 @@
 import ./checks { verify }
-import ./samples { sketch, strewn }
+import ./model
+import ./samples { sketch, strewn, toll_road }
 
 test "fetching a key from a dead end is backtracking" {
   level = sketch("S-a a-b S-G:brass brass@b")
@@ -48,6 +49,32 @@ test "a sentence says which of two doors between the same places it means" {
   ]
 }
 
+// How a sentence about a door has to end, for a reader to know which one it means.
+fn ending(level: Level, door: Size, beyond: Size) -> Text {
+  ends = level.doors[door]
+  is_alone = level.doors_between(level.places[ends.from], level.places[ends.to]) == [door]
+  if is_alone { " to {level.places[beyond]}." } else { " to {level.places[beyond]} (door {door})." }
+}
+
+test "a sentence that unlocks a door leaves no doubt which" {
+  var named = 0
+  for seed in 0..3000 {
+    level = toll_road(seed)
+    walkthrough = verify(level).walkthrough catch _ { continue }
+    for at, line in walkthrough.describe(level) {
+      :spend(door, _) = walkthrough.moves[at] else continue
+      here = model.replay(level, walkthrough.moves[..at])?.place
+      ends = level.doors[door]
+      expect line.ends_with(
+        ending(level, door, if here == ends.from { ends.to } else { ends.from })
+      )
+      named += Int(line.contains("(door"))
+    }
+  }
+
+  expect named >= 10
+}
+
 test "the sentences follow the route, and go back as often as the backtracking says" {
   var returns = 0
   for seed in 0..3000 {
@@ -59,8 +86,9 @@ test "the sentences follow the route, and go back as often as the backtracking s
 
     walks = lines.filter(line => line.starts_with("Go ") or line.starts_with("Use "))
     expect walks.size == walkthrough.route.size - 1
+    doors = walkthrough.moves.filter_map(move => move.door_walked())
     for at, line in walks {
-      expect line.ends_with(" to {level.places[walkthrough.route[at + 1]]}.")
+      expect line.ends_with(ending(level, doors[at], walkthrough.route[at + 1]))
     }
 
     returns += walkthrough.backtracking
