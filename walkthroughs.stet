@@ -1,6 +1,6 @@
 // A way through a level, and how much backtracking it involves.
 
-import ./levels { Level, PlaceId }
+import ./levels { DoorId, Level, PlaceId }
 import ./play { Move, Situation, opening, outcome }
 import ./promises { can_play, takes_at_least, uses_keys_fairly, wins }
 
@@ -105,16 +105,23 @@ pub fn Walkthrough.describe(self, level: Level) -> List<Text> {
     way = "{if @route[..step].has(place) { "back to" } else { "to" }} {level.places[place]}"
     lines.push(match move {
       :collect(key) => "Pick up the {level.key_name(key)}."
-      :walk(_) => "Go {way}."
-      :walk_with(_, key) => "Use the {level.key_name(key)} to go {way}."
+      :walk(door) => "Go {way}{which(level, door)}."
+      :walk_with(door, key) => "Use the {level.key_name(key)} to go {way}{which(level, door)}."
       :spend(door, key) => {
         beyond = level.doors[door].leads_from(place) else panic("the moves can be made")
-        "Spend the {level.key_name(key)} on the door to {level.places[beyond]}."
+        "Spend the {level.key_name(key)} on the door to {level.places[beyond]}{which(level, door)}."
       }
     })
   }
 
   lines
+}
+
+// Returns " (door 1)" if another door joins the same places, in either direction.
+fn which(level: Level, id: DoorId) -> Text {
+  ends = (level.doors[id].from, level.doors[id].to)
+  count = level.doors.count(door => (door.from, door.to) == ends or (door.to, door.from) == ends)
+  if count > 1 { " (door {id})" } else { "" }
 }
 
 fn count_returns(route: [PlaceId]) -> Size {
