@@ -11,7 +11,7 @@
 5. The backtracking that's reported is what the walkthrough really involves.
 6. My map is still my map: no place, door, lock or key of mine is lost, no place is sealed off, and every door that a player could go through can still be gone through.
 7. The same map, options, limits and random numbers give me the same level. With more additions, they give the same ones and then go on.
-8. Nobody can reach the goal without picking up the key of every gate and nested key that was added, however long a way they take. This is about one growth: a second one treats all keys as my own.
+8. Nobody can reach the goal without picking up the key of every gate and nested key that was added, however long a way they take. A second growth treats those keys as my own, so rule 14 keeps them needed.
 9. Nothing that growth adds breaks a limit that I gave, and the walkthrough never backtracks more than I allowed.
 10. No player can pick up keys out of my order, whatever way they take.
 11. Rules 1 to 8 hold under any limits.
@@ -19,7 +19,7 @@
 13. Rules 1 to 11 still hold of what's left when I take an addition out, by the map, budget and limits that I gave to growth.
 14. If every way to the goal on my map picks up one of my keys, every way picks up that same key, whatever is added or taken out.
 15. A door that nobody could go through on my map, in either direction, stays so, whatever is added or taken out.
-16. Nobody can reach the goal without going through a door of every gate and nested key, whatever is added or taken out. Like rule 8, this is about one growth.
+16. Nobody can reach the goal without going through a door of every gate and nested key, whatever is added or taken out. This is about one growth: a second one treats all locks as my own.
 17. Growth never comes back empty-handed where a gate on a single door would fit, so long as I allow gates and ask for an addition and a try. README.md says just which gates count.
 
 ## Other rules that a user would notice

@@ -58,7 +58,7 @@ demo/main.stet does the same for a manor house. Build it with `stet build demo/m
 | `level` | The placements, as `doors` (each with its `lock` and `is_one_way`) and `keys` (each with its `kind` and `place`). Ids are positions in the level's lists. |
 | `walkthrough` | The `moves`, the `route` of places, and `backtracking`, which counts the walks into a place that was already visited. |
 | `additions` | Each motif that was kept, with its doors and its key. **There may be fewer than you asked for,** if no try passed its checks. The map, the kinds, the limits or the budget may have run out, or more `tries` may find one. |
-| `withdrawals` | Each one that was made and then withdrawn, and why. A try that found no room for its motif isn't listed. |
+| `withdrawals` | Each one that was made and then withdrawn, and why. A try that found no room for its motif isn't listed, and nor is a gate that the last search (below) turned down. |
 
 | Motif | What it does |
 |-|-|
@@ -69,11 +69,21 @@ demo/main.stet does the same for a manor house. Build it with `stet build demo/m
 
 The table says what a motif is when it's added, and "before", "around" and "nearer" take no account of locks. As a level grows, each addition makes the walkthrough longer, and the walkthrough collects every key that was added.
 
-Every player has to pick up the key of each gate and nested key. An addition that would let one be skipped, whether its own or an earlier one, is withdrawn with the reason `:key_can_be_skipped`. A locked shortcut's key may be optional, and so may keys that you place yourself.
+Every player has to pick up the key of each gate and nested key. An addition that would let one be skipped, whether its own or an earlier one, is withdrawn with the reason `:key_can_be_skipped`. A locked shortcut's key may be optional, and so may a key of yours that's optional on your map.
 
 An addition is also withdrawn if it leaves a door that nobody can go through any more, with the reason `:blocks_door`.
 
-**It's the key that's needed, and not always the door.** If an addition's key is a kept one, the walkthrough goes through one of its doors, and for a gate or a nested key, so does every way to the goal. But a spent key fits any lock of its kind, and may be spent on another. So the goal can sometimes be reached without opening a gate's or a nested key's doors, and the walkthrough may never go through a locked shortcut. If the doors matter to you, give `grow` only kept kinds.
+**A spent key fits any lock of its kind, but an added one can't undo a puzzle.** An addition of any motif is withdrawn unless all of these hold after it:
+
+| Rule | Reason |
+|-|-|
+| If every way to the goal on your map picks up one of your keys, every way still picks up that same key. | `:map_key_can_be_skipped(key)` |
+| A door that nobody could go through on your map, in either direction, stays so. | `:opens_shut_door(door)` |
+| Every way to the goal, however long, goes through at least one door of each gate and nested key. | `:doors_can_be_avoided(doors)` |
+
+A locked shortcut may still go unused. If its key is a kept one, the walkthrough goes through it, but a spent one may be spent on another lock.
+
+**Growth doesn't come back empty-handed where a gate on one door would fit.** Take an unlocked door without which there's no way from the start to the goal, taking no account of locks. If locking just that door as a gate, with some allowed kind and its key in some allowed place before it, would pass every check, then you get at least one addition. A kept kind that your map already uses is never allowed. This holds for every seed, with or without limits, so long as gates are allowed and you ask for at least one addition and one try. If every try at the first addition fails, a last search looks for such a gate. **Other additions can still be missed,** even a second gate like that.
 
 | Option | Default | Meaning |
 |-|-|-|
@@ -83,9 +93,11 @@ An addition is also withdrawn if it leaves a door that nobody can go through any
 | `tries` | 15 | How often each motif is tried, in each of two rounds, before growth stops. |
 | `limits` | none | What growth mustn't do. See "Setting limits". |
 
+Where more than one door joins the same two places, in either direction, each sentence of the walkthrough that goes through or unlocks one ends with its id, as in "Go to a (door 1)."
+
 You can also place your own locks and keys, with `add_door(…, lock: "coin")` and `add_key("coin", "Attic")`, and grow from there. `detours.verify(level)` checks a level without changing it, and if a player can be stranded, it fails with the moves that do it. `grow` fails in the same way if the map that you give it isn't safe. To run a level in your game, use `first_situation`, `allowed_moves` and `try_move`.
 
-**A second `grow` doesn't know the first one's additions.** If you pass it a grown level, it treats all the keys as yours, and may make an earlier gate's or nested key's key optional. To keep them needed, start again from your map with the same seed and limits and more `additions`, which gives the same ones and then goes on.
+**A second `grow` doesn't know the first one's additions.** If you pass it a grown level, it treats all the locks and keys as yours. An earlier gate's or nested key's key stays needed, but a player may become able to avoid its doors. To keep those needed too, start again from your map with the same seed and limits and more `additions`, which gives the same ones and then goes on.
 
 The time depends a great deal on the seed, and grows quickly with the number of keys. These were measured on grids like the one in test/large.stet, which has two spent kinds and six kept ones. A smaller `budget` or fewer `tries` cuts the work.
 
@@ -95,7 +107,7 @@ The time depends a great deal on the seed, and grows quickly with the number of 
 | 100 | 12 | 10 | 0.5 s | 0.1 to 6 s |
 | 100 | 30 | 10 | 10 s | 2 to 56 s |
 
-It's meant for small maps. Six additions take about 5 s on a corridor of 300 places, and well over a minute on one of 1,000, whatever the budget.
+It's meant for small maps. Six additions take about 5 s on a corridor of 300 places, and well over a minute on one of 1,000, whatever the budget. On a map with no room, the last search adds to the time, and fewer `tries` don't shorten it. On corridors of 300 places it added 0.1 s, or about 1 s if they had four locks of their own.
 
 ## Taking an addition out
 If you like a level but for one obstacle, give `take_out` its position in `additions`, counting from 0. Add this to the end of the first example's `main`:
@@ -122,7 +134,7 @@ The addition's key goes, and later keys move up to close the gap. The doors that
 | `RemovalError` | When |
 |-|-|
 | `:no_addition(position)` | There's none at that position. |
-| `:breaks_rule(reason, level)` | What's left would be over the budget or unsafe, seal off a place of your map, let a gate's or a nested key's key be skipped, block a door of your map, break your order or backtrack too much. `reason` is a `Reason`, as in a withdrawal. Its ids and moves are about `level`, which is what would have been left. |
+| `:breaks_rule(reason, level)` | What's left would be over the budget or unsafe, seal off a place of your map, let a gate's or a nested key's key be skipped, block a door of your map, break your order, backtrack too much, let a key that your map needs be skipped, open a door that's shut on your map, or let a gate's or a nested key's doors be avoided. `reason` is a `Reason`, as in a withdrawal. Its ids and moves are about `level`, which is what would have been left. |
 
 What's left needn't be a level that growth would have made. Its walkthrough may be no shorter, and may skip a locked shortcut's key.
 
@@ -214,9 +226,11 @@ For every level that `grow` or `take_out` returns, by the map, options and limit
 - Your map is still your map. It has the same places, start, goal and kinds, and all your keys where you put them. Each door joins the same places, a door that you locked is unchanged, and one that you made one-way still leads the same way.
 - No place is sealed off. Every place that could be reached from the start of your map still can be.
 - No door is blocked. If some player could go through a door of your map, some player still can, in at least one direction.
+- A door that nobody could go through on your map stays shut.
+- If every way to the goal on your map picks up one of your keys, every way still picks up that key.
 - `additions` lists exactly what changed. Each new key, new lock and newly one-way door belongs to just one addition, and an addition lists nothing that didn't change. A one-way loop has one door and no key, and any other motif has a key that fits each of its doors.
 - There are no more additions than you asked for, and only of the motifs that you allowed.
-- Every way to the goal, however long, picks up the key of each gate and nested key in `additions`. It needn't go through their doors. In what `grow` returns, the walkthrough picks up a locked shortcut's key too.
+- Every way to the goal, however long, picks up the key of each gate and nested key in `additions`, and goes through at least one of its doors. In what `grow` returns, the walkthrough picks up a locked shortcut's key too.
 - Each new lock, newly one-way door and new key is within your limits on placement. No added key puts its place over `max_keys_in` or its kind over `max_keys_of`, counting your own keys.
 - No player can pick up a key out of your order, whatever way they take.
 - The walkthrough backtracks no more than you allowed.
@@ -237,8 +251,9 @@ For the exact definitions, play.stet has the rules of play, and promises.stet an
 
 ## What's only tested
 - That the rules in play.stet are the ones above. They're compared with a separate plain model on thousands of levels.
-- That growth finds additions at all. The proofs would allow it to add nothing. Under limits it's tested on maps that have room for just one, and on the manor. The search is random, and can miss an addition that exists, on some maps however many `tries` it has.
-- That with no limits, the manor's first 1,000 seeds give what they did before there were limits, and that asking for more additions gives the same ones first.
+- That growth isn't empty-handed where a gate on one door would fit. It's compared with a model that tries every door, kind and place, on thousands of drawn maps, limits and budgets. The proofs would allow it to add nothing.
+- That growth finds other additions. Under limits it's tested on maps that have room for just one, and on the manor. The tries are random, and can miss an addition that exists, on some maps however many there are.
+- That with no limits, the manor's first 1,000 seeds give what they did before there were limits, but for the 31 that had a gate or a nested key whose doors could be avoided, and that asking for more additions gives the same ones first.
 - That taking out the last addition works, and gives what the seed does with one fewer. This is tested all the way down on 200 of the manor's seeds.
 - What an `:unverified` reason holds, in a withdrawal or from `take_out`: whether the level strands a player or is over the budget, and the moves or the budget that it gives.
 - Which mistake a refusal reports, and which name or door it blames, when a limit doesn't fit the map.
