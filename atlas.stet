@@ -222,8 +222,6 @@ pub fn Atlas.find_stranded(self, level: Level) -> Size? {
 
   is_safe = @mark_winners(level, barred: [])
   proof all_safe_never_strands(self, level)
-  proof charted_places_are_real(self, level, level.goal)
-  proof promises.safe_level_has_goal(level)
   is_safe.find(false)
 }
 

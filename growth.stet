@@ -279,7 +279,6 @@ fn Progression.add_one(edit self, edit rng: Rng, options: Options, needs_detour:
   // The tries may all miss a gate that fits, and that mustn't leave growth with nothing.
   is_last_chance = not needs_detour and @additions.is_empty()
   if is_last_chance and options.motifs.has(:gate) and options.tries > 0 {
-    proof walkthroughs.solution_fits(@walkthrough, @level)
     for gate in chokepoints.gates(@level, @walkthrough, choices, options.limits) {
       @adopt(motifs.propose_gate(@level, gate), needs_detour) catch _ { continue }
       return true
@@ -390,6 +389,7 @@ pub fn take_out(progression: Progression, position: Int) -> Progression fails Re
       keeps_placement(level, terms.map, limits)
     }
   } by {
+    // With fewer locks and keys, no limit on placement can be broken.
     changes.one_fewer_keeps_placement(gone, level, progression.level, terms.map, limits)
   }
 

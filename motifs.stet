@@ -91,6 +91,8 @@ pub fn propose(
     for leeway in choices {
       for target in targets(motif, level, walkthrough, leeway, edit rng) {
         proposal = wall_off(motif, level, walkthrough, target, leeway, aim, edit rng) else continue
+
+        // Like a shortcut, it keeps the limits by staying in its leeway.
         proof leeway_keeps_placement(proposal, level, leeway, limits)
         return proposal
       }

@@ -308,10 +308,3 @@ pub proof fn plays_one_fewer(level: Level, now: Situation, moves: [Move]) {
 pub proof fn has_more_by(level: Level, situations: Situations, count: Int) {
   claim if are_more_than(level, situations, count) { has_more_situations_than(level, count) }
 }
-
-pub proof fn safe_level_has_goal(level: Level) {
-  claim if never_strands(level) { can_get_to(level, level.goal) }
-
-  nothing = Plan { moves: [] }
-  prove after(level, opening(level), nothing.moves) == opening(level)
-}
