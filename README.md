@@ -253,7 +253,7 @@ For the exact definitions, play.stet has the rules of play, and promises.stet an
 - That the rules in play.stet are the ones above. They're compared with a separate plain model on thousands of levels.
 - That growth isn't empty-handed where a gate on one door would fit. It's compared with a model that tries every door, kind and place, on thousands of drawn maps, limits and budgets. The proofs would allow it to add nothing.
 - That growth finds other additions. Under limits it's tested on maps that have room for just one, and on the manor. The tries are random, and can miss an addition that exists, on some maps however many there are.
-- That with no limits, the manor's first 1,000 seeds give what they did before there were limits, but for the 31 that had a gate or a nested key whose doors could be avoided, and that asking for more additions gives the same ones first.
+- That with no limits, the manor's first 1,000 seeds give the levels that they did before there were limits, but for the 31 that had a gate or a nested key whose doors could be avoided, and that asking for more additions gives the same ones first.
 - That taking out the last addition works, and gives what the seed does with one fewer. This is tested all the way down on 200 of the manor's seeds.
 - What an `:unverified` reason holds, in a withdrawal or from `take_out`: whether the level strands a player or is over the budget, and the moves or the budget that it gives.
 - Which mistake a refusal reports, and which name or door it blames, when a limit doesn't fit the map.

@@ -43,7 +43,9 @@ pub spec fn needs_key(level: Level, key: KeyId) -> Bool {
 pub spec fn needs_a_door(level: Level, doors: [DoorId]) -> Bool {
   every plan: Plan {
     if wins(level, opening(level), plan.moves) {
-      any move in plan.moves { move.goes_through(doors) }
+      any move in plan.moves {
+        move is :walk(door) | :walk_with(door, _) and doors.has(door)
+      }
     }
   }
 }
