@@ -107,7 +107,7 @@ The time depends a great deal on the seed, and grows quickly with the number of 
 | 100 | 12 | 10 | 0.5 s | 0.1 to 6 s |
 | 100 | 30 | 10 | 10 s | 2 to 56 s |
 
-It's meant for small maps. Six additions take about 5 s on a corridor of 300 places, and well over a minute on one of 1,000, whatever the budget. On a map with no room, the last search adds to the time, and fewer `tries` don't shorten it. On corridors of 300 places it added 0.1 s, or about 1 s if they had four locks of their own.
+It's meant for small maps. Six additions take about 5 s on a corridor of 300 places, and well over a minute on one of 1,000, whatever the budget. On a map with no room, the last search adds to the time, and fewer `tries` don't shorten it. On corridors of 300 places it added 0.1 to 0.4 s, or about 1 s if they had four locks of their own.
 
 ## Taking an addition out
 If you like a level but for one obstacle, give `take_out` its position in `additions`, counting from 0. Add this to the end of the first example's `main`:
