@@ -2,6 +2,7 @@ import codec
 import detours { Limits }
 import sha256
 import system { FakeEnv, FakeLog, FakeStdout }
+import ../helpers { added, grown, in_full }
 import ../model
 
 fn run(take arguments: List<Text>) -> (u8, Text) {
@@ -32,9 +33,9 @@ test "the manor nearly always has room for all six additions" {
 test "nobody reaches the crypt without the key of every gate and nested key" {
   var rng = random.new(each(0..400))
   progression = detours.grow(manor(), edit rng)
-  for added in progression.additions {
-    if added.motif is :gate | :nested_key {
-      expect added.key is some(key) and not model.can_skip(progression.level, key)
+  for addition in progression.additions {
+    if addition.motif is :gate | :nested_key {
+      expect addition.key is some(key) and not model.can_skip(progression.level, key)
     }
   }
 }
@@ -53,19 +54,19 @@ test "no door is blocked, whichever addition growth stops at" {
 test "the walkthrough may spend a locked shortcut's coin elsewhere, and never go through it" {
   seed = each(27, 337, 362, 453)
   expect List.filled_by(6, count => manor_with(count + 1, seed)).any(progression => {
-    progression.additions.last() is some(added)
-      and added.motif == :locked_shortcut
-      and added.key is some(key)
+    progression.additions.last() is some(addition)
+      and addition.motif == :locked_shortcut
+      and addition.key is some(key)
       and progression.walkthrough.moves.any(move => move is :spend(_, spent) and spent == key)
-      and progression.walkthrough.moves.all(move => move.door_walked() != added.doors[0])
+      and progression.walkthrough.moves.all(move => move.door_walked() != addition.doors[0])
   })
 }
 
 test "nobody reaches the crypt without going through a door of every gate and nested key" {
   progression = manor_with(6, each(0..1000))
-  for added in progression.additions {
-    if added.motif is :gate | :nested_key {
-      expect not model.can_avoid(progression.level, added.doors.map(id => Int(id)))
+  for addition in progression.additions {
+    if addition.motif is :gate | :nested_key {
+      expect not model.can_avoid(progression.level, addition.doors.map(id => Int(id)))
     }
   }
 }
@@ -83,31 +84,67 @@ test "an addition stays if a gate's door could be avoided without it" {
   panic("it was taken out")
 }
 
-// These gave a level with a gate or a nested key whose doors could be avoided.
-const changed_seeds = [
-  2, 16, 114, 147, 157, 197, 205, 257, 277, 307, 315, 362, 377, 408, 411, 426, 428, 490, 531, 677,
-  682, 734, 783, 787, 856, 858, 917, 938, 955, 962, 989,
-]
-
-// A game may store just a seed. The digest was taken before a gate's doors had to be needed, so it
-// doesn't tell that reason from the two that come after it.
+// A game may store just a seed.
 test "the manor's seeds keep their levels, walkthroughs and withdrawals" {
   set_time_limit(120s)
 
   var record = ""
-  for seed in 0..1000 {
-    if changed_seeds.has(seed) { continue }
+  for seed in 0..1000 { record.add(in_full(grown(manor(), seed))) }
+  expect codec.hex(sha256.sha256(record))
+    == "d8b2e206ad7e20814a77cb53356a5522e2c308da801384b37e26c6edf1c2acac"
+}
 
-    grown = manor_with(6, seed)
-    record.add("{grown.level.doors} {grown.level.keys} {grown.additions} {grown.walkthrough}\n")
-    for it in grown.withdrawals {
-      is_late = it.reason is :doors_can_be_avoided(_) | :adds_nothing | :no_detour
-      record.add(if is_late { "{it.motif}\n" } else { "{it}\n" })
+test "the manor's seeds give these many additions, withdrawals and removals" {
+  set_time_limit(120s)
+
+  results = List.filled_by(1000, seed => grown(manor(), seed))
+  expect results.sum(result => result.additions.size) == 5924
+  expect results.count(result => result.additions.size == 6) == 928
+
+  reasons = results.flat_map(result => result.withdrawals.map(it => copy it.reason))
+  expect reasons.count(reason => reason is :doors_can_be_avoided(_)) == 189
+  expect reasons.count(reason => reason == :adds_nothing) == 18_767
+  expect reasons.count(reason => reason == :no_detour) == 27_995
+
+  var removals = 0
+  for result in results {
+    for position in 0..result.additions.size {
+      _ = detours.take_out(result, position) catch :breaks_rule(_, _) { continue }
+      removals += 1
     }
   }
 
-  expect codec.hex(sha256.sha256(record))
-    == "faaa50fa17e1e57d35e0628e8a8870a5891c9f93155eb9e61a9f127c3a67eb85"
+  expect removals == 4211
+}
+
+// Returns the additions, the backtracking and the withdrawals of 100 seeds, each added up.
+fn totals_under(limits: Limits) -> (Int, Int, Int) {
+  results = List.filled_by(100, seed => grown(manor(), seed, Options { limits }))
+  (
+    results.sum(result => result.additions.size),
+    results.sum(result => result.walkthrough.backtracking),
+    results.sum(result => result.withdrawals.size),
+  )
+}
+
+test "the manor's seeds keep their totals under each sort of limit" {
+  expect totals_under(Limits { order: ["crowbar", "brass key"] }) == (591, 666, 8150)
+  expect totals_under(Limits { max_backtracking: 4 }) == (593, 379, 12_433)
+  expect totals_under(Limits { default_max_keys_in: 1 }) == (597, 760, 7577)
+}
+
+test "a second growth keeps the first one's gate key needed" {
+  first = grown(manor(), 47, Options { additions: 3 })
+  expect added(first).last() == "gate: the coin in Attic opens Chapel - Crypt"
+
+  second = grown(first.level, 47, Options { additions: 3 })
+  expect added(second) == [
+    "locked shortcut: the crowbar in Tower opens Tower - Ballroom",
+    "gate: the coin in Kitchen opens Hall - Gallery",
+    "locked shortcut: the brass key in Ballroom opens Study - Tower",
+  ]
+
+  expect first.additions[2].key is some(key) and not model.can_skip(second.level, key)
 }
 
 fn manor_limits() -> Limits {
@@ -157,7 +194,7 @@ test "the manor keeps tight limits, and still has room for three additions or mo
 
 test "a door that's one-way and locked only loses the change that's taken out" {
   progression = manor_with(3, 355)
-  expect progression.additions.map(added => added.describe(progression.level)) == [
+  expect progression.additions.map(addition => addition.describe(progression.level)) == [
     "gate: the crowbar in Garden opens Hall - Gallery",
     "one way loop: Kitchen -> Garden",
     "nested key: the brass key in Cellar opens Kitchen -> Garden, Garden - Orchard",
