@@ -53,59 +53,64 @@ pub fn verify(level: Level, budget: Size = default_budget) -> Report fails Unver
   claim if fails :strands(moves) { strands(level, moves) and is_safe_before(level, moves.size) }
   claim if fails :over_budget(limit) { limit == budget and has_more_situations_than(level, budget) }
 
-  survey(level, budget).report
+  survey(level, budget).report()
 }
 
-// A report, with what only growth has to know.
-internal data Survey {
-  report: Report,
+// What a player is free to do on a level. Growth compares each new level's with the given map's.
+internal data Freedoms {
+  // For each place, whether a player can get there.
+  can_visit: List<Bool>,
 
   // For each door, whether a player can go through it.
   can_use: List<Bool>,
 
   // For each key, whether some way to the goal never picks it up.
   can_skip: List<Bool>,
-
-  // Every situation that was found.
-  atlas: Atlas,
 }
 
-// Verifies the level, and learns from the same search which doors can be used and which keys can
-// be skipped.
+internal spec fn Freedoms.is_true_of(self, level: Level) -> Bool {
+  @can_visit.size == level.places.size
+    and @can_use.size == level.doors.size
+    and @can_skip.size == level.keys.size
+    and (every place, can_visit in @can_visit { can_visit == can_get_to(level, place) })
+    and (every door, can_use in @can_use { can_use == can_go_through(level, door) })
+    and every key, can_skip in @can_skip { can_skip == not needs_key(level, key) }
+}
+
+// All that's learned from verifying a level. The atlas has every situation that was found.
+internal data Survey { walkthrough: Walkthrough, freedoms: Freedoms, atlas: Atlas }
+
+// Returns the part that the package's callers see.
+internal fn Survey.report(self) -> Report {
+  Report {
+    walkthrough: @walkthrough,
+    can_visit: @freedoms.can_visit,
+    situation_count: @atlas.size(),
+  }
+}
+
+// Verifies the level, and keeps what the search found for growth's other checks.
 internal fn survey(level: Level, budget: Size) -> Survey fails Unverified {
   claim succeeds == is_safe_within(level, budget)
   claim if succeeds {
-    result.report.is_true_of(level) and result.report.situation_count <= budget
+    result.report().is_true_of(level) and result.report().situation_count <= budget
   }
 
   claim if fails :strands(moves) { strands(level, moves) and is_safe_before(level, moves.size) }
   claim if fails :over_budget(limit) { limit == budget and has_more_situations_than(level, budget) }
-  claim if succeeds {
-    result.can_use.size == level.doors.size
-      and every door, can_use in result.can_use { can_use == can_go_through(level, door) }
-  }
-
-  claim if succeeds {
-    result.can_skip.size == level.keys.size
-      and every key, can_skip in result.can_skip { can_skip == not needs_key(level, key) }
-  }
-
+  claim if succeeds { result.freedoms.is_true_of(level) }
   claim if succeeds { result.atlas.charts(level) }
 
   charted = Atlas.chart(level, budget) else fail :over_budget(budget)
   if charted.find_stranded(level) is some(at) { fail :strands(charted.moves_to(at, level)) }
 
   finish = charted.find_place(level.goal) else panic("the start isn't stranded")
-  report = Report {
-    walkthrough: Walkthrough.of(level, charted.moves_to(finish, level)),
+  walkthrough = Walkthrough.of(level, charted.moves_to(finish, level))
+  freedoms = Freedoms {
     can_visit: charted.can_visit(level),
-    situation_count: charted.size(),
-  }
-
-  Survey {
-    report,
     can_use: charted.can_use(level),
     can_skip: charted.can_skip(level),
-    atlas: charted,
   }
+
+  Survey { walkthrough, freedoms, atlas: charted }
 }

@@ -59,10 +59,10 @@ fn compare_with_model(level: Level) -> Bool {
 
   can_skip = List.filled_by(level.keys.size, key => model.can_skip(level, key))
   surveyed = survey(level, default_budget)
-  expect surveyed.can_skip == can_skip
+  expect surveyed.freedoms.can_skip == can_skip
 
   usable = model.usable_doors(level)
-  expect surveyed.can_use == List.filled_by(level.doors.size, door => usable.has(door))
+  expect surveyed.freedoms.can_use == List.filled_by(level.doors.size, door => usable.has(door))
 
   for one in 0..level.doors.size {
     for other in 0..=one {

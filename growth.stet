@@ -17,7 +17,7 @@ import ./promises {
   seals_nothing_off, strands,
 }
 import ./removals { RemovalError }
-import ./terms { Reach, Terms, needs_doors_of, needs_keys_of }
+import ./terms { Terms, needs_doors_of, needs_keys_of }
 import ./walkthroughs { Walkthrough }
 
 pub data Options {
@@ -90,7 +90,7 @@ pub type Progression {
   // What growth was given, which binds every later change to the level.
   internal readonly terms: Terms,
 }
-  claim @terms.reach.is_true_of(@terms.map)
+  claim @terms.on_map.is_true_of(@terms.map)
   claim keeps_map(@level, @terms.map) and lists_changes(@additions, @level, @terms.map)
   claim never_strands(@level) and has_situations(@level, @situation_count)
   claim @walkthrough.solves(@level) and @walkthrough.is_shortest(@level)
@@ -186,31 +186,26 @@ pub fn grow(level: Level, edit rng: Rng, options: Options) -> Progression
   }
 
   options.limits.check_against(level)
-  Survey { report, can_use, can_skip, atlas } = checks.survey(level, options.budget)
+  Survey { walkthrough, freedoms, atlas } = checks.survey(level, options.budget)
   if atlas.find_order_break(level, options.limits.order) is some(moves) {
     fail LimitError.breaks_order(moves)
   }
 
-  backtracking = report.walkthrough.backtracking
+  backtracking = walkthrough.backtracking
   if not options.limits.allows_backtracking(backtracking) {
     fail LimitError.backtracks_too_much(backtracking)
   }
 
   terms = Terms {
     map: level,
-    reach: Reach { places: report.can_visit, doors: can_use, can_skip },
+    on_map: freedoms,
     budget: options.budget,
     order: options.limits.order,
     max_backtracking: options.limits.max_backtracking,
   }
 
   spec given_terms = terms
-  var progression = Progression {
-    level,
-    walkthrough: report.walkthrough,
-    situation_count: report.situation_count,
-    terms,
-  }
+  var progression = Progression { level, walkthrough, situation_count: atlas.size(), terms }
 
   for count in 0..options.additions {
     invariant progression.additions.size == count and progression.terms == given_terms

@@ -335,21 +335,13 @@ test "a withdrawal names the key that could be skipped, even if the walkthrough 
 
 test "an addition is withdrawn if an earlier one's key could then be skipped" {
   // The gate's coin is in a. A shortcut's coin in b would open the gate as well.
-  level = sketch("S-G:coin S-a S-b b-a coin@a")
-  Survey { report, can_use, .. } = checks.survey(level, 1000)
-  var progression = Progression {
-    level,
-    walkthrough: report.walkthrough,
-    situation_count: report.situation_count,
-    additions: [Addition { motif: :gate, doors: [0], key: 0 }],
-    terms: Terms {
-      map: sketch("S-G S-a S-b b-a"),
-      reach: Reach { places: report.can_visit, doors: can_use, can_skip: [] },
-      budget: 1000,
-      order: [],
-      max_backtracking: none,
-    },
+  var progression = grown(sketch("S-G S-a S-b b-a"), 1, Options { additions: 0 })
+  gate = Proposal {
+    level: sketch("S-G:coin S-a S-b b-a coin@a"),
+    addition: Addition { motif: :gate, doors: [0], key: 0 },
   }
+
+  progression.adopt(gate, needs_detour: false)
 
   proposal = Proposal {
     level: sketch("S-G:coin S-a:coin S-b b-a coin@a coin@b"),

@@ -1,18 +1,22 @@
 // What each level that comes of one growth is held to.
+//
+// `are_met_by`, `refuse` and `check` go through the same rules, in the order of Reason's cases. The
+// first two say what's right, and `check` is proved to agree with them, so they share no code.
 
-import ./checks { Report }
+import ./changes { keeps_map }
+import ./checks { Freedoms, Report }
 import ./growth { Reason }
 import ./levels { Level }
 import ./motifs { Addition }
 import ./promises {
-  can_get_to, can_go_through, is_safe_within, is_shortest_break, keeps_order, needs_a_door,
-  needs_key,
+  blocks_no_door, can_get_to, can_go_through, is_safe_within, is_shortest_break, keeps_doors_shut,
+  keeps_keys_needed, keeps_order, needs_a_door, needs_key, seals_nothing_off,
 }
 
 pub data Terms {
-  // The level that growth was given.
+  // The level that growth was given, and what a player is free to do there.
   map: Level,
-  reach: Reach,
+  on_map: Freedoms,
   budget: Size,
 
   // The limits on play.
@@ -34,68 +38,33 @@ pub spec fn needs_doors_of(level: Level, additions: [Addition]) -> Bool {
   }
 }
 
-// The places that a player can get to in the given level, the doors that they can go through, and
-// the keys that they can finish without.
-pub data Reach { places: List<Bool>, doors: List<Bool>, can_skip: List<Bool> }
-
-pub spec fn Reach.is_true_of(self, level: Level) -> Bool {
-  @fits(level)
-    and (every place, must in @places { must == can_get_to(level, place) })
-    and (every door, must in @doors { must == can_go_through(level, door) })
-    and @can_skip.size == level.keys.size
-    and every key, could in @can_skip { could == not needs_key(level, key) }
-}
-
-pub spec fn Reach.fits(self, level: Level) -> Bool {
-  @places.size == level.places.size
-    and @doors.size == level.doors.size
-    and @can_skip.size <= level.keys.size
-}
-
-spec fn Reach.keeps_places_in(self, level: Level) -> Bool {
-  every place, must in @places {
-    if must { can_get_to(level, place) }
-  }
-}
-
-pub spec fn Reach.is_kept_in(self, level: Level) -> Bool {
-  @keeps_places_in(level) and every door, must in @doors {
-    if must { can_go_through(level, door) }
-  }
-}
-
-spec fn Reach.keeps_keys_needed_in(self, level: Level) -> Bool {
-  every key, could in @can_skip {
-    if not could { needs_key(level, key) }
-  }
-}
-
-spec fn Reach.keeps_doors_shut_in(self, level: Level) -> Bool {
-  every door, could in @doors {
-    if not could { not can_go_through(level, door) }
-  }
-}
-
-// The level and its additions pass every check.
-pub spec fn Terms.are_met_by(self, level: Level, additions: [Addition]) -> Bool {
-  is_safe_within(level, @budget)
-    and @reach.is_kept_in(level)
-    and needs_keys_of(level, additions)
-    and keeps_order(level, @order)
-    and @reach.keeps_keys_needed_in(level)
-    and @reach.keeps_doors_shut_in(level)
-    and needs_doors_of(level, additions)
-    and checks.verify(level, @budget) returns report
+// The walkthrough that `verify` gives is within the limit on backtracking.
+spec fn Terms.allow_walkthrough_of(self, level: Level) -> Bool {
+  checks.verify(level, @budget) returns report
     and if @max_backtracking is some(most) { report.walkthrough.backtracking <= most }
 }
 
-// The reason is true of the level, and those above it don't apply.
+// The level and its additions keep every rule.
+pub spec fn Terms.are_met_by(self, level: Level, additions: [Addition]) -> Bool {
+  is_safe_within(level, @budget)
+    and seals_nothing_off(level, @map)
+    and needs_keys_of(level, additions)
+    and blocks_no_door(level, @map)
+    and keeps_order(level, @order)
+    and @allow_walkthrough_of(level)
+    and keeps_keys_needed(level, @map)
+    and keeps_doors_shut(level, @map)
+    and needs_doors_of(level, additions)
+}
+
+// The reason names the first rule that the level breaks, and what it holds shows the break.
 pub spec fn Terms.refuse(self, level: Level, additions: [Addition], reason: Reason) -> Bool {
   if not is_safe_within(level, @budget) { return reason is :unverified(_) }
 
-  if not @reach.keeps_places_in(level) {
+  if not seals_nothing_off(level, @map) {
     return reason is :seals_off(place)
-      and @reach.places.get(place) == true
+      and place < @map.places.size
+      and can_get_to(@map, place)
       and not can_get_to(level, place)
   }
 
@@ -105,9 +74,10 @@ pub spec fn Terms.refuse(self, level: Level, additions: [Addition], reason: Reas
       and additions.any(added => added.motif is :gate | :nested_key and added.key == key)
   }
 
-  if not @reach.is_kept_in(level) {
+  if not blocks_no_door(level, @map) {
     return reason is :blocks_door(door)
-      and @reach.doors.get(door) == true
+      and door < @map.doors.size
+      and can_go_through(@map, door)
       and not can_go_through(level, door)
   }
 
@@ -115,25 +85,22 @@ pub spec fn Terms.refuse(self, level: Level, additions: [Addition], reason: Reas
     return reason is :breaks_order(moves) and is_shortest_break(level, @order, moves)
   }
 
-  checks.verify(level, @budget) returns report
-    and if @max_backtracking is some(most) and report.walkthrough.backtracking > most {
-      reason == :backtracks_too_much(report.walkthrough.backtracking)
-    } else {
-      @refuse_for_puzzle(level, additions, reason)
-    }
-}
+  if not @allow_walkthrough_of(level) {
+    return checks.verify(level, @budget) returns report
+      and reason == :backtracks_too_much(report.walkthrough.backtracking)
+  }
 
-// The same, for the last reasons, which say that a puzzle would be undone.
-spec fn Terms.refuse_for_puzzle(self, level: Level, additions: [Addition], reason: Reason) -> Bool {
-  if not @reach.keeps_keys_needed_in(level) {
+  if not keeps_keys_needed(level, @map) {
     return reason is :map_key_can_be_skipped(key)
-      and @reach.can_skip.get(key) == false
+      and key < @map.keys.size
+      and needs_key(@map, key)
       and not needs_key(level, key)
   }
 
-  if not @reach.keeps_doors_shut_in(level) {
+  if not keeps_doors_shut(level, @map) {
     return reason is :opens_shut_door(door)
-      and @reach.doors.get(door) == false
+      and door < @map.doors.size
+      and not can_go_through(@map, door)
       and can_go_through(level, door)
   }
 
@@ -144,7 +111,7 @@ spec fn Terms.refuse_for_puzzle(self, level: Level, additions: [Addition], reaso
 
 // Verifies a level that has these additions, and fails unless it meets the terms.
 pub fn Terms.check(self, level: Level, additions: [Addition]) -> Report fails Reason {
-  proved require @reach.fits(level)
+  proved require @on_map.is_true_of(@map) and keeps_map(level, @map)
   proved require every added in additions {
     if added.motif is :gate | :nested_key { added.key is some(key) and key < level.keys.size }
   }
@@ -154,33 +121,34 @@ pub fn Terms.check(self, level: Level, additions: [Addition]) -> Report fails Re
   claim if fails reason { @refuse(level, additions, reason) }
 
   survey = checks.survey(level, @budget) catch e { fail Reason.unverified(e) }
-  for place, must in @reach.places {
-    if must and not survey.report.can_visit[place] { fail Reason.seals_off(place) }
+  on_level = survey.freedoms
+  for place, could_visit in @on_map.can_visit {
+    if could_visit and not on_level.can_visit[place] { fail Reason.seals_off(place) }
   }
 
   for added in additions {
-    if added.motif is :gate | :nested_key and added.key is some(key) and survey.can_skip[key] {
+    if added.motif is :gate | :nested_key and added.key is some(key) and on_level.can_skip[key] {
       fail Reason.key_can_be_skipped(key)
     }
   }
 
-  for door, must in @reach.doors {
-    if must and not survey.can_use[door] { fail Reason.blocks_door(door) }
+  for door, could_use in @on_map.can_use {
+    if could_use and not on_level.can_use[door] { fail Reason.blocks_door(door) }
   }
 
   if survey.atlas.find_order_break(level, @order) is some(early) { fail Reason.breaks_order(early) }
 
-  backtracking = survey.report.walkthrough.backtracking
+  backtracking = survey.walkthrough.backtracking
   if @max_backtracking is some(most) and backtracking > most {
     fail Reason.backtracks_too_much(backtracking)
   }
 
-  for key, could in @reach.can_skip {
-    if not could and survey.can_skip[key] { fail Reason.map_key_can_be_skipped(key) }
+  for key, could_skip in @on_map.can_skip {
+    if not could_skip and on_level.can_skip[key] { fail Reason.map_key_can_be_skipped(key) }
   }
 
-  for door, could in @reach.doors {
-    if not could and survey.can_use[door] { fail Reason.opens_shut_door(door) }
+  for door, could_use in @on_map.can_use {
+    if not could_use and on_level.can_use[door] { fail Reason.opens_shut_door(door) }
   }
 
   for added in additions {
@@ -189,5 +157,5 @@ pub fn Terms.check(self, level: Level, additions: [Addition]) -> Report fails Re
     }
   }
 
-  survey.report
+  survey.report()
 }
