@@ -12,11 +12,14 @@ import ./growth
 import ./levels
 import ./limits
 import ./motifs
+import ./options
 import ./play { is_allowed, opening, outcome }
+import ./progressions
 import ./promises {
   blocks_no_door, has_more_situations_than, is_safe_before, is_safe_within, is_shortest_break,
   keeps_doors_shut, keeps_keys_needed, keeps_order, seals_nothing_off, strands,
 }
+import ./reasons
 import ./removals
 import ./walkthroughs
 
@@ -27,15 +30,15 @@ pub type PlacedKey = levels.PlacedKey
 pub type NameError = levels.NameError
 pub type NoDoor = levels.NoDoor
 
-pub type Options = growth.Options
+pub type Options = options.Options
 pub type Limits = limits.Limits
 pub type OneWay = limits.OneWay
 pub type LimitError = limits.LimitError
-pub type Progression = growth.Progression
+pub type Progression = progressions.Progression
 pub type Motif = motifs.Motif
 pub type Addition = motifs.Addition
-pub type Withdrawal = growth.Withdrawal
-pub type Reason = growth.Reason
+pub type Withdrawal = progressions.Withdrawal
+pub type Reason = reasons.Reason
 pub type RemovalError = removals.RemovalError
 pub type Walkthrough = walkthroughs.Walkthrough
 
@@ -159,7 +162,7 @@ pub fn take_out(progression: Progression, position: Int) -> Progression fails Re
     }
   }
 
-  growth.take_out(progression, position)
+  removals.take_out(progression, position)
 }
 
 // Succeeds if the goal can be reached from every situation that a player can get into, and there

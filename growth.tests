@@ -1,7 +1,11 @@
 import random
 import ./chokepoints { Gate }
 import ./levels { KeyKind }
+import ./limits { Limits }
 import ./model
+import ./motifs { Proposal }
+import ./reasons { Reason }
+import ./removals { take_out }
 import ./samples { brass, coin, drawn_limits, iron, maze, sketch, strewn, tangle, toll_road }
 
 fn grown(level: Level, seed: Int, options: Options = Options {}) -> Progression {

@@ -1,9 +1,14 @@
-// Undoes one addition. What's left needn't be safe to play, since the caller verifies that.
+// Takes one addition back out of a progression.
 
-import ./changes { is_in_place, keeps_map, others_than, undoes_just }
-import ./growth { Reason }
+import ./changes {
+  is_in_place, keeps_map, keeps_others, keeps_placement, lists_changes, others_than, undoes_just,
+}
 import ./levels { Level }
+import ./limits { Limits }
 import ./motifs { Addition }
+import ./progressions { Progression }
+import ./promises { blocks_no_door, seals_nothing_off }
+import ./reasons { Reason, explain }
 
 // Why an addition can't be taken out.
 pub type RemovalError =
@@ -23,26 +28,63 @@ RemovalError is Shown {
   }
 }
 
-fn explain(reason: Reason, level: Level) -> Text {
-  match reason {
-    :unverified(why) => "{why}"
-    :seals_off(place) => "nobody could get to {level.places[place]}"
-    :key_can_be_skipped(key) | :map_key_can_be_skipped(key) => {
-      "a player could skip the {level.key_name(key)} in {level.places[level.keys[key].place]}"
-    }
-    :blocks_door(door) => "nobody could go through {level.door_name(door)}"
-    :breaks_order(_) => "a player could pick up a key too early"
-    :backtracks_too_much(amount) => "the backtracking would be {amount}, over the limit"
-    :opens_shut_door(door) => "a player could go through {level.door_name(door)}"
-    :doors_can_be_avoided(doors) => {
-      "a player could avoid {doors.map(door => level.door_name(door)).join(", ")}"
-    }
-    :adds_nothing | :no_detour => "the walkthrough would gain nothing"
+pub fn take_out(progression: Progression, position: Int) -> Progression fails RemovalError {
+  // It's refused only for a missing position, or a rule that what's left really would break.
+  spec terms = progression.terms
+  spec additions = progression.additions
+  claim (fails :no_addition(_)) == (position < 0 or position >= additions.size)
+  claim if fails :no_addition(given) { given == position }
+  claim if fails :breaks_rule(reason, left) {
+    undoes_just(additions[position], left, progression.level, terms.map)
+      and terms.refuse(left, others_than(additions, position), reason)
   }
+
+  claim if succeeds {
+    undoes_just(additions[position], result.level, progression.level, terms.map)
+      and result.additions == others_than(additions, position)
+      and result.withdrawals == progression.withdrawals
+      and result.terms == terms
+      and result.meets_terms()
+  }
+
+  // Nothing of the designer's is lost, and nor is any other addition.
+  claim if succeeds {
+    keeps_map(result.level, terms.map)
+      and seals_nothing_off(result.level, terms.map)
+      and blocks_no_door(result.level, terms.map)
+  }
+
+  claim if succeeds {
+    keeps_others(result.additions, result.level, additions, progression.level, position)
+      and lists_changes(result.additions, result.level, terms.map)
+  }
+
+  claim if succeeds {
+    every limits: Limits {
+      if keeps_placement(progression.level, terms.map, limits) {
+        keeps_placement(result.level, terms.map, limits)
+      }
+    }
+  }
+
+  gone = progression.additions.get(position) else fail :no_addition(position)
+  level = level_without(progression.level, gone, progression.terms.map)
+  others = additions_without(progression.additions, position)
+  proof changes.one_fewer_is_listed(additions, position, level, progression.level, terms.map)
+  prove every limits: Limits {
+    if keeps_placement(progression.level, terms.map, limits) {
+      keeps_placement(level, terms.map, limits)
+    }
+  } by {
+    // With fewer locks and keys, no limit on placement can be broken.
+    changes.one_fewer_keeps_placement(gone, level, progression.level, terms.map, limits)
+  }
+
+  progression.with_level(level, others) catch reason { fail :breaks_rule(reason, level) }
 }
 
 // Returns the level without the addition. The map says which way around a door's ends were.
-pub fn level_without(level: Level, gone: Addition, map: Level) -> Level {
+fn level_without(level: Level, gone: Addition, map: Level) -> Level {
   proved require keeps_map(level, map) and is_in_place(gone, level)
   proved require if gone.motif == :one_way_loop { not map.doors[gone.doors[0]].is_one_way }
   claim undoes_just(gone, result, level, map)
@@ -61,7 +103,7 @@ pub fn level_without(level: Level, gone: Addition, map: Level) -> Level {
 }
 
 // Returns the other additions, with the ids that their keys have once this one's key is gone.
-pub fn additions_without(additions: [Addition], position: Size) -> List<Addition> {
+fn additions_without(additions: [Addition], position: Size) -> List<Addition> {
   proved require position < additions.size
   claim result == others_than(additions, position)
 

@@ -5,13 +5,13 @@
 
 import ./changes { keeps_map }
 import ./checks { Freedoms, Report }
-import ./growth { Reason }
 import ./levels { Level }
 import ./motifs { Addition }
 import ./promises {
   blocks_no_door, can_get_to, can_go_through, is_safe_within, is_shortest_break, keeps_doors_shut,
   keeps_keys_needed, keeps_order, needs_a_door, needs_key, seals_nothing_off,
 }
+import ./reasons { Reason }
 
 pub data Terms {
   // The level that growth was given, and what a player is free to do there.
