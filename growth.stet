@@ -1,7 +1,7 @@
 // Grows a level one motif at a time, and withdraws each one that doesn't pass its checks.
 
 import random { Rng }
-import ./changes { adds_just, keeps_map, keeps_placement, lists_changes }
+import ./changes { adds_just, keeps_placement }
 import ./checks { Unverified }
 import ./chokepoints
 import ./leeways
@@ -10,64 +10,11 @@ import ./limits { LimitError }
 import ./motifs { Addition, Motif }
 import ./options { Options }
 import ./progressions { Progression }
-import ./promises {
-  blocks_no_door, has_more_situations_than, is_safe_before, is_safe_within, is_shortest_break,
-  keeps_order, seals_nothing_off, strands,
-}
 import ./walkthroughs
 
-// Fails only if the level can't be verified as it's given, or doesn't agree with the limits.
+// Its claims are in detours.stet, where a caller reads them, and are proved from this body.
 pub fn grow(level: Level, edit rng: Rng, options: Options) -> Progression
     fails Unverified | LimitError {
-  // Each refusal is given exactly when it applies and those before it don't.
-  spec fits = options.limits.fit(level)
-  spec is_safe = is_safe_within(level, options.budget)
-  spec is_ordered = keeps_order(level, options.limits.order)
-  claim (fails :unknown_place(_)
-      | :unknown_kind(_)
-      | :unknown_door(_)
-      | :not_an_end(_, _)
-      | :listed_twice(_))
-    == not fits
-  claim (fails :strands(_) | :over_budget(_)) == (fits and not is_safe)
-  claim (fails :breaks_order(_)) == (fits and is_safe and not is_ordered)
-  claim (fails :backtracks_too_much(_))
-    == (fits
-      and is_safe
-      and is_ordered
-      and options.limits.max_backtracking is some(most)
-      and checks.verify(level, options.budget).walkthrough.backtracking > most)
-
-  claim if fails :strands(moves) { strands(level, moves) and is_safe_before(level, moves.size) }
-  claim if fails :over_budget(limit) {
-    limit == options.budget and has_more_situations_than(level, limit)
-  }
-
-  claim if fails :breaks_order(moves) { is_shortest_break(level, options.limits.order, moves) }
-  claim if fails :backtracks_too_much(amount) {
-    amount == checks.verify(level, options.budget).walkthrough.backtracking
-  }
-
-  claim if succeeds { result.is_verified_within(options.budget) }
-  claim if succeeds {
-    keeps_placement(result.level, level, options.limits) and result.plays_within(options.limits)
-  }
-
-  claim if succeeds {
-    keeps_map(result.level, level) and seals_nothing_off(result.level, level)
-  }
-
-  claim if succeeds { blocks_no_door(result.level, level) }
-  claim if succeeds {
-    result.collects_added_keys() and result.remembers(level, options)
-  }
-
-  claim if succeeds { lists_changes(result.additions, result.level, level) }
-  claim if succeeds { result.additions.size <= options.additions }
-  claim if succeeds {
-    every added in result.additions { options.motifs.has(added.motif) }
-  }
-
   var progression = Progression.start(level, options)
   spec given_terms = progression.terms
   for count in 0..options.additions {

@@ -135,14 +135,11 @@ proof fn counts_others(
   count_same(rest, added => passes(moved_up(added, gone)), passed)
 }
 
-pub proof fn one_fewer_keeps_placement(
-  gone: Addition,
-  level: Level,
-  before: Level,
-  given: Level,
-  limits: Limits,
-) {
+// With fewer locks and keys, no limit on placement can be broken.
+pub proof fn one_fewer_keeps_placement(gone: Addition, level: Level, before: Level, given: Level) {
   require undoes_just(gone, level, before, given)
   require if gone.key is some(key) { key >= given.keys.size }
-  claim if keeps_placement(before, given, limits) { keeps_placement(level, given, limits) }
+  claim every limits: Limits {
+    if keeps_placement(before, given, limits) { keeps_placement(level, given, limits) }
+  }
 }
