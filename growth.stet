@@ -3,11 +3,11 @@
 import random { Rng }
 import ./changes { adds_just, keeps_placement }
 import ./checks { Unverified }
-import ./chokepoints
-import ./leeways
+import ./chokepoints { Gate }
+import ./leeways { Leeway }
 import ./levels { Level }
 import ./limits { LimitError }
-import ./motifs { Addition, Motif }
+import ./motifs { Addition, Motif, Round }
 import ./options { Options }
 import ./progressions { Progression }
 import ./walkthroughs
@@ -26,9 +26,7 @@ pub fn grow(level: Level, edit rng: Rng, options: Options) -> Progression
     invariant keeps_placement(progression.level, level, options.limits)
 
     spec before = progression
-    is_added = add_one(edit progression, edit rng, options, needs_detour: true)
-      or add_one(edit progression, edit rng, options, needs_detour: false)
-    if not is_added { break }
+    if not add_one(edit progression, edit rng, options) { break }
 
     proof changes.one_more_keeps_placement(
       progression.additions[count],
@@ -42,30 +40,57 @@ pub fn grow(level: Level, edit rng: Rng, options: Options) -> Progression
   progression
 }
 
-// Returns false if no motif could be added.
-fn add_one(
-  edit progression: Progression,
-  edit rng: Rng,
-  options: Options,
-  needs_detour: Bool,
-) -> Bool {
-  claim progression.terms == old progression.terms
-  claim if (old progression).meets_terms() { progression.meets_terms() }
-  claim if result {
-    progression.additions.last() is some(added)
-      and progression.additions == old progression.additions + [added]
-      and options.motifs.has(added.motif)
-      and adds_just(added, progression.level, old progression.level)
-      and keeps_placement(progression.level, old progression.level, options.limits)
-      and progression.meets_terms()
-      and progression.collects_added_keys()
-  } else {
-    progression.level == old progression.level
-      and progression.walkthrough == old progression.walkthrough
-      and progression.additions == old progression.additions
-  }
+// Gives the progression one more addition, or returns false if it finds none.
+fn add_one(edit progression: Progression, edit rng: Rng, options: Options) -> Bool {
+  claim is_step(old progression, progression, options, is_added: result)
 
   var choices = leeways.find(progression.level, options.limits)
+  if run_round(:first, edit progression, edit choices, edit rng, options) { return true }
+
+  // Each round starts with the choices in order, and the last search takes them as the second
+  // round leaves them. Any other order would change what seeds give.
+  choices = leeways.find(progression.level, options.limits)
+  if run_round(:second, edit progression, edit choices, edit rng, options) { return true }
+
+  // The tries may all miss a gate that fits, and that mustn't leave growth with nothing.
+  progression.additions.is_empty()
+    and options.motifs.has(:gate)
+    and options.tries > 0
+    and run_last_search(edit progression, choices, options)
+}
+
+// Either one addition was made, by all the rules, or at most the withdrawals changed.
+spec fn is_step(before: Progression, after: Progression, options: Options, is_added: Bool) -> Bool {
+  after.terms == before.terms
+    and (if before.meets_terms() { after.meets_terms() })
+    and if is_added {
+      after.additions.last() is some(added)
+        and after.additions == before.additions + [added]
+        and options.motifs.has(added.motif)
+        and adds_just(added, after.level, before.level)
+        and keeps_placement(after.level, before.level, options.limits)
+        and after.meets_terms()
+        and after.collects_added_keys()
+    } else {
+      after.level == before.level
+        and after.walkthrough == before.walkthrough
+        and after.additions == before.additions
+    }
+}
+
+// Tries each motif as often as the options say, and returns whether one was added. Each try
+// shuffles the choices.
+fn run_round(
+  round: Round,
+  edit progression: Progression,
+  edit choices: List<Leeway>,
+  edit rng: Rng,
+  options: Options,
+) -> Bool {
+  proved require every leeway in choices { leeway.is_within(progression.level, options.limits) }
+  claim is_step(old progression, progression, options, is_added: result)
+  claim every leeway in choices { leeway.is_within(old progression.level, options.limits) }
+
   for motif in motif_order(options.motifs, progression.additions, edit rng) {
     for _ in 0..options.tries {
       proof walkthroughs.solution_fits(progression.walkthrough, progression.level)
@@ -76,10 +101,10 @@ fn add_one(
         progression.walkthrough,
         options.limits,
         choices,
-        needs_detour,
+        round,
         edit rng,
       ) else continue
-      progression.adopt(proposal, needs_detour) catch reason {
+      progression.adopt(proposal, needs_detour: round == :first) catch reason {
         progression.note_withdrawal(motif, reason)
         continue
       }
@@ -88,18 +113,22 @@ fn add_one(
     }
   }
 
-  // The tries may all miss a gate that fits, and that mustn't leave growth with nothing.
-  is_last_chance = not needs_detour and progression.additions.is_empty()
-  if is_last_chance and options.motifs.has(:gate) and options.tries > 0 {
-    for gate in chokepoints.gates(
-      progression.level, progression.walkthrough, choices, options.limits,
-    ) {
-      progression.adopt(motifs.propose_gate(progression.level, gate), needs_detour) catch _ {
-        continue
-      }
+  false
+}
 
-      return true
-    }
+// Adds the first gate on a single door that passes its checks, and returns whether there was one.
+// It draws no random numbers, and notes no withdrawals.
+fn run_last_search(edit progression: Progression, choices: [Leeway], options: Options) -> Bool {
+  proved require options.motifs.has(:gate)
+  proved require every leeway in choices { leeway.is_within(progression.level, options.limits) }
+  claim is_step(old progression, progression, options, is_added: result)
+
+  proof walkthroughs.solution_fits(progression.walkthrough, progression.level)
+  gates = chokepoints.gates(progression.level, progression.walkthrough, choices, options.limits)
+  for Gate { door, kind, place } in gates {
+    proposal = motifs.lock_and_key(:gate, progression.level, [door], kind, place)
+    progression.adopt(proposal, needs_detour: false) catch _ { continue }
+    return true
   }
 
   false

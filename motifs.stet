@@ -3,9 +3,8 @@
 
 import random { Rng }
 import ./changes { adds_just, is_plain, is_unlocked, keeps_placement, may_enter }
-import ./chokepoints { Gate }
 import ./leeways { Leeway }
-import ./levels { Door, DoorId, KeyId, Level, PlaceId }
+import ./levels { Door, DoorId, KeyId, KindId, Level, PlaceId, PlacedKey }
 import ./limits { Limits }
 import ./terrain
 import ./walkthroughs { Walkthrough }
@@ -66,7 +65,7 @@ pub fn propose(
   walkthrough: Walkthrough,
   limits: Limits,
   choices: [Leeway],
-  needs_detour: Bool,
+  round: Round,
   edit rng: Rng,
 ) -> Proposal? {
   proved require walkthrough.fits(level)
@@ -77,7 +76,7 @@ pub fn propose(
 
   if motif == :one_way_loop { return one_way_loop(level, walkthrough, limits, edit rng) }
 
-  aim = if needs_detour { Aim.best_spot } else { last_resort(limits, walkthrough) }
+  aim = if round == :first { Aim.best_spot } else { last_resort(limits, walkthrough) }
   if motif == :locked_shortcut {
     crossings = crossings_on_loops(level, walkthrough)
     for leeway in choices {
@@ -102,19 +101,9 @@ pub fn propose(
   none
 }
 
-pub fn propose_gate(level: Level, gate: Gate) -> Proposal {
-  proved require is_unlocked(level, gate.door)
-  proved require gate.kind < level.kinds.size and gate.place < level.places.size
-  claim result.follows(level, :gate)
-  claim every limits: Limits {
-    if gate.is_within(level, limits) { keeps_placement(result.level, level, limits) }
-  }
-
-  var changed = copy level
-  changed.lock_door(gate.door, gate.kind)
-  key = changed.place_key(gate.kind, gate.place)
-  Proposal { level: changed, addition: Addition { motif: :gate, doors: [gate.door], key } }
-}
+// There are two rounds of tries for each addition. The first takes only one that makes a detour.
+// The second is run if the first finds none, and takes any.
+pub type Round = first | second
 
 // Where a try looks to put its key.
 type Aim =
@@ -184,7 +173,8 @@ fn wall_off(
         is some(doors) {
       spots = terrain.reachable_without(level, doors).filter(place => leeway.may_hold[place])
       if hiding_place(level, walkthrough, spots, aim, edit rng) is some(place) {
-        return lock_and_key(motif, level, doors, place, leeway, edit rng)
+        kind = try rng.choice(leeway.kinds)
+        return lock_and_key(motif, level, doors, kind, place)
       }
     }
 
@@ -221,7 +211,8 @@ fn locked_shortcut(
   // The walkthrough has to gain by the shortcut, so the key is kept close to it.
   place = try shortlist(level, spots, aim, edit rng)
     .min_by(spot => from_far[spot] else panic("it was filtered"))
-  lock_and_key(:locked_shortcut, level, [crossing.door], place, leeway, edit rng)
+  kind = try rng.choice(leeway.kinds)
+  lock_and_key(:locked_shortcut, level, [crossing.door], kind, place)
 }
 
 // The door either blocks the walkthrough's first crossing, or lets it through and blocks its
@@ -290,22 +281,19 @@ fn crossings_on_loops(level: Level, walkthrough: Walkthrough) -> List<Crossing> 
   })
 }
 
-fn lock_and_key(
+// Locks the doors with one kind, and puts a key of that kind in the place.
+pub fn lock_and_key(
   motif: Motif,
   level: Level,
   doors: [DoorId],
+  kind: KindId,
   place: PlaceId,
-  leeway: Leeway,
-  edit rng: Rng,
-) -> Proposal? {
-  proved require motif != :one_way_loop and doors.size > 0 and place < level.places.size
-  proved require leeway.fits(level) and leeway.may_hold[place]
-  proved require every id in doors { is_unlocked(level, id) and leeway.may_lock[id] }
-  claim if result is some(proposal) {
-    proposal.follows(level, motif) and proposal.stays_in(level, leeway)
-  }
+) -> Proposal {
+  proved require motif != :one_way_loop and kind < level.kinds.size and place < level.places.size
+  proved require doors.size > 0 and every id in doors { is_unlocked(level, id) }
+  claim result.follows(level, motif) and result.addition.doors == doors
+  claim result.level.keys == level.keys + [PlacedKey { kind, place }]
 
-  kind = try rng.choice(leeway.kinds)
   var changed = copy level
   for done, door in doors {
     invariant every id, was in level.doors {
