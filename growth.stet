@@ -7,9 +7,10 @@ import ./chokepoints { Gate }
 import ./leeways { Leeway }
 import ./levels { Level }
 import ./limits { LimitError }
-import ./motifs { Addition, Motif, Round }
+import ./motifs { Addition, Motif }
 import ./options { Options }
 import ./progressions { Progression }
+import ./tactics { Round }
 import ./walkthroughs
 
 // Its claims are in detours.stet, where a caller reads them, and are proved from this body.

@@ -5,15 +5,7 @@ import ./levels { KindId, Level }
 import ./limits { Limits }
 
 // Each of the kinds may lock any of the marked doors, and have its key in any of the marked places.
-pub data Leeway {
-  kinds: List<KindId>,
-  may_lock: List<Bool>,
-  may_hold: List<Bool>,
-
-  // If this is false, a try draws no more random numbers than it did before there were limits, so
-  // that each seed keeps its level.
-  is_limited: Bool,
-}
+pub data Leeway { kinds: List<KindId>, may_lock: List<Bool>, may_hold: List<Bool> }
 
 pub spec fn Leeway.fits(self, level: Level) -> Bool {
   @may_lock.size == level.doors.size
@@ -41,7 +33,7 @@ pub fn find(level: Level, limits: Limits) -> List<Leeway> {
   if not limits.binds_locks_or_keys() {
     may_lock = List.filled(level.doors.size, true)
     may_hold = List.filled(level.places.size, true)
-    return [Leeway { kinds, may_lock, may_hold, is_limited: false }]
+    return [Leeway { kinds, may_lock, may_hold }]
   }
 
   var found = List<Leeway>()
@@ -49,7 +41,7 @@ pub fn find(level: Level, limits: Limits) -> List<Leeway> {
     may_lock = List.filled_by(level.doors.size, door => limits.allows_lock(level, door, kind))
     may_hold = List.filled_by(level.places.size, place => limits.allows_key(level, kind, place))
     if may_lock.has(true) and may_hold.has(true) {
-      found.push(Leeway { kinds: [kind], may_lock, may_hold, is_limited: true })
+      found.push(Leeway { kinds: [kind], may_lock, may_hold })
     }
   }
 

@@ -6,6 +6,7 @@ import ./changes { adds_just, is_plain, is_unlocked, keeps_placement, may_enter 
 import ./leeways { Leeway }
 import ./levels { Door, DoorId, KeyId, KindId, Level, PlaceId, PlacedKey }
 import ./limits { Limits }
+import ./tactics { Aim, Round, Tactics }
 import ./terrain
 import ./walkthroughs { Walkthrough }
 
@@ -76,20 +77,21 @@ pub fn propose(
 
   if motif == :one_way_loop { return one_way_loop(level, walkthrough, limits, edit rng) }
 
-  aim = if round == :first { Aim.best_spot } else { last_resort(limits, walkthrough) }
   if motif == :locked_shortcut {
     crossings = crossings_on_loops(level, walkthrough)
     for leeway in choices {
-      for crossing in draw(crossings, leeway, edit rng) {
-        proposal = locked_shortcut(level, crossing, leeway, aim, edit rng) else continue
+      how = tactics.choose(limits, leeway, round, walkthrough)
+      for crossing in draw(crossings, how, edit rng) {
+        proposal = locked_shortcut(level, crossing, leeway, how.aim, edit rng) else continue
         proof leeway_keeps_placement(proposal, level, leeway, limits)
         return proposal
       }
     }
   } else {
     for leeway in choices {
-      for target in targets(motif, level, walkthrough, leeway, edit rng) {
-        proposal = wall_off(motif, level, walkthrough, target, leeway, aim, edit rng) else continue
+      how = tactics.choose(limits, leeway, round, walkthrough)
+      for target in targets(motif, level, walkthrough, how, edit rng) {
+        proposal = wall_off(motif, level, walkthrough, target, leeway, how, edit rng) else continue
 
         // Like a shortcut, it keeps the limits by staying in its leeway.
         proof leeway_keeps_placement(proposal, level, leeway, limits)
@@ -101,31 +103,12 @@ pub fn propose(
   none
 }
 
-// There are two rounds of tries for each addition. The first takes only one that makes a detour.
-// The second is run if the first finds none, and takes any.
-pub type Round = first | second
-
-// Where a try looks to put its key.
-type Aim =
-  | best_spot
-  | any_spot
-
-  // Any spot within this many doors of the walkthrough's route, if there is one.
-  | near_route(Int)
-
-// Under limits, the best few spots may all fail, and would be picked again on every try.
-fn last_resort(limits: Limits, walkthrough: Walkthrough) -> Aim {
-  // A side trip backtracks once for each door that it goes through on its way out.
-  if limits.max_backtracking is some(most) { return :near_route(most - walkthrough.backtracking) }
-  if limits == Limits {} { :best_spot } else { :any_spot }
-}
-
-// Returns the items that a try looks at. That's one at random, or under limits, which may rule out
-// most of them, all in a random order.
-fn draw<T: Copy + Equal>(items: [T], leeway: Leeway, edit rng: Rng) -> List<T> {
+// Returns the items that a try looks at. That's one at random, or for a thorough try, all in a
+// random order.
+fn draw<T: Copy + Equal>(items: [T], how: Tactics, edit rng: Rng) -> List<T> {
   claim every item in result { items.has(item) }
 
-  if leeway.is_limited { return rng.sample(items, items.size) }
+  if how.is_thorough { return rng.sample(items, items.size) }
   if rng.choice(items) is some(item) { [item] } else { [] }
 }
 
@@ -134,7 +117,7 @@ fn targets(
   motif: Motif,
   level: Level,
   walkthrough: Walkthrough,
-  leeway: Leeway,
+  how: Tactics,
   edit rng: Rng,
 ) -> List<PlaceId> {
   proved require walkthrough.fits(level)
@@ -144,7 +127,7 @@ fn targets(
 
   needed =
     walkthrough.moves.filter_map(move => if move is :collect(key) { some(key) } else { none })
-  draw(needed, leeway, edit rng).map(key => level.keys[key].place)
+  draw(needed, how, edit rng).map(key => level.keys[key].place)
 }
 
 fn wall_off(
@@ -153,7 +136,7 @@ fn wall_off(
   walkthrough: Walkthrough,
   target: PlaceId,
   leeway: Leeway,
-  aim: Aim,
+  how: Tactics,
   edit rng: Rng,
 ) -> Proposal? {
   proved require walkthrough.fits(level) and leeway.fits(level)
@@ -162,23 +145,25 @@ fn wall_off(
     proposal.follows(level, motif) and proposal.stays_in(level, leeway)
   }
 
-  // A large region may take in the only doors or places that the limits allow, so then smaller ones
-  // are tried, down to the smallest.
+  // A large region may take in the only doors or places that the limits allow, so a thorough try
+  // goes on to smaller ones, down to the smallest.
   var size = level.places.size - 1
   while size > 0 {
     // The narrower of two borders favors the map's natural chokepoints.
-    first = terrain.random_border(level, target, size, leeway.may_lock, edit rng)
-    second = terrain.random_border(level, target, size, leeway.may_lock, edit rng)
+    first =
+      terrain.random_border(level, target, size, leeway.may_lock, how.widens_regions, edit rng)
+    second =
+      terrain.random_border(level, target, size, leeway.may_lock, how.widens_regions, edit rng)
     if [first, second].filter(border => not border.is_empty()).min_by(border => border.size)
         is some(doors) {
       spots = terrain.reachable_without(level, doors).filter(place => leeway.may_hold[place])
-      if hiding_place(level, walkthrough, spots, aim, edit rng) is some(place) {
+      if hiding_place(level, walkthrough, spots, how.aim, edit rng) is some(place) {
         kind = try rng.choice(leeway.kinds)
         return lock_and_key(motif, level, doors, kind, place)
       }
     }
 
-    if not leeway.is_limited { break }
+    if not how.is_thorough { break }
     size /= 2
   }
 

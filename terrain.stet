@@ -80,13 +80,14 @@ pub fn reachable_without(level: Level, barred: [DoorId]) -> List<PlaceId> {
 }
 
 // Picks a region around the target, and returns the unlocked doors that lead into it from the
-// start's side. The region has at most `size` places, unless it takes more to get a border that may
-// be locked. There are no doors if it would have to hold the start.
+// start's side. The region has at most `size` places, unless it `widens` to get a border that may
+// be locked. There are no doors if it would have to hold the start, or one may not be locked.
 pub fn random_border(
   level: Level,
   target: PlaceId,
   size: Size,
   may_lock: [Bool],
+  widens: Bool,
   edit rng: Rng,
 ) -> List<DoorId> {
   proved require target < level.places.size and size > 0 and may_lock.size == level.doors.size
@@ -95,7 +96,7 @@ pub fn random_border(
   if target == level.start { return [] }
 
   var region = random_region(level, target, size, edit rng)
-  if may_lock.has(false) {
+  if widens {
     // A lock can stay on the border, but the only doors that may be locked could lie beyond it.
     passes_locks = rng.below(2) == 0
     widen(level, edit region, id => if level.doors[id].lock is none {

@@ -20,7 +20,7 @@ test "keys open up more ground, and a barred door closes it" {
 test "a border cuts every way to its target" (seed: Int) {
   level = sketch("S-a S-b a-c b-c c-d a-e e-G d-G c-f")
   var rng = random.new(seed)
-  border = random_border(level, level.goal, 7, level.doors.map(_ => true), edit rng)
+  border = random_border(level, level.goal, 7, level.doors.map(_ => true), widens: false, edit rng)
   expect distances(level, [level.start], (id, _) => not border.has(id))[level.goal] is none
   expect not border.has(8)  // This door can only be reached through c, and leads nowhere else.
 }
@@ -28,6 +28,20 @@ test "a border cuts every way to its target" (seed: Int) {
 test "a region spreads until its border may be locked" (seed: Int) {
   level = sketch("S-a a-b b-c a-c c-G")
   var rng = random.new(seed)
-  expect random_border(level, level.goal, 1, [true, false, true, false, false], edit rng) == [0]
-  expect random_border(level, level.goal, 1, [false, true, true, false, false], edit rng) == []
+  expect random_border(
+    level,
+    level.goal,
+    1,
+    [true, false, true, false, false],
+    widens: true,
+    edit rng,
+  ) == [0]
+  expect random_border(
+    level,
+    level.goal,
+    1,
+    [false, true, true, false, false],
+    widens: true,
+    edit rng,
+  ) == []
 }
