@@ -1,7 +1,9 @@
 // Lists the gates on a single door that growth has to try before it comes back empty-handed.
 //
 // There's one for nearly every door, kind and place, which is too many to check. So a gate is left
-// out if it can't pass, or could only pass if an earlier one in the list does.
+// out if it can't pass, or could only pass if an earlier one in the list does. The reason is given
+// where each is left out. None of them is proved, so the tests compare this with a model that tries
+// every gate.
 
 import ./changes { has_room, is_unlocked, may_lock }
 import ./leeways { Leeway }
@@ -23,14 +25,19 @@ pub spec fn Gate.is_within(self, level: Level, limits: Limits) -> Bool {
 data Chokepoint {
   door: DoorId,
 
-  // The places before it that a player who has missed the key could go back to.
+  // The places before it that can be gone back to from its entrance. A key anywhere else can't
+  // pass: a player who comes to the gate without it is stranded, or gets by and has skipped it.
   spots: Set<PlaceId>,
 
-  // Chokepoints share a run if the stretch between them is bare. A lock plays the same on any of
-  // them, except that a later one makes more situations. A run goes by its first door.
-  run: DoorId,
+  // The places before it that aren't before the last chokepoint.
+  stretch: Set<PlaceId>,
 }
 
+spec fn Chokepoint.is_on(self, level: Level) -> Bool {
+  is_unlocked(level, @door) and every place in @spots { place < level.places.size }
+}
+
+// Returns the gates to try, with the doors in order from the start.
 pub fn gates(
   level: Level,
   walkthrough: Walkthrough,
@@ -41,18 +48,29 @@ pub fn gates(
   proved require every leeway in choices { leeway.is_within(level, limits) }
   claim every gate in result { gate.is_within(level, limits) }
 
-  var found = List<Gate>(), listed = Set<(DoorId, Role, PlaceId)>()
-  for Chokepoint { door, spots, run } in find(level, walkthrough, limits) {
+  // Each role and place for which a gate that's already listed would pass if any later one did.
+  var covered = Set<(Role, PlaceId)>(), found = List<Gate>()
+  chokepoints = find(level, walkthrough)
+  for at, Chokepoint { door, spots, .. } in chokepoints {
+    if at > 0 and not stands_in_for(chokepoints[at - 1], chokepoints[at], level, limits) {
+      covered.clear()
+    }
+
     for leeway in choices {
+      // A door, a kind or a place that's outside the leeways isn't allowed.
       if not leeway.may_lock[door] { continue }
 
       for kind in leeway.kinds {
         role = role_of(level, kind, limits.order)
         for place in spots {
-          if not leeway.may_hold[place] or not listed.add((run, role, place)) { continue }
+          if not leeway.may_hold[place] or covered.has((role, place)) { continue }
 
           found.push(Gate { door, kind, place })
-          if role == :spare_kept { listed.add((run, :spare_spent, place)) }
+          covered.add((role, place))
+
+          // A spare spent kind plays like a spare kept one, but makes more situations. So it passes
+          // only if the kept one does. The kept one may pass alone, under a tight budget.
+          if role == :spare_kept { covered.add((:spare_spent, place)) }
         }
       }
     }
@@ -61,8 +79,8 @@ pub fn gates(
   found
 }
 
-// Kinds that neither the level nor the order mentions all play the same, except that a spent one
-// makes more situations.
+// Kinds with the same role play the same, so a gate of one covers the others. A kind is spare if
+// neither the level nor the order mentions it, so that its key would fit only the gate.
 type Role = mentioned(KindId) | spare_kept | spare_spent
 
 fn role_of(level: Level, kind: KindId, order: [Text]) -> Role {
@@ -72,15 +90,13 @@ fn role_of(level: Level, kind: KindId, order: [Text]) -> Role {
   if level.kinds[kind].is_spent { :spare_spent } else { :spare_kept }
 }
 
-// Returns the chokepoints, in order from the start. The walkthrough has to go through them all.
-fn find(level: Level, walkthrough: Walkthrough, limits: Limits) -> List<Chokepoint> {
+// Returns the chokepoints, in order from the start. Only the walkthrough's doors are looked at,
+// since it has to go through them all.
+fn find(level: Level, walkthrough: Walkthrough) -> List<Chokepoint> {
   proved require walkthrough.fits(level)
-  claim every it in result {
-    is_unlocked(level, it.door) and every place in it.spots { place < level.places.size }
-  }
+  claim every chokepoint in result { chokepoint.is_on(level) }
 
   var found = List<Chokepoint>(), walked = Set<DoorId>(), passed = Set<PlaceId>()
-  var run: DoorId = 0, was_bare = false
   for move in walkthrough.moves {
     door = move.door_walked() else continue
     Door { from, to, lock, .. } = level.doors[door]
@@ -89,16 +105,10 @@ fn find(level: Level, walkthrough: Walkthrough, limits: Limits) -> List<Chokepoi
     before = reached_from(level, level.start, barred: door)
     if before.has(level.goal) { continue }
 
-    is_bare = is_bare_stretch(level, before.difference(passed))
-    goes_on =
-      is_bare and not found.is_empty() and (was_bare or not may_spend_too_soon(level, limits))
-    if not goes_on { run = door }
-
     entrance = if before.has(from) { from } else { to }
     spots = before.intersection(reached_from(level, entrance, barred: none))
-    found.push(Chokepoint { door, spots, run })
+    found.push(Chokepoint { door, spots, stretch: before.difference(passed) })
     passed = before
-    was_bare = is_bare
   }
 
   found
@@ -117,16 +127,27 @@ fn reached_from(level: Level, source: PlaceId, barred: DoorId?) -> Set<PlaceId> 
   reached
 }
 
-// Unless the stretch before a gate is bare, the walkthrough may unlock it and then run errands
-// there. That rules out a way through another coin's door, which may be as short and backtrack
-// less.
-fn may_spend_too_soon(level: Level, limits: Limits) -> Bool {
-  limits.max_backtracking is not none
-    and level.doors.any(door => door.lock is some(kind) and level.kinds[kind].is_spent)
+// Whether a gate on the next chokepoint passes only if the same gate on the earlier one does.
+fn stands_in_for(earlier: Chokepoint, next: Chokepoint, level: Level, limits: Limits) -> Bool {
+  // If nothing can happen between the two doors, a player has the same choices with either gate.
+  // The next one only lets them walk farther without its key, which makes more situations.
+  if not is_bare(level, next.stretch) { return false }
+
+  // But the two walkthroughs may differ, which matters only to a limit on backtracking.
+  limits.max_backtracking is none or not may_spend_too_soon(earlier, level)
+}
+
+// Whether the walkthrough could spend a coin on this gate before its errands in the stretch, since
+// that takes no extra moves as it goes by. Then it can't lend that coin to one of the map's own
+// locks, on a way that's as short and backtracks less. It never does this a door farther on, where
+// it would take extra moves. So it takes both a stretch with errands and a lock for a spent key.
+fn may_spend_too_soon(chokepoint: Chokepoint, level: Level) -> Bool {
+  level.doors.any(door => door.lock is some(kind) and level.kinds[kind].is_spent)
+    and not is_bare(level, chokepoint.stretch)
 }
 
 // Whether these places have only plain two-way doors, and no key that could open anything.
-fn is_bare_stretch(level: Level, stretch: Set<PlaceId>) -> Bool {
+fn is_bare(level: Level, stretch: Set<PlaceId>) -> Bool {
   has_obstacle = level.doors.any(door => {
     (door.is_one_way or door.lock is not none) and (stretch.has(door.from) or stretch.has(door.to))
   })
