@@ -88,19 +88,6 @@ pub spec fn adds_just(added: Addition, level: Level, before: Level) -> Bool {
     }
 }
 
-pub proof fn one_more_is_listed(
-  additions: [Addition],
-  added: Addition,
-  level: Level,
-  before: Level,
-  given: Level,
-) {
-  require keeps_map(before, given) and lists_changes(additions, before, given)
-  require adds_just(added, level, before)
-  claim keeps_map(level, given)
-  claim lists_changes(additions + [added], level, given)
-}
-
 // Each lock, one-way door and key that the level has and the given one lacks is within the limits.
 // A new key's place and kind are within their mosts, counting the given keys too.
 pub spec fn keeps_placement(level: Level, given: Level, limits: Limits) -> Bool {
@@ -141,18 +128,6 @@ pub spec fn has_room(limits: Limits, level: Level, kind: Int, place: Int, more: 
     and if (limits.max_keys_in.get(name) else limits.default_max_keys_in) is some(most) {
       level.keys.count(key => key.place == place) + more <= most
     }
-}
-
-pub proof fn one_more_keeps_placement(
-  added: Addition,
-  level: Level,
-  before: Level,
-  given: Level,
-  limits: Limits,
-) {
-  require keeps_map(before, given) and keeps_placement(before, given, limits)
-  require adds_just(added, level, before) and keeps_placement(level, before, limits)
-  claim keeps_placement(level, given, limits)
 }
 
 // The level is the one before, with just this addition undone. `given` is the designer's map.

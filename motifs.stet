@@ -1,6 +1,8 @@
 // Proposes changes to a level. Each has to keep the map and the limits on placement, but needn't be
 // safe to play, since the caller verifies that.
 
+part proofs/motifs
+
 import random { Rng }
 import ./changes { adds_just, is_plain, is_unlocked, keeps_placement, may_enter }
 import ./leeways { Leeway }
@@ -49,13 +51,6 @@ spec fn Proposal.stays_in(self, before: Level, leeway: Leeway) -> Bool {
     and leeway.kinds.has(key.kind)
     and leeway.may_hold.get(key.place) == true
     and every id in @addition.doors { leeway.may_lock.get(id) == true }
-}
-
-// Both sorts of try below only know their leeway, and this is why they keep the limits.
-proof fn leeway_keeps_placement(proposal: Proposal, before: Level, leeway: Leeway, limits: Limits) {
-  require leeway.is_within(before, limits) and proposal.stays_in(before, leeway)
-  require adds_just(proposal.addition, proposal.level, before)
-  claim keeps_placement(proposal.level, before, limits)
 }
 
 // Returns none if this try found no room for the motif, though another may. A key is of the first

@@ -1,5 +1,7 @@
 // A way through a level, and how much backtracking it involves.
 
+part proofs/walkthroughs
+
 import ./levels { DoorId, Level, PlaceId }
 import ./play { Move, Situation, opening, outcome }
 import ./promises { can_play, takes_at_least, uses_keys_fairly, wins }
@@ -39,24 +41,6 @@ pub spec fn names_only_its_own(level: Level, moves: [Move]) -> Bool {
   every move in moves {
     (if move is :collect(key) { key < level.keys.size })
       and if move.door_walked() is some(door) { door < level.doors.size }
-  }
-}
-
-pub proof fn solution_fits(walkthrough: Walkthrough, level: Level) {
-  require walkthrough.solves(level)
-  claim walkthrough.fits(level)
-
-  playable_moves_fit(level, opening(level), walkthrough.moves)
-}
-
-proof fn playable_moves_fit(level: Level, now: Situation, moves: [Move]) {
-  require can_play(level, now, moves)
-  claim names_only_its_own(level, moves)
-  claim arrivals(level, now, moves).size == moves.count(move => move.door_walked() is not none)
-  claim every place in arrivals(level, now, moves) { place < level.places.size }
-
-  if moves.first() is some(move) {
-    playable_moves_fit(level, outcome(level, now, move), moves[1..])
   }
 }
 

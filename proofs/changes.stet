@@ -1,6 +1,32 @@
-// Why the other additions still account for every change once one has been taken out.
+// Why the additions still account for every change, and keep the limits on placement, once one more
+// has been made or one has been taken out.
 
 part of changes
+
+pub proof fn one_more_is_listed(
+  additions: [Addition],
+  added: Addition,
+  level: Level,
+  before: Level,
+  given: Level,
+) {
+  require keeps_map(before, given) and lists_changes(additions, before, given)
+  require adds_just(added, level, before)
+  claim keeps_map(level, given)
+  claim lists_changes(additions + [added], level, given)
+}
+
+pub proof fn one_more_keeps_placement(
+  added: Addition,
+  level: Level,
+  before: Level,
+  given: Level,
+  limits: Limits,
+) {
+  require keeps_map(before, given) and keeps_placement(before, given, limits)
+  require adds_just(added, level, before) and keeps_placement(level, before, limits)
+  claim keeps_placement(level, given, limits)
+}
 
 pub proof fn one_fewer_is_listed(
   additions: [Addition],
