@@ -241,58 +241,58 @@ fn Atlas.mark_winners(self, level: Level, barred: [DoorId]) -> List<Bool> {
   claim every at in 0..result.size { result[at] == can_win_without(level, @situation(at), barred) }
 
   // Marks the situations at the goal, and then works backward along the ways into marked ones.
-  var is_safe = List.filled(@arrivals.size, false), pending = List<Size>()
+  var is_winner = List.filled(@arrivals.size, false), pending = List<Size>()
   for at in 0..@arrivals.size {
-    invariant every marked in 0..is_safe.size {
-      if is_safe[marked] { pending.has(marked) }
+    invariant every marked in 0..is_winner.size {
+      if is_winner[marked] { pending.has(marked) }
     }
 
     if @arrivals.key_at(at).place == level.goal {
       proof promises.wins_at_goal(level, @arrivals.key_at(at), barred)
-      is_safe[at] = true
+      is_winner[at] = true
       pending.push(at)
     }
   }
 
   while pending.pop() is some(at) {
-    invariant @marks_only_safe(level, barred, is_safe, pending)
-    invariant @misses_none(level, barred, is_safe, pending, -1)
-    decreases is_safe.count(marked => not marked) + pending.size
+    invariant @marks_only_winners(level, barred, is_winner, pending)
+    invariant @misses_none(level, barred, is_winner, pending, -1)
+    decreases is_winner.count(marked => not marked) + pending.size
 
-    spec left = is_safe.count(marked => not marked) + pending.size
+    spec left = is_winner.count(marked => not marked) + pending.size
     for done, arrival in @arrivals.value_at(at) {
-      invariant @marks_only_safe(level, barred, is_safe, pending)
-      invariant @misses_none(level, barred, is_safe, pending, at)
+      invariant @marks_only_winners(level, barred, is_winner, pending)
+      invariant @misses_none(level, barred, is_winner, pending, at)
       invariant every way in @arrivals.value_at(at)[..done] {
-        way.move.goes_through(barred) or is_safe.get(way.from) == true
+        way.move.goes_through(barred) or is_winner.get(way.from) == true
       }
 
-      invariant is_safe.count(marked => not marked) + pending.size == left
+      invariant is_winner.count(marked => not marked) + pending.size == left
 
-      if not is_safe[arrival.from] and not arrival.move.goes_through(barred) {
+      if not is_winner[arrival.from] and not arrival.move.goes_through(barred) {
         proof promises.wins_a_move_earlier(
           level,
           @arrivals.key_at(arrival.from),
           arrival.move,
           barred,
         )
-        is_safe[arrival.from] = true
+        is_winner[arrival.from] = true
         pending.push(arrival.from)
       }
     }
   }
 
-  prove every at in 0..is_safe.size {
-    if can_win_without(level, @situation(at), barred) { is_safe[at] }
+  prove every at in 0..is_winner.size {
+    if can_win_without(level, @situation(at), barred) { is_winner[at] }
   } by {
     prove every plan: Plan {
-      if wins_without(level, @situation(at), plan.moves, barred) { is_safe[at] }
+      if wins_without(level, @situation(at), plan.moves, barred) { is_winner[at] }
     } by {
-      winners_are_marked(self, level, barred, is_safe, at, plan.moves)
+      winners_are_marked(self, level, barred, is_winner, at, plan.moves)
     }
   }
 
-  is_safe
+  is_winner
 }
 
 // Returns the fewest moves that lead from the start to the situation at this position.

@@ -120,9 +120,9 @@ fn targets(
 
   if motif == :gate { return [level.goal] }
 
-  needed =
+  collected =
     walkthrough.moves.filter_map(move => if move is :collect(key) { some(key) } else { none })
-  draw(needed, how, edit rng).map(key => level.keys[key].place)
+  draw(collected, how, edit rng).map(key => level.keys[key].place)
 }
 
 fn wall_off(

@@ -54,17 +54,17 @@ spec fn leads_to(
 }
 
 // The goal can be reached from every situation that's marked, by no barred door.
-spec fn Atlas.marks_only_safe(
+spec fn Atlas.marks_only_winners(
   self,
   level: Level,
   barred: [DoorId],
-  is_safe: [Bool],
+  is_winner: [Bool],
   pending: [Size],
 ) -> Bool {
-  is_safe.size == @arrivals.size
-    and (every at in pending { at < is_safe.size and is_safe[at] })
-    and every at in 0..is_safe.size {
-      if is_safe[at] { can_win_without(level, @arrivals.key_at(at), barred) }
+  is_winner.size == @arrivals.size
+    and (every at in pending { at < is_winner.size and is_winner[at] })
+    and every at in 0..is_winner.size {
+      if is_winner[at] { can_win_without(level, @arrivals.key_at(at), barred) }
     }
 }
 
@@ -74,15 +74,15 @@ spec fn Atlas.misses_none(
   self,
   level: Level,
   barred: [DoorId],
-  is_safe: [Bool],
+  is_winner: [Bool],
   pending: [Size],
   current: Int,
 ) -> Bool {
-  is_safe.size == @arrivals.size and every at in 0..is_safe.size {
-    (if @arrivals.key_at(at).place == level.goal { is_safe[at] })
-      and if is_safe[at] and at != current and not pending.has(at) {
+  is_winner.size == @arrivals.size and every at in 0..is_winner.size {
+    (if @arrivals.key_at(at).place == level.goal { is_winner[at] })
+      and if is_winner[at] and at != current and not pending.has(at) {
         every way in @arrivals.value_at(at) {
-          way.move.goes_through(barred) or is_safe.get(way.from) == true
+          way.move.goes_through(barred) or is_winner.get(way.from) == true
         }
       }
   }
@@ -92,19 +92,19 @@ proof fn winners_are_marked(
   atlas: Atlas,
   level: Level,
   barred: [DoorId],
-  is_safe: [Bool],
+  is_winner: [Bool],
   at: Int,
   moves: [Move],
 ) {
   require atlas.charts(level)
-    and atlas.misses_none(level, barred, is_safe, [], -1)
-    and 0 <= at < is_safe.size
-  claim if wins_without(level, atlas.arrivals.key_at(at), moves, barred) { is_safe[at] }
+    and atlas.misses_none(level, barred, is_winner, [], -1)
+    and 0 <= at < is_winner.size
+  claim if wins_without(level, atlas.arrivals.key_at(at), moves, barred) { is_winner[at] }
 
   now = atlas.arrivals.key_at(at)
   if moves.first() is some(move) and is_allowed(level, now, move) {
     if atlas.arrivals.position(outcome(level, now, move)) is some(next) {
-      winners_are_marked(atlas, level, barred, is_safe, next, moves[1..])
+      winners_are_marked(atlas, level, barred, is_winner, next, moves[1..])
     }
   }
 }
