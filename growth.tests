@@ -1,5 +1,6 @@
 import random
 import ./chokepoints { Gate }
+import ./helpers { added, grown, route }
 import ./levels { KeyKind }
 import ./limits { Limits }
 import ./model
@@ -8,18 +9,13 @@ import ./reasons { Reason }
 import ./removals { take_out }
 import ./samples { brass, coin, drawn_limits, iron, maze, sketch, strewn, tangle, toll_road }
 
-fn grown(level: Level, seed: Int, options: Options = Options {}) -> Progression {
-  var rng = random.new(seed)
-  grow(level, edit rng, options)
-}
-
 // Judges a result by the model, and not by the package's own search.
 fn expect_sound(given: Level, result: Progression, options: Options) {
   level = result.level
   expect model.stranded(level).is_empty()
   expect model.replay(level, result.walkthrough.moves)?.place == level.goal
   expect result.additions.size <= options.additions
-  expect result.additions.all(added => options.motifs.has(added.motif))
+  expect result.additions.all(addition => options.motifs.has(addition.motif))
 
   futures = model.futures(level, model.start(level))
   expect futures.size == result.situation_count and futures.size <= options.budget
@@ -32,18 +28,18 @@ fn expect_sound(given: Level, result: Progression, options: Options) {
     expect model.can_skip(given, key) or not model.can_skip(level, key)
   }
 
-  for added in result.additions {
-    if added.motif is :gate | :nested_key {
-      expect added.key is some(key) and not model.can_skip(level, key)
-      expect not model.can_avoid(level, added.doors.map(id => Int(id)))
+  for addition in result.additions {
+    if addition.motif is :gate | :nested_key {
+      expect addition.key is some(key) and not model.can_skip(level, key)
+      expect not model.can_avoid(level, addition.doors.map(id => Int(id)))
     }
   }
 
   limits = options.limits
   expect model.keeps_placement(level, given, limits)
   expect model.moves_to_break(level, limits.order) is none
-  route = result.walkthrough.route
-  if limits.max_backtracking is some(most) { expect route.size - Set.of(route).size <= most }
+  visits = result.walkthrough.route
+  if limits.max_backtracking is some(most) { expect visits.size - Set.of(visits).size <= most }
 
   expect_only_listed_changes(given, result)
 }
@@ -54,20 +50,20 @@ fn expect_only_listed_changes(given: Level, result: Progression) {
   expect level.start == given.start and level.goal == given.goal
 
   var doors = copy given.doors, keys = copy given.keys
-  for added in result.additions {
-    if added.motif == :one_way_loop {
-      expect added.key is none and added.doors.size == 1
-      edit door = doors[added.doors[0]]
+  for addition in result.additions {
+    if addition.motif == :one_way_loop {
+      expect addition.key is none and addition.doors.size == 1
+      edit door = doors[addition.doors[0]]
       expect not door.is_one_way
-      if level.doors[added.doors[0]].from != door.from { swap(edit door.from, edit door.to) }
+      if level.doors[addition.doors[0]].from != door.from { swap(edit door.from, edit door.to) }
       door.is_one_way = true
       continue
     }
 
-    expect added.key == keys.size and not added.doors.is_empty()
+    expect addition.key == keys.size and not addition.doors.is_empty()
     key = level.keys[keys.size]
     keys.push(key)
-    for id in added.doors {
+    for id in addition.doors {
       expect doors[id].lock is none
       doors[id].lock = key.kind
     }
@@ -234,8 +230,8 @@ test "a locked shortcut is reached the long way, and then opened from its far si
   // The brass key is next door, on a ring of five places.
   level = sketch("S-a S-b b-c c-d d-a S-G:brass brass@a")
   result = grown(level, seed, Options { additions: 1, motifs: [:locked_shortcut] })
-  expect result.additions.map(added => added.doors) == [[0]]
-  expect result.walkthrough.route.map(place => level.places[place]).join("") == "SbcdaSG"
+  expect result.additions.map(addition => addition.doors) == [[0]]
+  expect route(result) == "S, b, c, d, a, S, G"
 }
 
 test "a map without loops has no shortcuts" {
@@ -246,8 +242,8 @@ test "a map without loops has no shortcuts" {
 test "a one-way loop sends the player around, and needs no key" (seed: Int) {
   level = sketch("S-a S-b b-a a-G", [])
   result = grown(level, seed, Options { tries: 100 })
-  expect result.additions.map(added => added.motif) == [:one_way_loop]
-  expect result.walkthrough.route.map(place => level.places[place]).join("") == "SbaG"
+  expect result.additions.map(addition => addition.motif) == [:one_way_loop]
+  expect route(result) == "S, b, a, G"
 }
 
 test "a one-way loop never turns a door so that it only leads out of the goal" (seed: Int) {
@@ -311,22 +307,23 @@ test "a nested key's door can't be passed by one that another key opens" {
 test "a gate that can't be passed is added" {
   for seed in 0..100 {
     result = grown(sketch("S-G S-a", [brass]), seed, Options { additions: 1, motifs: [:gate] })
-    expect result.additions.map(added => added.describe(result.level))
-      == ["gate: the brass in a opens S - G"]
+    expect added(result) == ["gate: the brass in a opens S - G"]
   }
 }
 
 test "a locked shortcut's key may be optional" {
   level = sketch("S-a S-b b-c c-d d-a S-G:brass brass@a", [brass, iron])
   result = grown(level, each(0..100), Options { additions: 1, motifs: [:locked_shortcut] })
-  expect result.additions.map(added => added.doors) == [[0]] and result.level.key_name(1) == "iron"
-  expect result.walkthrough.route.map(place => level.places[place]).join("") == "SbcdaSG"
+  expect result.additions.map(addition => addition.doors) == [[0]]
+    and result.level.key_name(1) == "iron"
+  expect route(result) == "S, b, c, d, a, S, G"
   expect model.can_skip(result.level, 1)
 }
 
 test "a key that the designer placed may be optional" (seed: Int) {
   result = grown(sketch("S-G S-a coin@S", [brass, coin]), seed, Options { additions: 1 })
-  expect result.additions.map(added => added.motif) == [:gate] and model.can_skip(result.level, 0)
+  expect result.additions.map(addition => addition.motif) == [:gate]
+    and model.can_skip(result.level, 0)
 }
 
 test "a withdrawal names the key that could be skipped, even if the walkthrough skips it too" {
@@ -374,7 +371,7 @@ fn expect_true_refusal(
       expect players.all((player, _) => player.place != place)
     }
     :key_can_be_skipped(key) => {
-      owner = others.filter(added => added.key is not none)[key - given.keys.size]
+      owner = others.filter(addition => addition.key is not none)[key - given.keys.size]
       expect owner.motif is :gate | :nested_key and model.can_skip(left, key)
     }
     :blocks_door(door) => {
@@ -392,7 +389,9 @@ fn expect_true_refusal(
       expect not model.usable_doors(given).has(door) and model.usable_doors(left).has(door)
     }
     :doors_can_be_avoided(doors) => {
-      expect others.any(added => added.motif is :gate | :nested_key and added.doors == doors)
+      expect others.any(
+        addition => addition.motif is :gate | :nested_key and addition.doors == doors
+      )
       expect model.can_avoid(left, doors.map(id => Int(id)))
     }
     :adds_nothing | :no_detour => panic("only growth gives these")
@@ -418,8 +417,8 @@ fn check_removals(given: Level, seed: Int) -> Size {
       }
 
       expect left.level == expected and left.withdrawals == whole.withdrawals
-      expect left.additions.map(added => (added.motif, copy added.doors))
-        == others.map(added => (added.motif, copy added.doors))
+      expect left.additions.map(addition => (addition.motif, copy addition.doors))
+        == others.map(addition => (addition.motif, copy addition.doors))
       expect left.walkthrough == checks.verify(expected).walkthrough
       expect_sound(given, left, options)
       answers.push(left)

@@ -1,11 +1,20 @@
 // Grows a level from a seed, and puts the result into words, through the package's public names.
 
 import random
-import ./detours { Level, Options, Progression }
+import ./detours { Level, Limits, Motif, Options, Progression }
 
 pub fn grown(map: Level, seed: Int, options: Options = Options {}) -> Progression {
   var rng = random.new(seed)
   detours.grow(map, edit rng, options)
+}
+
+pub fn grown_under(
+  map: Level,
+  seed: Int,
+  limits: Limits,
+  motifs: [Motif] = Motif.all,
+) -> Progression {
+  grown(map, seed, Options { limits, motifs: copy motifs })
 }
 
 pub fn added(result: Progression) -> List<Text> {

@@ -2,7 +2,7 @@ import codec
 import detours { Limits }
 import sha256
 import system { FakeEnv, FakeLog, FakeStdout }
-import ../helpers { added, grown, in_full }
+import ../helpers { added, grown, grown_under, in_full }
 import ../model
 
 fn run(take arguments: List<Text>) -> (u8, Text) {
@@ -22,17 +22,12 @@ test "a seed that isn't a number is refused" { expect run(["two"]) == (2, "") }
 
 test "the manor nearly always has room for all six additions" {
   var full = 0
-  for seed in 0..100 {
-    var rng = random.new(seed)
-    full += Int(detours.grow(manor(), edit rng).additions.size == 6)
-  }
-
+  for seed in 0..100 { full += Int(grown(manor(), seed).additions.size == 6) }
   expect full >= 90
 }
 
 test "nobody reaches the crypt without the key of every gate and nested key" {
-  var rng = random.new(each(0..400))
-  progression = detours.grow(manor(), edit rng)
+  progression = grown(manor(), each(0..400))
   for addition in progression.additions {
     if addition.motif is :gate | :nested_key {
       expect addition.key is some(key) and not model.can_skip(progression.level, key)
@@ -40,20 +35,16 @@ test "nobody reaches the crypt without the key of every gate and nested key" {
   }
 }
 
-fn manor_with(additions: Size, seed: Int) -> detours.Progression {
-  var rng = random.new(seed)
-  detours.grow(manor(), edit rng, Options { additions })
-}
-
 // With these seeds, an addition is proposed that blocks a door until a later coin frees it.
 test "no door is blocked, whichever addition growth stops at" {
-  level = manor_with(each(1..=6), seed: each(80, 290)).level
+  level = grown(manor(), each(80, 290), Options { additions: each(1..=6) }).level
   expect model.usable_doors(level).size == level.doors.size
 }
 
 test "the walkthrough may spend a locked shortcut's coin elsewhere, and never go through it" {
   seed = each(27, 337, 362, 453)
-  expect List.filled_by(6, count => manor_with(count + 1, seed)).any(progression => {
+  stages = List.filled_by(6, count => grown(manor(), seed, Options { additions: count + 1 }))
+  expect stages.any(progression => {
     progression.additions.last() is some(addition)
       and addition.motif == :locked_shortcut
       and addition.key is some(key)
@@ -63,7 +54,7 @@ test "the walkthrough may spend a locked shortcut's coin elsewhere, and never go
 }
 
 test "nobody reaches the crypt without going through a door of every gate and nested key" {
-  progression = manor_with(6, each(0..1000))
+  progression = grown(manor(), each(0..1000))
   for addition in progression.additions {
     if addition.motif is :gate | :nested_key {
       expect not model.can_avoid(progression.level, addition.doors.map(id => Int(id)))
@@ -72,9 +63,8 @@ test "nobody reaches the crypt without going through a door of every gate and ne
 }
 
 test "an addition stays if a gate's door could be avoided without it" {
-  progression = manor_with(6, 52)
-  expect progression.additions[4].describe(progression.level)
-    == "nested key: the lantern in Cellar opens Stables - Porch"
+  progression = grown(manor(), 52)
+  expect added(progression)[4] == "nested key: the lantern in Cellar opens Stables - Porch"
 
   _ = detours.take_out(progression, 4) catch e {
     expect "{e}" == "without that addition, a player could avoid Porch - Hall"
@@ -119,7 +109,7 @@ test "the manor's seeds give these many additions, withdrawals and removals" {
 
 // Returns the additions, the backtracking and the withdrawals of 100 seeds, each added up.
 fn totals_under(limits: Limits) -> (Int, Int, Int) {
-  results = List.filled_by(100, seed => grown(manor(), seed, Options { limits }))
+  results = List.filled_by(100, seed => grown_under(manor(), seed, limits))
   (
     results.sum(result => result.additions.size),
     results.sum(result => result.walkthrough.backtracking),
@@ -182,8 +172,7 @@ test "the manor keeps tight limits, and still has room for three additions or mo
   limits = manor_limits()
   var roomy = 0
   for seed in 0..400 {
-    var rng = random.new(seed)
-    progression = detours.grow(manor(), edit rng, Options { additions: 4, limits })
+    progression = grown(manor(), seed, Options { additions: 4, limits })
     expect model.keeps_placement(progression.level, manor(), limits)
     expect model.moves_to_break(progression.level, limits.order) is none
     roomy += Int(progression.additions.size >= 3)
@@ -193,8 +182,8 @@ test "the manor keeps tight limits, and still has room for three additions or mo
 }
 
 test "a door that's one-way and locked only loses the change that's taken out" {
-  progression = manor_with(3, 355)
-  expect progression.additions.map(addition => addition.describe(progression.level)) == [
+  progression = grown(manor(), 355, Options { additions: 3 })
+  expect added(progression) == [
     "gate: the crowbar in Garden opens Hall - Gallery",
     "one way loop: Kitchen -> Garden",
     "nested key: the brass key in Cellar opens Kitchen -> Garden, Garden - Orchard",
@@ -217,10 +206,10 @@ test "taking out the last addition gives what the seed does with one fewer" {
   set_time_limit(120s)
 
   for seed in 0..200 {
-    var left = manor_with(6, seed)
+    var left = grown(manor(), seed)
     while not left.additions.is_empty() {
       left = detours.take_out(left, left.additions.size - 1)
-      fewer = manor_with(left.additions.size, seed)
+      fewer = grown(manor(), seed, Options { additions: left.additions.size })
       expect left.level == fewer.level and left.additions == fewer.additions
       expect left.walkthrough == fewer.walkthrough and left.situation_count == fewer.situation_count
     }

@@ -1,6 +1,7 @@
 // Uses the package as a stranger would, through its public names alone.
-import detours { KeyKind, Level, Limits, Options, Progression }
+import detours { KeyKind, Level, Limits, Options }
 import random
+import ../helpers { added, grown }
 
 fn house() -> Level {
   kinds = [KeyKind { name: "brass key" }, KeyKind { name: "coin", is_spent: true }]
@@ -13,13 +14,8 @@ fn house() -> Level {
   level
 }
 
-fn grown(seed: Int) -> Progression {
-  var rng = random.new(seed)
-  detours.grow(house(), edit rng, Options { additions: 3 })
-}
-
 test "a game can play the walkthrough to the goal" (seed: Int) {
-  progression = grown(seed)
+  progression = grown(house(), seed, Options { additions: 3 })
   level = progression.level
   var now = detours.first_situation(level)
   for move in progression.walkthrough.moves {
@@ -30,7 +26,7 @@ test "a game can play the walkthrough to the goal" (seed: Int) {
 }
 
 test "a player who moves at random gets to the goal in the end" (seed: Int) {
-  level = grown(seed).level
+  level = grown(house(), seed, Options { additions: 3 }).level
   var rng = random.new(seed), now = detours.first_situation(level)
   for _ in 0..100_000 {
     move = rng.choice(detours.allowed_moves(level, now)) else break
@@ -41,7 +37,7 @@ test "a player who moves at random gets to the goal in the end" (seed: Int) {
 }
 
 test "a level can be changed by hand and verified again" {
-  progression = grown(1)
+  progression = grown(house(), 1, Options { additions: 3 })
   var level = copy progression.level
   expect detours.verify(level).walkthrough == progression.walkthrough
 
@@ -61,9 +57,8 @@ test "the README's example gives the level that it shows" {
   map.add_door("Attic", "Garden", is_one_way: true)
   map.add_door("Study", "Vault")
 
-  var rng = random.new(7)
-  progression = detours.grow(map, edit rng, Options { additions: 3 })
-  expect progression.additions.map(added => added.describe(progression.level)) == [
+  progression = grown(map, 7, Options { additions: 3 })
+  expect added(progression) == [
     "gate: the coin in Attic opens Study - Vault",
     "nested key: the coin in Cellar opens Hall - Study",
     "nested key: the brass key in Garden opens Hall - Cellar",
@@ -114,10 +109,8 @@ test "the README's example of limits gives the level that it shows" {
   limits.max_keys_in["Hall"] = 0
   limits.max_keys_of["coin"] = 1
 
-  var rng = random.new(3)
-  progression = detours.grow(map, edit rng, Options { limits })
-
-  expect progression.additions.map(added => added.describe(progression.level)) == [
+  progression = grown(map, 3, Options { limits })
+  expect added(progression) == [
     "gate: the coin in Cellar opens Study - Vault",
     "nested key: the lantern in Attic opens Hall - Cellar",
     "gate: the crowbar in Shed opens Hall - Study",

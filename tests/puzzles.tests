@@ -1,52 +1,41 @@
 // An added coin fits any lock of its kind, but mustn't undo a puzzle.
-import detours { KeyKind, Level, Limits, Options, Progression, Reason }
-import random
+import detours { KeyKind, Level, Limits, Options, Reason }
+import ../helpers { added, grown, grown_under, route }
 import ../model
 import ../samples { brass, coin, sketch }
 
-fn with_one_addition(map: Level, seed: Int) -> Progression {
-  var rng = random.new(seed)
-  detours.grow(map, edit rng, Options { additions: 1 })
-}
-
-fn added(result: Progression) -> List<Text> {
-  result.additions.map(addition => addition.describe(result.level))
-}
-
-fn route(result: Progression) -> Text {
-  result.walkthrough.route.map(place => result.level.places[place]).join(", ")
-}
+const just_one = Options { additions: 1 }
 
 fn locked_exit(kinds: [KeyKind]) -> Level {
   sketch("S-x S-y y-z S-G:coin coin@x", kinds, first: "S x y z G")
 }
 
 test "a nested coin doesn't stand in for the designer's" {
-  result = with_one_addition(locked_exit([coin]), each(0..100))
+  result = grown(locked_exit([coin]), each(0..100), just_one)
   expect result.additions.is_empty()
   expect result.withdrawals.any(it => it.reason == :map_key_can_be_skipped(0))
 }
 
 test "the designer's coin can still be guarded by a key of another kind" {
-  result = with_one_addition(locked_exit([coin, brass]), each(0..100))
+  result = grown(locked_exit([coin, brass]), each(0..100), just_one)
   expect result.level.keys[1..].all(key => result.level.kinds[key.kind] == brass)
   expect route(result).contains("x")
 }
 
 test "a locked shortcut's coin doesn't stand in for the designer's" {
   map = sketch("S-a S-b a-c a-G:coin c-b coin@a", [coin], first: "S a b c G")
-  expect not model.can_skip(with_one_addition(map, each(0..100)).level, 0)
+  expect not model.can_skip(grown(map, each(0..100), just_one).level, 0)
 }
 
 test "an added coin doesn't open a door that the designer left shut" {
   map = sketch("S-a a-b b-G a-G:coin", [coin], first: "S a b G")
-  result = with_one_addition(map, each(0..100))
+  result = grown(map, each(0..100), just_one)
   expect route(result) == "S, a, b, G"
   expect added(result) == ["gate: the coin in S opens S - a"]
 }
 
 test "a withdrawal names the shut door that could be opened" {
-  result = with_one_addition(sketch("S-G S-G:coin", [coin]), each(0..100))
+  result = grown(sketch("S-G S-G:coin", [coin]), each(0..100), just_one)
   expect result.additions.is_empty()
   expect result.withdrawals.any(it => it.reason == :opens_shut_door(1))
 }
@@ -57,8 +46,8 @@ fn reasons_against_first_door(items: Str) -> List<Reason> {
   limits.lock_kinds[0] = ["coin"]
   limits.key_places["coin"] = ["S"]
 
-  var rng = random.new(1), reasons = List<Reason>()
-  result = detours.grow(sketch(items, [coin]), edit rng, Options { limits })
+  var reasons = List<Reason>()
+  result = grown_under(sketch(items, [coin]), 1, limits)
   for it in result.withdrawals { reasons.push_unique(it.reason) }
   reasons
 }

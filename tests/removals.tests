@@ -1,21 +1,8 @@
 // Takes additions back out of grown levels, through the package's public names.
 import detours { KeyKind, Level, Limits, Options, Progression, take_out }
-import random
+import ../helpers { added, grown, route }
 import ../model
 import ../samples { brass, coin, iron, sketch }
-
-fn grown(level: Level, seed: Int, options: Options = Options {}) -> Progression {
-  var rng = random.new(seed)
-  detours.grow(level, edit rng, options)
-}
-
-fn added(result: Progression) -> List<Text> {
-  result.additions.map(addition => addition.describe(result.level))
-}
-
-fn route(result: Progression) -> Text {
-  result.walkthrough.route.map(place => result.level.places[place]).join(", ")
-}
 
 // The README's first example.
 fn house() -> Progression {

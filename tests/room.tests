@@ -1,20 +1,11 @@
 // Growth adds something wherever a gate on a single door would fit.
 import detours { KeyKind, Level, Limits, Options, Progression }
-import random
+import ../helpers { added, grown, route }
 import ../samples { brass, coin, iron, sketch }
-
-fn grown(map: Level, seed: Int, options: Options) -> Progression {
-  var rng = random.new(seed)
-  detours.grow(map, edit rng, options)
-}
 
 // Asks for one addition, with each of 100 seeds, and with both one try and the default.
 fn grown_each_way(map: Level, limits: Limits) -> Progression {
   grown(map, each(0..100), Options { additions: 1, tries: each(1, 15), limits })
-}
-
-fn added(result: Progression) -> List<Text> {
-  result.additions.map(addition => addition.describe(result.level))
 }
 
 // It has the places p1 to the goal, and then any others, but no doors.
@@ -52,7 +43,7 @@ test "a key goes off the route if the only place on it would strand a player" {
 
   result = grown_each_way(map, limits)
   expect added(result) is [gate] and gate.starts_with("gate: the brass in x opens ")
-  expect result.walkthrough.route.map(place => map.places[place]).join(", ") == "S, a, x, c, G"
+  expect route(result) == "S, a, x, c, G"
 }
 
 test "a gate goes a door farther on if its coin would be spent too soon" {

@@ -3,13 +3,13 @@ import codec
 import detours { Level, LimitError, Limits, Options }
 import random
 import sha256
-import ../helpers { added, grown, in_full, route }
+import ../helpers { added, grown, grown_under, in_full, route }
 import ../samples { brass, coin, drawn_limits, iron, sketch, tangle, toll_road }
 
 // Returns how many of 100 seeds give one addition, and how many give two.
 fn ones_and_twos(limits: Limits) -> (Int, Int) {
   map = sketch("S-x S-y S-z S>A A-G", [coin], first: "S x y z A G")
-  counts = List.filled_by(100, seed => grown(map, seed, Options { limits }).additions.size)
+  counts = List.filled_by(100, seed => grown_under(map, seed, limits).additions.size)
   (counts.count(count => count == 1), counts.count(count => count == 2))
 }
 

@@ -2,22 +2,19 @@
 // that README.md gives, and they're judged by the model.
 import detours { Addition, Level, LimitError, Limits, Motif, Options, Progression }
 import random
+import ../helpers { grown }
 import ../model
 import ../samples { drawn_limits, maze, strewn, tangle }
-
-fn grown(level: Level, seed: Int, additions: Size, limits: Limits) -> Progression {
-  var rng = random.new(seed)
-  detours.grow(level, edit rng, Options { additions, tries: 5, limits })
-}
 
 // Returns the motifs that were checked. Asking for one more addition goes on from the same level,
 // which is how this sees each level on the way.
 fn check_each_addition(given: Level, seed: Int, limits: Limits = Limits {}) -> List<Motif> {
   if not model.stranded(given).is_empty() { return [] }
 
-  var before = grown(given, seed, 0, limits) catch LimitError(_) { return [] }
+  options = Options { additions: 0, tries: 5, limits }
+  var before = grown(given, seed, options) catch LimitError(_) { return [] }
   for count in 1..=4 {
-    after = grown(given, seed, count, limits)
+    after = grown(given, seed, Options { ..options, additions: count })
     expect after.additions[..count - 1] == before.additions
     added = after.additions.get(count - 1) else break
     expect_shape(added, before, after)
