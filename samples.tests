@@ -33,6 +33,42 @@ pub fn sketch(items: Str, kinds: [KeyKind] = [brass, coin], first: Str = "S G") 
   level
 }
 
+// The map of the README's first example.
+pub fn house() -> Level {
+  places: List<Text> = ["Hall", "Study", "Attic", "Cellar", "Garden", "Vault"]
+  kinds = [KeyKind { name: "brass key" }, KeyKind { name: "coin", is_spent: true }]
+  var map = Level.new(places, start: "Hall", goal: "Vault", kinds)
+  map.add_door("Hall", "Study")
+  map.add_door("Hall", "Cellar")
+  map.add_door("Hall", "Garden")
+  map.add_door("Study", "Attic")
+  map.add_door("Attic", "Garden", is_one_way: true)
+  map.add_door("Study", "Vault")
+  map
+}
+
+// It runs from p1 to the goal. Each option is the number of a place: the one that a side room x is
+// off, and those whose doors onward are one-way, or locked by brass.
+pub fn corridor(
+  length: Size,
+  kinds: [KeyKind] = [brass],
+  side_room_off: Int? = none,
+  one_way_from: Int? = none,
+  locked_from: Int? = none,
+) -> Level {
+  var places = List<Text>.filled_by(length, n => "p{n + 1}")
+  if side_room_off is not none { places.push("x") }
+
+  var level = Level.new(places, "p1", "p{length}", kinds)
+  for n in 1..length {
+    lock: Str? = if n == locked_from { "brass" } else { none }
+    level.add_door("p{n}", "p{n + 1}", n == one_way_from, lock)
+  }
+
+  if side_room_off is some(n) { level.add_door("p{n}", "x") }
+  level
+}
+
 // A small level of any shape, with locks and keys strewn at random. It may well be unwinnable.
 pub fn strewn(seed: Int) -> Level {
   var rng = random.new(seed)

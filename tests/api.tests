@@ -2,8 +2,9 @@
 import detours { KeyKind, Level, Limits, Options }
 import random
 import ../helpers { added, grown }
+import ../samples { house }
 
-fn house() -> Level {
+fn cottage() -> Level {
   kinds = [KeyKind { name: "brass key" }, KeyKind { name: "coin", is_spent: true }]
   var level = Level.new(["Hall", "Study", "Cellar", "Attic", "Vault"], "Hall", "Vault", kinds)
   level.add_door("Hall", "Study")
@@ -15,7 +16,7 @@ fn house() -> Level {
 }
 
 test "a game can play the walkthrough to the goal" (seed: Int) {
-  progression = grown(house(), seed, Options { additions: 3 })
+  progression = grown(cottage(), seed, Options { additions: 3 })
   level = progression.level
   var now = detours.first_situation(level)
   for move in progression.walkthrough.moves {
@@ -26,7 +27,7 @@ test "a game can play the walkthrough to the goal" (seed: Int) {
 }
 
 test "a player who moves at random gets to the goal in the end" (seed: Int) {
-  level = grown(house(), seed, Options { additions: 3 }).level
+  level = grown(cottage(), seed, Options { additions: 3 }).level
   var rng = random.new(seed), now = detours.first_situation(level)
   for _ in 0..100_000 {
     move = rng.choice(detours.allowed_moves(level, now)) else break
@@ -37,7 +38,7 @@ test "a player who moves at random gets to the goal in the end" (seed: Int) {
 }
 
 test "a level can be changed by hand and verified again" {
-  progression = grown(house(), 1, Options { additions: 3 })
+  progression = grown(cottage(), 1, Options { additions: 3 })
   var level = copy progression.level
   expect detours.verify(level).walkthrough == progression.walkthrough
 
@@ -47,17 +48,7 @@ test "a level can be changed by hand and verified again" {
 
 // A game may store just a seed, so a change to what one gives should be made on purpose.
 test "the README's example gives the level that it shows" {
-  places: List<Text> = ["Hall", "Study", "Attic", "Cellar", "Garden", "Vault"]
-  kinds = [KeyKind { name: "brass key" }, KeyKind { name: "coin", is_spent: true }]
-  var map = Level.new(places, start: "Hall", goal: "Vault", kinds)
-  map.add_door("Hall", "Study")
-  map.add_door("Hall", "Cellar")
-  map.add_door("Hall", "Garden")
-  map.add_door("Study", "Attic")
-  map.add_door("Attic", "Garden", is_one_way: true)
-  map.add_door("Study", "Vault")
-
-  progression = grown(map, 7, Options { additions: 3 })
+  progression = grown(house(), 7, Options { additions: 3 })
   expect added(progression) == [
     "gate: the coin in Attic opens Study - Vault",
     "nested key: the coin in Cellar opens Hall - Study",

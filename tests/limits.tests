@@ -1,9 +1,9 @@
 // Grows levels under limits, through the package's public names.
-import detours { KeyKind, Level, LimitError, Limits, OneWay, Options }
+import detours { Level, LimitError, Limits, OneWay, Options }
 import random
 import ../helpers { added, grown, grown_under, route }
 import ../model
-import ../samples { brass, coin, iron, sketch, strewn }
+import ../samples { brass, coin, corridor, iron, sketch, strewn }
 
 test "an addition that backtracks too much is withdrawn" {
   level = sketch("S-G S-x", [brass])
@@ -257,15 +257,6 @@ test "a limit on locks or keys has to name the map's doors, kinds and places" {
   }
 }
 
-// It runs from p1 to the goal, and has a side room x.
-fn corridor(length: Size, side_room_off: Int, kinds: [KeyKind] = [brass]) -> Level {
-  places = List<Text>.filled_by(length, n => "p{n + 1}") + ["x"]
-  var level = Level.new(places, "p1", "p{length}", kinds)
-  for n in 1..length { level.add_door("p{n}", "p{n + 1}") }
-  level.add_door("p{side_room_off}", "x")
-  level
-}
-
 test "a gate finds the one door and the one place that the limits leave" {
   level = corridor(30, side_room_off: 5)
   seed = each(0..100)
@@ -288,7 +279,7 @@ test "a gate stays clear of the only place for its key, however near the goal th
 }
 
 test "a gate is found just before an earlier one" {
-  level = corridor(60, side_room_off: 5, [brass, iron])
+  level = corridor(60, [brass, iron], side_room_off: 5)
   var limits = Limits { default_lock_kinds: [] }
   for door in [19, 20] { limits.lock_kinds[door] = ["brass", "iron"] }
   expect grown_under(level, each(0..100), limits, [:gate]).additions.size == 2

@@ -1,25 +1,14 @@
 // Takes additions back out of grown levels, through the package's public names.
-import detours { KeyKind, Level, Limits, Options, Progression, take_out }
+import detours { Level, Limits, Options, Progression, take_out }
 import ../helpers { added, grown, route }
 import ../model
-import ../samples { brass, coin, iron, sketch }
+import ../samples { brass, coin, house, iron, sketch }
 
-// The README's first example.
-fn house() -> Progression {
-  places: List<Text> = ["Hall", "Study", "Attic", "Cellar", "Garden", "Vault"]
-  kinds = [KeyKind { name: "brass key" }, KeyKind { name: "coin", is_spent: true }]
-  var map = Level.new(places, start: "Hall", goal: "Vault", kinds)
-  map.add_door("Hall", "Study")
-  map.add_door("Hall", "Cellar")
-  map.add_door("Hall", "Garden")
-  map.add_door("Study", "Attic")
-  map.add_door("Attic", "Garden", is_one_way: true)
-  map.add_door("Study", "Vault")
-  grown(map, 7, Options { additions: 3 })
-}
+// What the README's first example gives.
+fn example() -> Progression { grown(house(), 7, Options { additions: 3 }) }
 
 test "a gate's key and lock go, and later keys move up" {
-  left = take_out(house(), 0)
+  left = take_out(example(), 0)
   level = left.level
   expect level.doors[level.doors_between("Study", "Vault")[0]].lock is none
   expect level.keys.map(key => level.places[key.place]) == ["Cellar", "Garden"]
@@ -31,11 +20,11 @@ test "a gate's key and lock go, and later keys move up" {
   expect left.additions[0].key == 0 and left.additions[1].key == 1
   expect route(left) == "Hall, Garden, Hall, Cellar, Hall, Study, Vault"
   expect left.walkthrough.backtracking == 2 and left.situation_count == 14
-  expect left.withdrawals == house().withdrawals
+  expect left.withdrawals == example().withdrawals
 }
 
 test "another addition can be taken out of what's left" {
-  left = take_out(take_out(house(), 0), 1)
+  left = take_out(take_out(example(), 0), 1)
   expect added(left) == ["nested key: the coin in Cellar opens Hall - Study"]
   expect left.level.keys.size == 1 and left.level.doors.count(door => door.lock is not none) == 1
   expect route(left) == "Hall, Cellar, Hall, Study, Vault"
@@ -44,7 +33,7 @@ test "another addition can be taken out of what's left" {
 
 test "a position with no addition is refused, and the failure gives it" {
   position = each(3, -1, Int.max_value(), Int.min_value())
-  expect take_out(house(), position) fails :no_addition(given) and given == position
+  expect take_out(example(), position) fails :no_addition(given) and given == position
   expect take_out(grown(sketch("S-G S-a"), 1, Options { additions: 0 }), 0) fails :no_addition(0)
 }
 
@@ -85,10 +74,12 @@ fn refusal(result: Progression, position: Int) -> Text {
 }
 
 test "the key that a nested key guards can only go once the nested key has" {
-  expect take_out(house(), 1) fails :breaks_rule(:key_can_be_skipped(1), _)
-  expect refusal(house(), 1) == "without that addition, a player could skip the brass key in Garden"
-  expect refusal(house(), 3) == "there's no addition at position 3"
-  expect added(take_out(take_out(house(), 2), 1)) == ["gate: the coin in Attic opens Study - Vault"]
+  expect take_out(example(), 1) fails :breaks_rule(:key_can_be_skipped(1), _)
+  expect refusal(example(), 1)
+    == "without that addition, a player could skip the brass key in Garden"
+  expect refusal(example(), 3) == "there's no addition at position 3"
+  expect added(take_out(take_out(example(), 2), 1))
+    == ["gate: the coin in Attic opens Study - Vault"]
 }
 
 test "an addition stays if a player could be stranded without it" {

@@ -1,34 +1,22 @@
 // Growth adds something wherever a gate on a single door would fit.
-import detours { KeyKind, Level, Limits, Options, Progression }
+import detours { Level, Limits, Options, Progression }
 import ../helpers { added, grown, route }
-import ../samples { brass, coin, iron, sketch }
+import ../samples { brass, coin, corridor, iron, sketch }
 
 // Asks for one addition, with each of 100 seeds, and with both one try and the default.
 fn grown_each_way(map: Level, limits: Limits) -> Progression {
   grown(map, each(0..100), Options { additions: 1, tries: each(1, 15), limits })
 }
 
-// It has the places p1 to the goal, and then any others, but no doors.
-fn numbered(length: Size, kinds: [KeyKind], others: [Text] = []) -> Level {
-  Level.new(List<Text>.filled_by(length, n => "p{n + 1}") + others, "p1", "p{length}", kinds)
-}
-
 test "a key goes in the one place that's past a one-way door" {
-  var map = numbered(30, [brass], ["x"])
-  for n in 1..30 { map.add_door("p{n}", "p{n + 1}", is_one_way: n == 19) }
-  map.add_door("p5", "x")
-
+  map = corridor(30, side_room_off: 5, one_way_from: 19)
   var limits = Limits { default_lock_kinds: [] }
   limits.lock_kinds[map.doors_between("p20", "p21")[0]] = ["brass"]
   expect added(grown_each_way(map, limits)) == ["gate: the brass in p20 opens p20 - p21"]
 }
 
 test "a key goes in the one place that the order leaves" {
-  var map = numbered(10, [brass, iron])
-  for n in 1..10 {
-    map.add_door("p{n}", "p{n + 1}", lock: if n == 8 { "brass" } else { none })
-  }
-
+  var map = corridor(10, [brass, iron], locked_from: 8)
   map.add_key("brass", "p1")
 
   expect added(grown_each_way(map, Limits { order: ["brass", "iron"] }))
