@@ -2,8 +2,8 @@
 //
 // There's one for nearly every door, kind and place, which is too many to check. So a gate is left
 // out if it can't pass, or could only pass if an earlier one in the list does. The reason is given
-// where each is left out. None of them is proved, so the tests compare this with a model that tries
-// every gate.
+// where each is left out. None of them is proved, so chokepoints.tests compares this with a model
+// that tries every gate.
 
 import ./changes { has_room, is_unlocked, may_lock }
 import ./leeways { Leeway }

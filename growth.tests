@@ -1,76 +1,10 @@
 import random
-import ./chokepoints { Gate }
 import ./helpers { added, grown, route }
 import ./levels { KeyKind }
-import ./limits { Limits }
 import ./model
 import ./motifs { Proposal }
-import ./reasons { Reason }
-import ./removals { take_out }
 import ./samples { brass, coin, drawn_limits, iron, maze, sketch, strewn, tangle, toll_road }
-
-// Judges a result by the model, and not by the package's own search.
-fn expect_sound(given: Level, result: Progression, options: Options) {
-  level = result.level
-  expect model.stranded(level).is_empty()
-  expect model.replay(level, result.walkthrough.moves)?.place == level.goal
-  expect result.additions.size <= options.additions
-  expect result.additions.all(addition => options.motifs.has(addition.motif))
-
-  futures = model.futures(level, model.start(level))
-  expect futures.size == result.situation_count and futures.size <= options.budget
-  for before, _ in model.futures(given, model.start(given)) {
-    expect futures.any((player, _) => player.place == before.place)
-  }
-
-  expect model.usable_doors(level) == model.usable_doors(given)
-  for key in 0..given.keys.size {
-    expect model.can_skip(given, key) or not model.can_skip(level, key)
-  }
-
-  for addition in result.additions {
-    if addition.motif is :gate | :nested_key {
-      expect addition.key is some(key) and not model.can_skip(level, key)
-      expect not model.can_avoid(level, addition.doors.map(id => Int(id)))
-    }
-  }
-
-  limits = options.limits
-  expect model.keeps_placement(level, given, limits)
-  expect model.moves_to_break(level, limits.order) is none
-  visits = result.walkthrough.route
-  if limits.max_backtracking is some(most) { expect visits.size - Set.of(visits).size <= most }
-
-  expect_only_listed_changes(given, result)
-}
-
-fn expect_only_listed_changes(given: Level, result: Progression) {
-  level = result.level
-  expect level.places == given.places and level.kinds == given.kinds
-  expect level.start == given.start and level.goal == given.goal
-
-  var doors = copy given.doors, keys = copy given.keys
-  for addition in result.additions {
-    if addition.motif == :one_way_loop {
-      expect addition.key is none and addition.doors.size == 1
-      edit door = doors[addition.doors[0]]
-      expect not door.is_one_way
-      if level.doors[addition.doors[0]].from != door.from { swap(edit door.from, edit door.to) }
-      door.is_one_way = true
-      continue
-    }
-
-    expect addition.key == keys.size and not addition.doors.is_empty()
-    key = level.keys[keys.size]
-    keys.push(key)
-    for id in addition.doors {
-      expect doors[id].lock is none
-      doors[id].lock = key.kind
-    }
-  }
-
-  expect level.doors == doors and level.keys == keys
-}
+import ./soundness { expect_sound }
 
 test "mazes grow into levels that never strand a player" {
   var additions = 0
@@ -350,199 +284,4 @@ test "an addition is withdrawn if an earlier one's key could then be skipped" {
   }
 
   expect progression.adopt(proposal, needs_detour: false) fails :key_can_be_skipped(0)
-}
-
-// Judges a refusal to take an addition out by the model. `others` have their keys' old ids.
-fn expect_true_refusal(
-  given: Level,
-  left: Level,
-  others: [Addition],
-  reason: Reason,
-  options: Options,
-) {
-  players = model.futures(left, model.start(left))
-  match reason {
-    :unverified(:strands(moves)) => {
-      expect model.replay(left, moves) is some(player) and model.stranded(left).has(player)
-    }
-    :unverified(:over_budget(budget)) => expect budget == options.budget and players.size > budget
-    :seals_off(place) => {
-      expect model.futures(given, model.start(given)).any((player, _) => player.place == place)
-      expect players.all((player, _) => player.place != place)
-    }
-    :key_can_be_skipped(key) => {
-      owner = others.filter(addition => addition.key is not none)[key - given.keys.size]
-      expect owner.motif is :gate | :nested_key and model.can_skip(left, key)
-    }
-    :blocks_door(door) => {
-      expect model.usable_doors(given).has(door) and not model.usable_doors(left).has(door)
-    }
-    :breaks_order(moves) => expect model.moves_to_break(left, options.limits.order) == moves.size
-    :backtracks_too_much(amount) => {
-      expect amount == checks.verify(left).walkthrough.backtracking
-      expect options.limits.max_backtracking is some(most) and amount > most
-    }
-    :map_key_can_be_skipped(key) => {
-      expect key < given.keys.size and not model.can_skip(given, key) and model.can_skip(left, key)
-    }
-    :opens_shut_door(door) => {
-      expect not model.usable_doors(given).has(door) and model.usable_doors(left).has(door)
-    }
-    :doors_can_be_avoided(doors) => {
-      expect others.any(
-        addition => addition.motif is :gate | :nested_key and addition.doors == doors
-      )
-      expect model.can_avoid(left, doors.map(id => Int(id)))
-    }
-    :adds_nothing | :no_detour => panic("only growth gives these")
-  }
-}
-
-// Tries each position, and goes on from one that worked. Returns how many additions came out.
-fn check_removals(given: Level, seed: Int) -> Size {
-  var rng = random.stream(seed, 1)
-  limits = if rng.chance(0.5) { drawn_limits(given, edit rng) } else { Limits {} }
-  options = Options { additions: 4, tries: 5, limits, budget: rng.between(10, 200) }
-  var whole = grown(given, seed, options) catch _ { return 0 }
-  var count = 0
-  loop {
-    var answers = List<Progression>()
-    for position in 0..whole.additions.size {
-      others = whole.additions[..position] + whole.additions[position + 1..]
-      expected = model.rebuilt(given, whole.level, others)
-      left = take_out(whole, position) catch :breaks_rule(reason, level) {
-        expect level == expected
-        expect_true_refusal(given, level, others, reason, options)
-        continue
-      }
-
-      expect left.level == expected and left.withdrawals == whole.withdrawals
-      expect left.additions.map(addition => (addition.motif, copy addition.doors))
-        == others.map(addition => (addition.motif, copy addition.doors))
-      expect left.walkthrough == checks.verify(expected).walkthrough
-      expect_sound(given, left, options)
-      answers.push(left)
-    }
-
-    whole = rng.choice(answers) else return count
-    count += 1
-  }
-}
-
-test "additions come out in any order, and each answer or refusal agrees with the model" {
-  var count = 0
-  for seed in 0..600 { count += check_removals(tangle(seed), seed) }
-  expect count >= 600
-}
-
-test "additions come out of levels that have coins of their own" {
-  var count = 0
-  for seed in 0..1000 { count += check_removals(toll_road(seed), seed) }
-  expect count >= 300
-}
-
-test "additions come out of a tangle, a strewn level and a maze" (seed: Int) {
-  var rng = random.new(seed)
-  for level in [tangle(seed), strewn(seed), maze(3, 3, rng.below(5), edit rng)] {
-    _ = check_removals(level, seed)
-  }
-}
-
-// Returns each gate on one door that would pass every check. It tries every door, kind and place.
-fn good_gates(given: Level, options: Options) -> List<Gate> {
-  var good = List<Gate>()
-  for id, door in given.doors {
-    before = model.walks(given, given.start, [id])
-    if door.lock is not none or before.has(given.goal) { continue }
-
-    for kind, it in given.kinds {
-      is_used = given.keys.any(key => key.kind == kind) or given.doors.any(own => own.lock == kind)
-      if is_used and not it.is_spent { continue }
-
-      for place, _ in before {
-        gate = Gate { door: id, kind, place }
-        if is_good_gate(gate, given, options) { good.push(gate) }
-      }
-    }
-  }
-
-  good
-}
-
-fn is_good_gate(gate: Gate, given: Level, options: Options) -> Bool {
-  level = model.gated(given, gate)
-  limits = options.limits
-  if not model.keeps_placement(level, given, limits) { return false }
-
-  walkthrough = checks.verify(level, options.budget).walkthrough catch _ { return false }
-  for key in 0..level.keys.size {
-    must = key == given.keys.size or not model.can_skip(given, key)
-    if must and model.can_skip(level, key) { return false }
-  }
-
-  // With the same doors in use, so are the same places.
-  walkthrough.moves.size > checks.verify(given).walkthrough.moves.size
-    and (limits.max_backtracking is not some(most) or walkthrough.backtracking <= most)
-    and model.usable_doors(level) == model.usable_doors(given)
-    and model.moves_to_break(level, limits.order) is none
-    and not model.can_avoid(level, [gate.door])
-}
-
-// Returns whether there's room for a gate, under drawn limits and a drawn budget.
-fn check_room(given: Level, seed: Int) -> Bool {
-  var rng = random.stream(seed, 1)
-  limits = if rng.chance(0.7) { drawn_limits(given, edit rng) } else { Limits {} }
-  options = Options { additions: 1, motifs: [:gate], tries: 1, limits, budget: rng.between(5, 100) }
-  result = grown(given, seed, options) catch _ { return false }
-  expect_sound(given, result, options)
-
-  has_room = not good_gates(given, options).is_empty()
-  if has_room { expect result.additions.size == 1 }
-  has_room
-}
-
-test "growth is never empty-handed where a gate on one door would fit" {
-  set_time_limit(120s)
-
-  var roomy = 0
-  for seed in 0..3000 {
-    for level in [tangle(seed), toll_road(seed)] { roomy += Int(check_room(level, seed)) }
-  }
-
-  expect roomy >= 2000
-}
-
-test "a gate that fits is found on a toll road, a strewn level and a maze" (seed: Int) {
-  var rng = random.new(seed)
-  for level in [toll_road(seed), strewn(seed), maze(3, 3, rng.below(5), edit rng)] {
-    _ = check_room(level, seed)
-  }
-}
-
-// Returns how many of the level's gates it checked.
-fn check_shortened_search(given: Level, seed: Int) -> Size {
-  walkthrough = checks.verify(given).walkthrough catch _ { return 0 }
-  var rng = random.stream(seed, 1)
-  order = if rng.chance(0.3) { rng.sample(given.kinds.map(kind => kind.name), 2) } else { [] }
-  good = good_gates(given, Options { limits: Limits { order } })
-  for gate in good {
-    report = checks.verify(model.gated(given, gate))
-    var limits = Limits { order, default_max_keys_in: 0 }
-    limits.max_keys_in[given.places[gate.place]] = given.keys.size + 1
-    if rng.chance(0.5) { limits.max_backtracking = report.walkthrough.backtracking }
-
-    options = Options { limits, budget: report.situation_count }
-    expect chokepoints.gates(given, walkthrough, leeways.find(given, limits), limits)
-      .any(listed => is_good_gate(listed, given, options))
-  }
-
-  good.size
-}
-
-test "the search finds a gate under a budget and limits that one only just passes" {
-  set_time_limit(120s)
-
-  var count = 0
-  for seed in 0..700 { count += check_shortened_search(toll_road(seed), seed) }
-  expect count >= 3000
 }
