@@ -1,10 +1,10 @@
 # detours
-Grows a progression of locks and keys over a map of places, with one-way doors and spent keys, without letting a player become stranded. It's for adventure games, escape rooms and training exercises.
+This package adds locks, keys and one-way doors to a map of places, and never lets a player become stranded. It's for adventure games, escape rooms and training exercises that need obstacles to open in an interesting order.
 
-You give it a map, a start, a goal, some kinds of key and a random number generator. It adds one motif at a time, checks every situation that a player could then get into, and withdraws the addition if any of them is a dead end. You get back the placements, a shortest walkthrough, and how much that backtracks.
+You give it a small map, a start, a goal, some kinds of key and a random number generator. It tries one addition at a time, checks every situation that a player could then get into, and withdraws the addition if any of them is a dead end. You get back the level, a shortest walkthrough, and how much that backtracks.
 
-## Using it
-Add the package with `stet add PATH/TO/THIS/FOLDER games/detours`.
+## Growing a level
+Add the package to your project with `stet add PATH/TO/THIS/FOLDER games/detours`. This program then grows three additions on a map of six places, and prints the lines below it.
 
 ```stet
 import random
@@ -51,15 +51,36 @@ Go to Vault.
 Backtracking: 3
 ```
 
-demo/main.stet does the same for a manor house. Build it with `stet build demo/main.stet -o tmp/demo`, and run `tmp/demo 5` with any seed.
+The same map, options and seed always give the same level. For a larger example, demo/main.stet grows a manor house. Build it with `stet build demo/main.stet -o tmp/demo`, and run `tmp/demo 5` with any seed.
 
-| A Progression's | Holds |
+### Options
+| Option | Default | Meaning |
+|-|-|-|
+| `additions` | 6 | How many additions to make. |
+| `motifs` | all | Which sorts of addition may be made. They're listed below. |
+| `budget` | 100,000 | The most situations that a level may have. A situation is a place, the state of each key, and which locks are open. |
+| `tries` | 15 | How often each motif is tried for an addition, in each of two rounds, before growth stops. |
+| `limits` | none | What growth mustn't do. See "Setting limits". |
+
+### What you get
+`grow` returns a Progression, which has these fields.
+
+| Field | Holds |
 |-|-|
-| `level` | The placements, as `doors` (each with its `lock` and `is_one_way`) and `keys` (each with its `kind` and `place`). Ids are positions in the level's lists. |
+| `level` | Your map with all that was added. It has `doors`, each with its `lock` and `is_one_way`, and `keys`, each with its `kind` and `place`. Ids are positions in the level's lists. |
 | `walkthrough` | The `moves`, the `route` of places, and `backtracking`, which counts the walks into a place that was already visited. |
-| `additions` | Each motif that was kept, with its doors and its key. **There may be fewer than you asked for,** if no try passed its checks. The map, the kinds, the limits or the budget may have run out, or more `tries` may find one. |
-| `withdrawals` | Each one that was made and then withdrawn, and why. A try that found no room for its motif isn't listed, and nor is a gate that the last search (below) turned down. |
+| `additions` | Each addition that was kept, with its motif, its doors and its key. |
+| `withdrawals` | Each addition that was made and then withdrawn, with its motif and its reason. |
+| `situation_count` | How many situations a player can get into. |
 
+**There may be fewer additions than you asked for.** The map, the kinds, the limits or the budget may have run out, or more `tries` may find another.
+
+The walkthrough's `describe` gives a sentence for each move. Where more than one door joins the same two places, in either direction, a sentence that goes through or unlocks one ends with its id, as in "Go to a (door 1)."
+
+### The rules of play
+A key opens the locks of its kind. A kept key opens all of them, and a spent key opens one, which stays open. A player may walk past a key, or spend it on any lock that it fits, but can't drop it. Play ends at the goal. All that this page promises is for a game that follows these rules. Your game can run a level by them with `first_situation`, `allowed_moves` and `try_move`.
+
+### The motifs
 | Motif | What it does |
 |-|-|
 | `:gate` | Locks every unlocked door into a region around the goal, and hides the key before those doors. |
@@ -67,78 +88,42 @@ demo/main.stet does the same for a manor house. Build it with `stet build demo/m
 | `:locked_shortcut` | Locks a door that the walkthrough went through and that has a way around it, with the key nearer its far side. |
 | `:one_way_loop` | Makes such a door one-way, against one of the walkthrough's walks. |
 
-The table says what a motif is when it's added, and "before", "around" and "nearer" take no account of locks. As a level grows, each addition makes the walkthrough longer, and the walkthrough collects every key that was added.
+The table says what a motif is when it's added, and "before", "around" and "nearer" take no account of locks. No motif adds a place or a door. Growth uses a spent kind as often as it needs to. It uses a kept kind only once, and never if your map already has a key or a lock of that kind.
 
-Every player has to pick up the key of each gate and nested key. An addition that would let one be skipped, whether its own or an earlier one, is withdrawn with the reason `:key_can_be_skipped`. A locked shortcut's key may be optional, and so may a key of yours that's optional on your map.
+Every player has to pick up the key of each gate and nested key, and go through one of its doors. A locked shortcut may be optional, though the walkthrough always picks up its key. If that's a kept key, the walkthrough goes through the shortcut, but it may use a spent key on another lock.
 
-An addition is also withdrawn if it leaves a door that nobody can go through any more, with the reason `:blocks_door`.
-
-**A spent key fits any lock of its kind, but an added one can't undo a puzzle.** An addition of any motif is withdrawn unless all of these hold after it:
-
-| Rule | Reason |
-|-|-|
-| If every way to the goal on your map picks up one of your keys, every way still picks up that same key. | `:map_key_can_be_skipped(key)` |
-| A door that nobody could go through on your map, in either direction, stays so. | `:opens_shut_door(door)` |
-| Every way to the goal, however long, goes through at least one door of each gate and nested key. | `:doors_can_be_avoided(doors)` |
-
-A locked shortcut may still go unused. If its key is a kept one, the walkthrough goes through it, but a spent one may be spent on another lock.
-
-**Growth doesn't come back empty-handed where a gate on one door would fit.** Take an unlocked door without which there's no way from the start to the goal, taking no account of locks. If locking just that door as a gate, with some allowed kind and its key in some allowed place before it, would pass every check, then you get at least one addition. A kept kind that your map already uses is never allowed. This holds for every seed, with or without limits, so long as gates are allowed and you ask for at least one addition and one try. If every try at the first addition fails, a last search looks for such a gate. **Other additions can still be missed,** even a second gate like that.
-
-| Option | Default | Meaning |
-|-|-|-|
-| `additions` | 6 | How many motifs to add. |
-| `motifs` | all | Which ones may be used. |
-| `budget` | 100,000 | The most situations that one check may visit. A situation is a place, the state of each key, and which locks are open. |
-| `tries` | 15 | How often each motif is tried, in each of two rounds, before growth stops. |
-| `limits` | none | What growth mustn't do. See "Setting limits". |
-
-Where more than one door joins the same two places, in either direction, each sentence of the walkthrough that goes through or unlocks one ends with its id, as in "Go to a (door 1)."
-
-You can also place your own locks and keys, with `add_door(…, lock: "coin")` and `add_key("coin", "Attic")`, and grow from there. `detours.verify(level)` checks a level without changing it, and if a player can be stranded, it fails with the moves that do it. `grow` fails in the same way if the map that you give it isn't safe. To run a level in your game, use `first_situation`, `allowed_moves` and `try_move`.
+### Your own locks and keys
+You can place your own with `add_door(…, lock: "coin")` and `add_key("coin", "Attic")`, and grow from there. `detours.verify(level)` checks a level without changing it. If a player can be stranded, it fails with the moves that do it, and it also fails if the level is over the budget. `grow` refuses such a map in the same way, and doesn't try to mend it.
 
 **A second `grow` doesn't know the first one's additions.** If you pass it a grown level, it treats all the locks and keys as yours. An earlier gate's or nested key's key stays needed, but a player may become able to avoid its doors. To keep those needed too, start again from your map with the same seed and limits and more `additions`, which gives the same ones and then goes on.
 
-The time depends a great deal on the seed, and grows quickly with the number of keys. These were measured on grids like the one in test/large.stet, which has two spent kinds and six kept ones. A smaller `budget` or fewer `tries` cuts the work.
+## Why an addition is withdrawn
+A withdrawal's reason is the first of these that applies to the level as it would have been. Several of them come up because a spent key fits any lock of its kind, so that a new one could undo an older puzzle.
 
-| Places | Additions asked for | Seeds | Typical | Range |
-|-|-|-|-|-|
-| 30 | 6 | 200 | 3 ms | 0.5 to 18 ms |
-| 100 | 12 | 10 | 0.5 s | 0.1 to 6 s |
-| 100 | 30 | 10 | 10 s | 2 to 56 s |
-
-It's meant for small maps. Six additions take about 5 s on a corridor of 300 places, and well over a minute on one of 1,000, whatever the budget. On a map with no room, the last search adds to the time, and fewer `tries` don't shorten it. On corridors of 300 places it added 0.1 to 0.4 s, or about 1 s if they had four locks of their own.
-
-## Taking an addition out
-If you like a level but for one obstacle, give `take_out` its position in `additions`, counting from 0. Add this to the end of the first example's `main`:
-
-```stet
-  easier = detours.take_out(progression, 0)
-  for addition in easier.additions { Console.print(addition.describe(easier.level)) }
-  Console.print("Backtracking: {easier.walkthrough.backtracking}")
-
-  _ = detours.take_out(progression, 1) catch e { Console.print("Kept, because {e}") }
-```
-
-```text
-nested key: the coin in Cellar opens Hall - Study
-nested key: the brass key in Garden opens Hall - Cellar
-Backtracking: 2
-Kept, because without that addition, a player could skip the brass key in Garden
-```
-
-The addition's key goes, and later keys move up to close the gap. The doors that it locked are unlocked, and a door that it made one-way is two-way again, with its ends as you gave them. Everything else stays, and no random numbers are used. You get a new Progression, with the walkthrough and the count of situations of the level that's left, and the same withdrawals. You can take another addition out of that. The one that you passed in never changes.
-
-**Some additions can't be taken out, because others rely on them.** What's left is checked against the map, budget and limits that you gave to `grow`. The commonest refusal is the one above: the brass key only guards the coin in Cellar, so without that coin nobody would need it. Take the nested key out first. You can always take additions out from the last to the first, if you haven't taken out any other.
-
-| `RemovalError` | When |
+| Reason | When |
 |-|-|
-| `:no_addition(position)` | There's none at that position. |
-| `:breaks_rule(reason, level)` | What's left would be over the budget or unsafe, seal off a place of your map, let a gate's or a nested key's key be skipped, block a door of your map, break your order, backtrack too much, let a key that your map needs be skipped, open a door that's shut on your map, or let a gate's or a nested key's doors be avoided. `reason` is a `Reason`, as in a withdrawal. Its ids and moves are about `level`, which is what would have been left. |
+| `:unverified(why)` | A player could be stranded, or the level would be over the budget. |
+| `:seals_off(place)` | Nobody could get to a place that a player can get to on your map. |
+| `:key_can_be_skipped(key)` | A player could reach the goal without the key of a gate or a nested key, whether this one or an earlier one. |
+| `:blocks_door(door)` | Nobody could go through a door, in either direction, that a player can go through on your map. |
+| `:breaks_order(moves)` | A player could pick up a key out of the `order` in your limits. |
+| `:backtracks_too_much(amount)` | The walkthrough would backtrack more than your limits allow. |
+| `:map_key_can_be_skipped(key)` | A player could reach the goal without a key that every way to the goal picks up on your map. |
+| `:opens_shut_door(door)` | A player could go through a door that nobody can go through on your map. |
+| `:doors_can_be_avoided(doors)` | A player could reach the goal without going through any door of a gate or a nested key, whether this one or an earlier one. |
+| `:adds_nothing` | The walkthrough would have no more moves than before, or would skip the key of a locked shortcut. |
+| `:no_detour` | The walkthrough's route would be no longer. Only the first round of tries asks for this, so a detour is preferred but not required. |
 
-What's left needn't be a level that growth would have made. Its walkthrough may be no shorter, and may skip a locked shortcut's key.
+A try that finds no room for its motif isn't listed as a withdrawal.
+
+### The last search
+**Growth doesn't come back empty-handed where a gate on one door would fit.** If both rounds of tries at the first addition fail, a last search looks for such a gate. The gates that it turns down aren't listed as withdrawals.
+
+Take an unlocked door without which there's no way from the start to the goal, taking no account of locks. If locking just that door as a gate, with some allowed kind and its key in some allowed place before it, would pass every check, then you get at least one addition. A kept kind that your map already uses is never allowed. This holds for every seed, with or without limits, so long as gates are allowed and you ask for at least one addition and one try. Other additions can still be missed, even a second gate like that.
 
 ## Setting limits
+Limits say what growth mustn't do. This program uses most of them.
+
 ```stet
 import random
 import games/detours { KeyKind, Level, Limits, Options }
@@ -198,9 +183,9 @@ Each limit is optional. Places and kinds go by name, and doors by id. `doors_bet
 
 **The limits on placement bind only what growth adds.** Your own locks and keys stay. Your keys count toward each most, and if they reach or pass it, growth adds none there. A gate or a nested key locks all its doors with one kind, so each of them has to allow that kind. Growth looks for the room that these limits leave, and never withdraws a try for one.
 
-In an order, your own keys count like any others, a spent key counts as picked up, and a kind with no key in the level is passed over. So an order doesn't make growth use a kind. An addition that would break a limit on play is withdrawn, with the reason `:breaks_order` or `:backtracks_too_much`.
+In an order, your own keys count like any others, a spent key counts as picked up, and a kind with no key in the level is passed over. So an order doesn't make growth use a kind. An addition that would break a limit on play is withdrawn.
 
-Limits that leave no room just give fewer additions. Growth never takes one back, so an early addition can use up the room for later ones. The example gets three on only a few seeds, and with tight limits it pays to try several.
+Limits that leave no room just give fewer additions. Growth never takes one back, so an early addition can use up the room for later ones. The example gets three on only a few seeds, and with tight limits it pays to try several. Setting a limit may change the level that a seed gives, even if the limit forbids nothing.
 
 `grow` refuses to start with the first of these that applies:
 
@@ -211,10 +196,53 @@ Limits that leave no room just give fewer additions. Growth never takes one back
 | `LimitError`: `:breaks_order` | The map already breaks the order. It holds a shortest list of moves that ends by picking up a key too early. |
 | `LimitError`: `:backtracks_too_much` | The map's walkthrough already backtracks too much. It holds the amount. |
 
-## The rules of play
-A key opens the locks of its kind. A kept key opens all of them, and a spent key opens one, which stays open. A player may walk past a key, or spend it on any lock that it fits, but can't drop it. Play ends at the goal. The guarantees below are for a game that follows these rules.
+## Taking an addition out
+If you like a level but for one obstacle, give `take_out` its position in `additions`, counting from 0. Add this to the end of the first example's `main`:
+
+```stet
+  easier = detours.take_out(progression, 0)
+  for addition in easier.additions { Console.print(addition.describe(easier.level)) }
+  Console.print("Backtracking: {easier.walkthrough.backtracking}")
+
+  _ = detours.take_out(progression, 1) catch e { Console.print("Kept, because {e}") }
+```
+
+```text
+nested key: the coin in Cellar opens Hall - Study
+nested key: the brass key in Garden opens Hall - Cellar
+Backtracking: 2
+Kept, because without that addition, a player could skip the brass key in Garden
+```
+
+The addition's key goes, and later keys move up to close the gap. The doors that it locked are unlocked, and a door that it made one-way is two-way again, with its ends as you gave them. Everything else stays, and no random numbers are used. You get a new Progression, with the walkthrough and the count of situations of the level that's left, and the same withdrawals. You can take another addition out of that. The one that you passed in never changes.
+
+**Some additions can't be taken out, because others rely on them.** What's left is checked against the map, budget and limits that you gave to `grow`. The commonest refusal is the one above: the brass key only guards the coin in Cellar, so without that coin nobody would need it. Take the nested key out first. You can always take additions out from the last to the first, if you haven't taken out any other.
+
+| `RemovalError` | When |
+|-|-|
+| `:no_addition(position)` | There's none at that position. |
+| `:breaks_rule(reason, level)` | One of the reasons for a withdrawal applies to what's left, other than `:adds_nothing` and `:no_detour`. The reason's ids and moves are about `level`, which is what would have been left. |
+
+What's left needn't be a level that growth would have made. Its walkthrough may be no shorter, and may skip a locked shortcut's key.
+
+## How long it takes
+The package is meant for small maps. The time depends a great deal on the seed, and grows quickly with the number of keys. These times were measured on grids like the one in test/large.stet, which has two spent kinds and six kept ones. A smaller `budget` or fewer `tries` cuts the work.
+
+| Places | Additions asked for | Seeds | Typical | Range |
+|-|-|-|-|-|
+| 30 | 6 | 200 | 3 ms | 0.5 to 18 ms |
+| 100 | 12 | 10 | 0.5 s | 0.1 to 6 s |
+| 100 | 30 | 10 | 10 s | 2 to 56 s |
+
+Long maps are slow too. Six additions take about 5 s on a corridor of 300 places, and well over a minute on one of 1,000, whatever the budget.
+
+**Optional keys cost time and budget too,** even if they open nothing. A player may or may not have picked each one up, which can double the situations. Growing the manor takes about 1 ms, but 0.2 s with eight such keys and 4 s with twelve. With thirteen, it's over the default budget before anything is added.
+
+**The last search can be slow on a map that has locks of its own and no room for more.** It may verify a great many gates, and fewer `tries` don't shorten it. Take a corridor of 100 places with ten coin locks spread along it, a coin just before each, and a spare coin at the start. Growth takes about 10 s to add nothing there, nearly all of it in the last search. With 300 places and four such locks, it takes about 17 s.
 
 ## What's proved
+The compiler proves these for every input.
+
 For every level that `grow` or `take_out` returns, or `verify` accepts:
 - The goal can be reached from every situation that a player can get into, however keys are spent.
 - `situation_count` is exactly how many situations a player can get into, and is within the budget. So an addition that goes over the budget is never kept.
@@ -239,7 +267,7 @@ About the calls:
 - `verify`, and `grow` with no limits, accept a level exactly when it strands nobody and has no more situations than the budget. A level that they call over budget really is. The moves that come with their refusal really do strand a player, and no fewer would.
 - With limits, `grow` gives each of its four refusals exactly when that's the first that applies, and otherwise succeeds. The moves that come with a broken order really do break it, and no fewer would. The amount of backtracking is that of `verify`'s walkthrough.
 - `take_out` undoes just the one addition, as described above. Each other one stays in its order, with its motif, its doors and a key of the same kind in the same place. The walkthrough and the count of situations are `verify`'s for what's left, and the withdrawals are unchanged.
-- `take_out` fails only if there's no addition at the position, or if what's left really would break one of the rules in its table. The reason names the first rule that's broken, where being over the budget or unsafe counts as one rule, `:unverified`.
+- `take_out` fails only if there's no addition at the position, or if what's left really would break a rule. Its reason is the first in the table of reasons that applies.
 - `verify`'s `can_visit` marks exactly the places that a player can get to.
 - `verify`, `grow` and `take_out` always end. Short of running out of memory, they never panic, except that one step of `grow` is only tested: `hiding_place`, which picks the place for a gate's or a nested key's key.
 - `Level.new`, `add_door` and `add_key` record just what you gave them. The last two fail only for an unknown name, and then change nothing. `doors_between` returns just the doors that join its two places, and fails only if there are none.
@@ -247,13 +275,14 @@ About the calls:
 
 The compiler also checks that `grow` and `take_out` use no clock, file or other source of chance, so their results depend on their arguments alone.
 
-For the exact definitions, play.stet has the rules of play, and promises.stet and walkthroughs.stet have the promises. changes.stet says what growth may change and how that's undone. terms.stet has the refusals that growth and `take_out` share.
+The claims are in detours.stet, progressions.stet and levels.stet. For the definitions that they use, play.stet has the rules of play, and promises.stet and walkthroughs.stet have the promises. changes.stet says what growth may change and how that's undone. terms.stet has the rules that growth and `take_out` share, in their order. The lemmas are in proofs/, and you needn't read them to know what's promised.
 
 ## What's only tested
+These are tested, and not proved:
 - That the rules in play.stet are the ones above. They're compared with a separate plain model on thousands of levels.
 - That growth isn't empty-handed where a gate on one door would fit. It's compared with a model that tries every door, kind and place, on thousands of drawn maps, limits and budgets. The proofs would allow it to add nothing.
 - That growth finds other additions. Under limits it's tested on maps that have room for just one, and on the manor. The tries are random, and can miss an addition that exists, on some maps however many there are.
-- That with no limits, the manor's first 1,000 seeds give the levels that they did before there were limits, but for the 31 that had a gate or a nested key whose doors could be avoided, and that asking for more additions gives the same ones first.
+- That a seed keeps its level from one version of the package to the next. The tests pin all that the manor's first 1,000 seeds give, and 2,000 drawn maps under drawn limits. That asking for more additions gives the same ones first is tested on drawn maps.
 - That taking out the last addition works, and gives what the seed does with one fewer. This is tested all the way down on 200 of the manor's seeds.
 - What an `:unverified` reason holds, in a withdrawal or from `take_out`: whether the level strands a player or is over the budget, and the moves or the budget that it gives.
 - Which mistake a refusal reports, and which name or door it blames, when a limit doesn't fit the map.
