@@ -2,7 +2,7 @@
 
 import ./atlas { Atlas }
 import ./levels { Level }
-import ./play { Move, opening }
+import ./play { Move }
 import ./promises {
   can_get_to, can_go_through, has_more_situations_than, has_situations, is_safe_before,
   is_safe_within, needs_key, strands,

@@ -6,7 +6,7 @@ part proofs/motifs
 import random { Rng }
 import ./changes { adds_just, is_plain, is_unlocked, keeps_placement, may_enter }
 import ./leeways { Leeway }
-import ./levels { Door, DoorId, KeyId, KindId, Level, PlaceId, PlacedKey }
+import ./levels { DoorId, KeyId, KindId, Level, PlaceId, PlacedKey }
 import ./limits { Limits }
 import ./tactics { Aim, Round, Tactics }
 import ./terrain
@@ -275,14 +275,7 @@ pub fn lock_and_key(
   claim result.level.keys == level.keys + [PlacedKey { kind, place }]
 
   var changed = copy level
-  for done, door in doors {
-    invariant every id, was in level.doors {
-      changed.doors[id]
-        == if doors[..done].any(it => it == id) { Door { ..was, lock: kind } } else { was }
-    }
-
-    changed.lock_door(door, kind)
-  }
+  for door in doors { changed.lock_door(door, kind) }
 
   key = changed.place_key(kind, place)
   Proposal { level: changed, addition: Addition { motif, doors: copy doors, key } }

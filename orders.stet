@@ -4,7 +4,7 @@ part proofs/orders
 
 import ./levels { KeyId, Level }
 import ./play { Move, Situation, fits, is_allowed, opening }
-import ./promises { after, breaks_order, can_play, is_of_kind, is_too_early, misses }
+import ./promises { after, breaks_order, can_play, is_of_kind, is_too_early }
 
 // Returns a key that the player could pick up now, though its turn hasn't come.
 pub fn find_early_key(level: Level, order: [Text], now: Situation) -> KeyId? {
